@@ -1,0 +1,38 @@
+// The hardware that the compass needs. A program provides these two ports, or uses the simulation.
+//
+// Both sensors share the device's axes: x points forward, y to the right and z down.
+
+pub module
+
+// One count of the magnetometer is 25 nT, so it reaches about 819 µT either way.
+pub const counts_per_microtesla = 40
+
+// One count of the accelerometer is a thousandth of a g.
+pub const counts_per_g = 1000
+
+pub data Counts { x: i16, y: i16, z: i16 }
+
+// A chip that has no overflow bit can leave it false, since a count at either end of its range is
+// taken as an overflow too.
+pub data FieldOutput { counts: Counts, has_overflowed: Bool }
+
+pub type Polarity = set | reset
+
+// A sensor didn't answer.
+pub data BusError {}
+
+pub BusError is Shown {
+  fn text(self) -> Text { "a sensor didn't answer" }
+}
+
+// A magnetoresistive sensor. After a set pulse it reads its own offset plus the field, and after a
+// reset pulse, its offset minus the field.
+pub port Magnetometer {
+  pulse(polarity: Polarity) fails BusError
+  read_field() -> FieldOutput fails BusError
+}
+
+// The tilt sensor. It reads (0, 0, -1000) when the device is level and at rest.
+pub port Accelerometer {
+  read_force() -> Counts fails BusError
+}
