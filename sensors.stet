@@ -30,6 +30,10 @@ pub BusError is Shown {
 pub port Magnetometer {
   pulse(polarity: Polarity) fails BusError
   read_field() -> FieldOutput fails BusError
+
+  // A strong magnet can pin some of the sensor's domains, so that ordinary pulses no longer flip
+  // them. This frees them with a full-strength reset, which takes more power.
+  restore() fails BusError
 }
 
 // The tilt sensor. It reads (0, 0, -1000) when the device is level and at rest.

@@ -10,6 +10,9 @@ import ./sensors { Accelerometer, BusError, Counts, FieldOutput, Magnetometer, P
 
 pub type Vector = Vec3<F64>
 
+// A stronger field than this upsets the magnetometer.
+const upsetting_field = 1000.0
+
 // The heading is clockwise from north. A positive pitch lifts the nose, and a positive roll lowers
 // the right side.
 pub data Attitude { heading: F64 = 0.0, pitch: F64 = 0.0, roll: F64 = 0.0 }
@@ -63,6 +66,9 @@ pub type Device {
 
   pub is_connected: Bool = true,
 
+  // The share of the magnetometer's domains that ignore ordinary pulses.
+  pub readonly pinned: F64 = 0.0,
+
   // The last pulse, until a read uses it.
   polarity: Polarity? = none,
   rng: random.Rng,
@@ -73,6 +79,13 @@ pub fn Device.new(seed: Int) -> Device { Device { rng: random.new(seed) } }
 // The field that reaches the magnetometer, in the device's axes.
 pub fn Device.field(self) -> Vector { @iron.distort(@attitude.to_device(@earth + @nearby)) }
 
+// A strong magnet comes and goes between two reads, and pins this share of the domains.
+pub fn Device.brush_magnet(edit self, share: F64 = 0.3) {
+  require 0.0 <= share <= 1.0
+
+  @pinned = max(@pinned, share)
+}
+
 pub Device is Magnetometer {
   fn pulse(edit self, polarity: Polarity) {
     if not @is_connected { fail BusError {} }
@@ -82,10 +95,20 @@ pub Device is Magnetometer {
   fn read_field(edit self) -> FieldOutput {
     if not @is_connected { fail BusError {} }
     polarity = @polarity.take() else panic("the magnetometer was read without a pulse")
-    gain = if polarity is :set { 1.0 } else { -1.0 }
-    output = @sensor_offset + @field() * gain + normal_vector(edit @rng) * @noise
+    field = @field()
+    if field.length() > upsetting_field { @brush_magnet() }
+
+    // Pinned domains stay as a set pulse would leave them.
+    gain = if polarity is :set { 1.0 } else { 2.0 * @pinned - 1.0 }
+    output = @sensor_offset + field * gain + normal_vector(edit @rng) * @noise
     scaled = output * F64(sensors.counts_per_microtesla)
     FieldOutput { counts: saturate(scaled), has_overflowed: scaled.max_abs_component() > 32767.0 }
+  }
+
+  fn restore(edit self) {
+    if not @is_connected { fail BusError {} }
+    @pinned = 0.0
+    @polarity = none
   }
 }
 

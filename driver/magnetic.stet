@@ -1,4 +1,5 @@
-// Measures the magnetic field, without the sensor's own offset.
+// Measures the magnetic field without the sensor's own offset, and resets the sensor when a magnet
+// has upset it.
 
 import vectors { Vec3, vec3 }
 
@@ -6,11 +7,56 @@ import ../sensors { FieldOutput, Magnetometer, Polarity }
 
 pub type Vector = Vec3<F64>
 
+// How far the offset may move on any axis, in µT, before the sensor is taken to be upset. Pinned
+// domains move it by as much as they take from the field, so this also limits that error.
+const offset_tolerance = 1.0
+
+// The offset is the one that was measured just after the last restore. It's none when a restore is
+// due, as it is at first, since a magnet may have passed while the power was off.
+pub type Sampler { pub readonly offset: Vector? = none }
+
+pub fn Sampler.new() -> Sampler { Sampler {} }
+
+// Returns the field in µT, or none if the sensor overflowed.
+pub fn Sampler.measure(edit self) -> Vector? {
+  // An overflow, and nothing else, loses the measurement and leaves a restore due.
+  claim if succeeds { (result is none) == has_seen_overflow() }
+  claim if succeeds { (@offset is none) == has_seen_overflow() }
+
+  // Nothing is read while a restore is due.
+  claim before Magnetometer.read_field {
+    old @offset is not none or Magnetometer.restore returned _
+  }
+
+  // Pulses alternate, and each read has its own.
+  claim before Magnetometer.pulse(polarity) {
+    (polarity is :set) == (Magnetometer.pulse.calls.size % 2 == 0)
+  }
+
+  claim before Magnetometer.read_field {
+    Magnetometer.pulse.calls.size == Magnetometer.read_field.calls.size + 1
+  }
+
+  // The offset is taken out first, so that an overflow or a bus error leaves a restore due.
+  if @offset.take() is some(trusted) {
+    pair = try read_pair()
+    if (pair.offset - trusted).max_abs_component() <= offset_tolerance {
+      @offset = trusted
+      return pair.field
+    }
+  }
+
+  Magnetometer.restore()
+  fresh = try read_pair()
+  @offset = fresh.offset
+  fresh.field
+}
+
 // What a set read and a reset read say together, in µT.
-pub data Pair { field: Vector, offset: Vector }
+type Pair { field: Vector, offset: Vector }
 
 // Returns none if either read overflowed.
-pub fn read_pair() -> Pair? {
+fn read_pair() -> Pair? {
   after_set = try pulse_and_read(:set)
   after_reset = try pulse_and_read(:reset)
   Pair { field: (after_set - after_reset) * 0.5, offset: (after_set + after_reset) * 0.5 }
@@ -30,3 +76,13 @@ fn is_overflow(output: FieldOutput) -> Bool {
 }
 
 fn is_at_limit(count: i16) -> Bool { count == i16.min_value() or count == i16.max_value() }
+
+// Whether any read so far has had its overflow bit set, or a count at the end of its range.
+pub spec fn has_seen_overflow() -> Bool {
+  any Magnetometer.read_field returned output {
+    output.has_overflowed
+      or not (-32768 < output.counts.x < 32767)
+      or not (-32768 < output.counts.y < 32767)
+      or not (-32768 < output.counts.z < 32767)
+  }
+}

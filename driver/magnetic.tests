@@ -32,3 +32,52 @@ test "an overflow in either read spoils the pair" with Magnetometer = Device(1) 
   for _ in 0..2 { Magnetometer.read_field.answer_next(good) }
   expect read_pair() is not none
 }
+
+// Returns how far the measured field is from the true one.
+fn measuring_error(edit sampler: Sampler, edit device: Device) -> F64? {
+  measured = with Magnetometer = edit device { sampler.measure() }
+  ((try measured) - device.field()).length()
+}
+
+test "a healthy sensor is only restored at the start" with Magnetometer = Device(1) {
+  var sampler = Sampler()
+  for _ in 0..500 { expect sampler.measure() is not none }
+  expect Magnetometer.restore.calls.size == 1
+}
+
+test "a magnet that passes unseen doesn't spoil the next measurement" {
+  var sampler = Sampler(), device = Device(1)
+  if each(false, true) { _ = measuring_error(edit sampler, edit device) }
+  device.brush_magnet(each(0.04, 0.3, 1.0))
+  expect measuring_error(edit sampler, edit device) is some(error) and error < 0.7
+  expect device.pinned == 0.0
+}
+
+test "the sensor recovers as soon as a magnet is taken away" {
+  var sampler = Sampler(), device = Device(1)
+  _ = measuring_error(edit sampler, edit device)
+  device.nearby = vec3(5000.0, 0.0, 0.0)
+  for _ in 0..3 { expect measuring_error(edit sampler, edit device) is none }
+  expect device.pinned > 0.0
+
+  device.nearby = vec3(0.0, 0.0, 0.0)
+  expect measuring_error(edit sampler, edit device) is some(error) and error < 0.7
+}
+
+test "an offset that drifts with the temperature loses no measurement" {
+  var sampler = Sampler(), device = Device(1)
+  for _ in 0..300 {
+    device.sensor_offset.x += 0.05
+    expect measuring_error(edit sampler, edit device) is some(error) and error < 0.7
+  }
+}
+
+test "a restore that the bus loses is tried again" {
+  var sampler = Sampler(), device = Device(1)
+  device.brush_magnet()
+  device.is_connected = false
+  expect measuring_error(edit sampler, edit device) fails sensors.BusError {}
+
+  device.is_connected = true
+  expect measuring_error(edit sampler, edit device) is some(error) and error < 0.7
+}
