@@ -1,0 +1,49 @@
+// Finds which way is down, and the heading that a field gives at that tilt.
+
+import vectors { vec3 }
+
+import ../sensors { Accelerometer }
+import ./magnetic { Vector }
+
+pub type Degrees = Int where 0 <= it <= 359
+
+// Further than this from 1 g, the device is falling or being knocked, or the sensor has overflowed.
+const max_jolt = 0.5
+
+// Within 5 degrees of the vertical, this being the sine, a vector has no useful direction on a map.
+const min_horizontal_share = 0.087
+
+// `down` has a length of 1. The shake is the hand's recent acceleration in g, and so roughly how
+// many radians `down` may be out.
+pub data Tilt { down: Vector, shake: F64 }
+
+pub type TiltMeter { shake_squared: F64 = 0.0 }
+
+pub fn TiltMeter.new() -> TiltMeter { TiltMeter {} }
+
+// Returns none if the force that the device feels can't be mostly gravity.
+pub fn TiltMeter.measure(edit self) -> Tilt? {
+  counts = Accelerometer.read_force()
+  force = vec3(F64(counts.x), F64(counts.y), F64(counts.z))
+  length = force.length()
+  jolt = length * (1.0 / F64(sensors.counts_per_g)) - 1.0
+  @shake_squared += (jolt * jolt - @shake_squared) * 0.125
+  if jolt.abs() > max_jolt { return none }
+  Tilt { down: force * (-1.0 / length), shake: @shake_squared.sqrt() }
+}
+
+// Returns where the device's nose points, clockwise from the field's north. That's none if the nose
+// or the field is vertical.
+pub fn heading(field: Vector, down: Vector) -> Degrees? {
+  // These two are as long as the horizontal part of the field.
+  east = down.cross(field)
+  north = east.cross(down)
+
+  min_square = min_horizontal_share * min_horizontal_share
+  if 1.0 - down.x * down.x <= min_square { return none }
+  if east.length_squared() <= field.length_squared() * min_square { return none }
+
+  // Rounding comes before wrapping, so that 359.6 is 0 and not 360.
+  rounded = try east.x.atan2(north.x).to_degrees().round().to_int(-180, 180)
+  rounded.floor_mod(360)
+}

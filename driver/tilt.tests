@@ -1,0 +1,51 @@
+import ../sensors { Counts }
+import ../simulation { Attitude, Device, earth_field }
+
+fn heading_at(attitude: Attitude, dip: F64 = 60.0) -> Degrees? {
+  heading(attitude.to_device(earth_field(50.0, dip)), attitude.to_device(vec3(0.0, 0.0, 1.0)))
+}
+
+test "every heading is right at any tilt, in both hemispheres" {
+  for degrees in 0..360 {
+    for pitch in [-84.0, -30.0, 0.0, 45.0, 84.0] {
+      for roll in [-120.0, 0.0, 35.0, 180.0] {
+        for dip in [-70.0, 0.0, 84.0] {
+          expect heading_at(Attitude { heading: F64(degrees), pitch, roll }, dip) == degrees
+        }
+      }
+    }
+  }
+}
+
+test "headings round to the nearest degree, across north and south" {
+  expect heading_at(Attitude { heading: 359.4 }) == 359
+  expect heading_at(Attitude { heading: 359.6 }) == 0
+  expect heading_at(Attitude { heading: 0.6 }) == 1
+  expect heading_at(Attitude { heading: 179.6 }) == 180
+  expect heading_at(Attitude { heading: 180.4 }) == 180
+}
+
+test "there's no heading if the nose or the field is vertical, or there's no field" {
+  expect heading_at(Attitude { pitch: each(-90.0, 86.0, 90.0) }) is none
+  expect heading_at(Attitude {}, dip: each(-90.0, 86.0)) is none
+  expect heading(vec3(0.0, 0.0, 0.0), vec3(0.0, 0.0, 1.0)) is none
+}
+
+test "down is opposite to the force that's felt" {
+  var meter = TiltMeter(), device = Device(1)
+  device.attitude = Attitude { pitch: 20.0, roll: -50.0 }
+  measured = with Accelerometer = edit device { meter.measure() }
+  tilt = measured else panic("no tilt")
+  expect (tilt.down - device.attitude.to_device(vec3(0.0, 0.0, 1.0))).length() < 0.01
+  expect tilt.shake < 0.01
+}
+
+test "a fall or a knock gives no tilt, and the shake dies away" with Accelerometer = Device(1) {
+  var meter = TiltMeter()
+  Accelerometer.read_force.answer_next(Counts { x: 0, y: 0, z: each(i16(0), -2000) })
+  expect meter.measure() is none
+  expect meter.measure() is some(shaken) and shaken.shake > 0.3
+
+  for _ in 0..60 { _ = meter.measure() }
+  expect meter.measure() is some(calm) and calm.shake < 0.01
+}
