@@ -1,0 +1,105 @@
+// Keeps one representative reading for each direction that the field has come from.
+
+import vectors { vec3 }
+
+import ./magnetic { Vector }
+import ./tilt { Tilt }
+
+// Each face of a cube is cut into 3 by 3 cells, which are about 30 degrees wide.
+pub const direction_count = 54
+
+pub type Direction = Int where 0 <= it < direction_count
+
+const tan_15_degrees = 0.268
+
+// After this many reads, a reading gives way to any new one from its direction.
+const stale_age = 50
+
+pub fn direction_of(vector: Vector) -> Direction {
+  axis = vector.dominant_axis()
+  (depth, across, along) = match axis {
+    0 => (vector.x, vector.y, vector.z)
+    1 => (vector.y, vector.z, vector.x)
+    else => (vector.z, vector.x, vector.y)
+  }
+
+  edge = depth.abs() * tan_15_degrees
+  face = axis * 2 + Int(depth < 0.0)
+  face * 9 + third(across, edge) * 3 + third(along, edge)
+}
+
+fn third(position: F64, edge: F64) -> Int { Int(position >= -edge) + Int(position > edge) }
+
+pub type DirectionSet { bits: u64 = 0 }
+
+pub fn DirectionSet.new() -> DirectionSet { DirectionSet {} }
+
+// Returns whether the direction is new.
+pub fn DirectionSet.add(edit self, direction: Direction) -> Bool {
+  before = @bits
+  @bits |= u64(1) << direction
+  @bits != before
+}
+
+pub fn DirectionSet.size(self) -> Int { Int(@bits.count_ones()) }
+
+// The field is in µT, and still has the device's distortion.
+pub data Sample { field: Vector, tilt: Tilt }
+
+// `time` is the table's clock when the sample came.
+pub data Entry { sample: Sample, time: u64 }
+
+// Directions are seen from `center`, since the device's own field can be far stronger than the
+// Earth's, and from zero all the readings would seem to point one way.
+pub type Table {
+  pub readonly center: Vector = vec3(0.0, 0.0, 0.0),
+  pub readonly slots: [Entry?; direction_count] = [none; direction_count],
+
+  // This counts the samples that were offered. It's only used for ages, so it may wrap.
+  clock: u64 = 0,
+}
+
+pub fn Table.new() -> Table { Table {} }
+
+pub fn Table.size(self) -> Int { @slots.count(slot => slot is not none) }
+
+pub fn Table.offer(edit self, sample: Sample) {
+  @clock = @clock +% 1
+  @file(Entry { sample, time: @clock })
+}
+
+// Moves the center. Readings that now share a direction compete for its slot.
+pub fn Table.recenter(edit self, center: Vector) {
+  entries = replace(edit @slots, [none; direction_count])
+  @center = center
+  for slot in entries {
+    if slot is some(entry) { @file(entry) }
+  }
+}
+
+pub fn Table.drop_oldest(edit self) {
+  var oldest: Direction = 0, greatest_age: u64 = 0
+  for direction, slot in @slots {
+    if slot is some(entry) and @age(entry) >= greatest_age {
+      (oldest, greatest_age) = (direction, @age(entry))
+    }
+  }
+
+  @slots[oldest] = none
+}
+
+fn Table.file(edit self, entry: Entry) {
+  direction = direction_of(entry.sample.field - @center)
+  if @slots[direction] is some(held) and not @is_better(entry, held) { return }
+  @slots[direction] = entry
+}
+
+// Of two readings from one visit, the steadier represents the direction. A later visit always wins,
+// so that a spoiled reading doesn't stay.
+fn Table.is_better(self, entry: Entry, held: Entry) -> Bool {
+  (age, held_age) = (@age(entry), @age(held))
+  if max(age, held_age) - min(age, held_age) > stale_age { return age < held_age }
+  entry.sample.tilt.shake < held.sample.tilt.shake
+}
+
+fn Table.age(self, entry: Entry) -> u64 { @clock -% entry.time }
