@@ -128,3 +128,52 @@ fn saturate(value: Vector) -> Counts {
 }
 
 fn to_count(value: F64) -> i16 { i16(value.round().to_int_clamped(-32768, 32767)) }
+
+// What a hiker is doing with the device. Now and then they turn by up to `turn` degrees, and tilt
+// it by up to `tilt`. The sway is sideways acceleration and the bounce is that of footsteps, in g.
+pub table Activity | turn: F64 | tilt: F64 | sway: F64 | bounce: F64 {
+  holding_still    | 0.0       | 3.0       | 0.01      | 0.0
+  sighting         | 150.0     | 12.0      | 0.015     | 0.0
+  handling         | 150.0     | 70.0      | 0.03      | 0.0
+  walking_straight | 0.0       | 10.0      | 0.06      | 0.2
+  walking          | 60.0      | 25.0      | 0.06      | 0.2
+}
+
+// Moves a device as a person would, and never in a calibration pattern.
+pub type Hiker {
+  goal: Attitude = Attitude {},
+  ticks_left: Int = 0,
+  stride: F64 = 0.0,
+  rng: random.Rng,
+}
+
+pub fn Hiker.new(seed: Int) -> Hiker { Hiker { rng: random.stream(seed, 1) } }
+
+// Carries on for a tenth of a second.
+pub fn Hiker.move(edit self, edit device: Device, activity: Activity) {
+  now = device.attitude
+  if @ticks_left <= 0 {
+    @ticks_left = @rng.between(10, 30)
+    @goal = Attitude {
+      heading: now.heading + @within(activity.turn),
+      pitch: @within(activity.tilt),
+      roll: @within(activity.tilt),
+    }
+  }
+
+  @ticks_left -= 1
+  device.attitude = Attitude {
+    heading: approach(now.heading, @goal.heading),
+    pitch: approach(now.pitch, @goal.pitch),
+    roll: approach(now.roll, @goal.roll),
+  }
+
+  @stride = (@stride + 65.0).floor_mod(360.0)
+  footstep = vec3(0.0, 0.0, @stride.to_radians().sin() * activity.bounce)
+  device.acceleration = normal_vector(edit @rng) * activity.sway + footstep
+}
+
+fn Hiker.within(edit self, limit: F64) -> F64 { (@rng.float() * 2.0 - 1.0) * limit }
+
+// A wrist slows as it arrives, and turns no faster than 150 degrees a second.
+fn approach(angle: F64, goal: F64) -> F64 { angle + ((goal - angle) * 0.2).clamp(-15.0, 15.0) }

@@ -25,3 +25,17 @@ test "a level device feels 1 g upward" {
   counts = with Accelerometer = Device(1) { Accelerometer.read_force() }
   expect counts.x.abs() < 10 and counts.y.abs() < 10 and (counts.z + 1000).abs() < 10
 }
+
+test "a hiker moves smoothly, and within the activity's tilt" (seed: u8) {
+  activity = each(Activity.all)
+  var hiker = Hiker(seed), device = Device(seed)
+  for _ in 0..200 {
+    before = device.attitude
+    hiker.move(edit device, activity)
+    now = device.attitude
+    expect now.heading.is_near(before.heading, 15.001)
+    expect now.pitch.abs() <= activity.tilt and now.roll.abs() <= activity.tilt
+  }
+
+  expect (device.attitude.heading == 0.0) == (activity.turn == 0.0)
+}
