@@ -1,0 +1,73 @@
+// Decides whether a fitted correction may replace the one in use.
+//
+// The two are compared on readings that arrive after the fit. Those are held back in time as well
+// as from the fit, so a passing disturbance that happened to look like an ellipsoid won't win.
+
+import ./correction { Correction, Field, Scatter }
+import ./directions { DirectionSet, Sample, Table, direction_of }
+
+// Of the 54 directions, a candidate has to be fitted to this many, and then tried on this many.
+pub const min_fitted_directions = 16
+pub const min_held_back_directions = 10
+
+// In µT. The right correction leaves about 0.25, from noise.
+pub const max_error = 0.6
+
+// A candidate has to win by this much, in µT, so that noise alone doesn't change the calibration.
+pub const min_gain = 0.2
+
+// A field that moves by more than this share of its strength is no longer the same field.
+const field_tolerance = 0.05
+
+pub type Verdict = undecided | adopt | reject
+
+pub type Trial {
+  pub readonly candidate: Correction,
+  pub readonly rival: Correction,
+
+  // The field that the candidate found in the table.
+  pub readonly field: Field,
+
+  pub readonly fitted_directions: Int,
+  pub readonly held_back: DirectionSet = DirectionSet(),
+  pub readonly candidate_scatter: Scatter = Scatter(),
+  pub readonly rival_scatter: Scatter = Scatter(),
+}
+
+// Returns none if the readings have too few directions. They're counted as the candidate sees them,
+// since from a poor center, a table can fill up with noise.
+pub fn Trial.start(
+  readings: Table,
+  candidate: Correction,
+  rival: Correction,
+  field: Field,
+) -> Trial? {
+  var seen = DirectionSet()
+  for slot in readings.slots {
+    entry = slot else continue
+    _ = seen.add(direction_of(candidate.apply(entry.sample.field)))
+  }
+
+  if seen.size() < min_fitted_directions { return none }
+  Trial { candidate, rival, field, fitted_directions: seen.size() }
+}
+
+// Only the first reading from each direction is scored, so holding still counts for nothing.
+pub fn Trial.observe(edit self, sample: Sample) -> Verdict {
+  field = @candidate.field_of(sample)
+  if not field.strength.is_near(@field.strength, @field.strength * field_tolerance) {
+    return :reject
+  }
+
+  if @held_back.add(direction_of(@candidate.apply(sample.field))) {
+    @candidate_scatter.add(field, sample.tilt)
+    @rival_scatter.add(@rival.field_of(sample), sample.tilt)
+  }
+
+  if @held_back.size() < min_held_back_directions { return :undecided }
+  if is_better(@candidate_scatter.error(), @rival_scatter.error()) { :adopt } else { :reject }
+}
+
+pub fn is_better(candidate_error: F64, rival_error: F64) -> Bool {
+  candidate_error <= max_error and candidate_error + min_gain <= rival_error
+}

@@ -1,0 +1,64 @@
+import random
+import vectors { vec3 }
+
+import ../simulation { Attitude, earth_field }
+import ./correction { no_correction }
+import ./magnetic { Vector }
+import ./tilt { Tilt }
+
+const earth = earth_field(50.0, 60.0)
+
+fn off_by(microtesla: F64) -> Correction {
+  Correction { ..no_correction, offset: vec3(microtesla, 0.0, 0.0) }
+}
+
+// An exact reading from an undistorted device, at any attitude.
+fn any_sample(edit rng: random.Rng, world: Vector = earth) -> Sample {
+  attitude = Attitude {
+    heading: rng.float() * 360.0,
+    pitch: rng.float() * 180.0 - 90.0,
+    roll: rng.float() * 360.0,
+  }
+
+  down = attitude.to_device(vec3(0.0, 0.0, 1.0))
+  Sample { field: attitude.to_device(world), tilt: Tilt { down, shake: 0.0 } }
+}
+
+fn trial_of(candidate: Correction, rival: Correction, directions: Int = 30) -> Trial? {
+  var rng = random.new(1), readings = Table()
+  while readings.size() < directions { readings.offer(any_sample(edit rng)) }
+  Trial.start(readings, candidate, rival, Field { strength: 50.0, vertical: earth.z })
+}
+
+fn verdict_of(candidate: Correction, rival: Correction, world: Vector = earth) -> Verdict {
+  var rng = random.new(2), trial = trial_of(candidate, rival) else panic("no trial")
+  loop {
+    verdict = trial.observe(any_sample(edit rng, world))
+    if verdict is :adopt { expect trial.held_back.size() == 10 }
+    if verdict is not :undecided { return verdict }
+  }
+}
+
+test "a trial needs 16 directions, as the candidate sees them" {
+  expect trial_of(no_correction, off_by(5.0), directions: 15) is none
+  expect trial_of(no_correction, off_by(5.0), directions: 16) is not none
+  expect trial_of(off_by(300.0), off_by(5.0), directions: 54) is none
+}
+
+test "only a candidate that's good, and clearly better, is adopted" {
+  expect verdict_of(no_correction, off_by(1.0)) == :adopt
+  expect verdict_of(no_correction, off_by(0.1)) == :reject
+  expect verdict_of(no_correction, no_correction) == :reject
+  expect verdict_of(off_by(0.5), no_correction) == :reject
+  expect verdict_of(off_by(2.0), off_by(30.0)) == :reject
+}
+
+test "a candidate is rejected if the field changes under it" {
+  expect verdict_of(no_correction, off_by(5.0), world: earth * 1.1) == :reject
+}
+
+test "holding still decides nothing" {
+  var rng = random.new(3), trial = trial_of(no_correction, off_by(5.0)) else panic("no trial")
+  sample = any_sample(edit rng)
+  for _ in 0..100 { expect trial.observe(sample) == :undecided }
+}
