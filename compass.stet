@@ -4,12 +4,21 @@ pub module
 
 must not panic
 
+import ./driver/correction { no_correction }
+import ./driver/directions { Sample }
+import ./driver/learner { Learner }
 import ./driver/magnetic { Sampler }
 import ./driver/tilt { TiltMeter }
 import ./sensors
 
 // Clockwise from magnetic north.
 pub type Degrees = tilt.Degrees
+
+// What the compass has learned, and its parts.
+pub type Calibration = learner.Calibration
+pub type Correction = correction.Correction
+pub type Shape = correction.Shape
+pub type Field = correction.Field
 
 // A range of field strengths, in µT.
 pub data Band { low: F64, high: F64 }
@@ -40,16 +49,26 @@ pub NoHeading is Shown {
   }
 }
 
-pub type Compass { sampler: Sampler, tilt_meter: TiltMeter }
+pub type Compass {
+  // This is none until the compass has been handled enough.
+  pub readonly calibration: Calibration? = none,
 
-pub fn Compass.new() -> Compass { Compass { sampler: Sampler(), tilt_meter: TiltMeter() } }
+  sampler: Sampler = Sampler(),
+  tilt_meter: TiltMeter = TiltMeter(),
+  learner: Learner = Learner(),
+}
 
-// Reads the sensors once.
+pub fn Compass.new() -> Compass { Compass {} }
+
+// Reads the sensors once, and learns from what they say. Call it about ten times a second.
 pub fn Compass.read(edit self) -> Heading fails NoHeading | sensors.BusError
     uses sensors.Accelerometer, sensors.Magnetometer {
-  field = @sampler.measure() else fail NoHeading.overflow
-  measured = @tilt_meter.measure() else fail NoHeading.jolted
-  degrees = tilt.heading(field, measured.down) else fail NoHeading.vertical
+  raw = @sampler.measure() else fail NoHeading.overflow
+  sample = Sample { field: raw, tilt: @tilt_meter.measure() else fail NoHeading.jolted }
+  if @learner.observe(sample, @calibration) is some(adopted) { @calibration = adopted }
+
+  field = (@calibration?.correction else no_correction).apply(raw)
+  degrees = tilt.heading(field, sample.tilt.down) else fail NoHeading.vertical
   strength = field.length()
   Heading { degrees, strength, is_flagged: not (earth_band.low <= strength <= earth_band.high) }
 }

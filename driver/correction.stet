@@ -32,14 +32,14 @@ pub fn Shape.apply(self, v: Vector) -> Vector {
   )
 }
 
-pub fn Shape.undo(self, v: Vector) -> Vector {
+internal fn Shape.undo(self, v: Vector) -> Vector {
   (x, y, z) = (vec3(@xx, @xy, @xz), vec3(@xy, @yy, @yz), vec3(@xz, @yz, @zz))
   vec3(y.cross(z).dot(v), z.cross(x).dot(v), x.cross(y).dot(v)) / x.dot(y.cross(z))
 }
 
 pub fn Correction.apply(self, field: Vector) -> Vector { @shape.apply(field - @offset) }
 
-pub fn Correction.field_of(self, sample: Sample) -> Field {
+internal fn Correction.field_of(self, sample: Sample) -> Field {
   corrected = @apply(sample.field)
   Field { strength: corrected.length(), vertical: corrected.dot(sample.tilt.down) }
 }

@@ -5,12 +5,13 @@ import vectors { vec3 }
 import ./magnetic { Vector }
 import ./tilt { Tilt }
 
-// Each face of a cube is cut into 3 by 3 cells, which are about 30 degrees wide.
-pub const direction_count = 54
+// Each face of a cube is cut into 4 by 4 cells, which are about 22 degrees wide.
+pub const direction_count = 96
 
 pub type Direction = Int where 0 <= it < direction_count
 
-const tan_15_degrees = 0.268
+// The tangent of 22.5 degrees, so that a face's cells take equal angles.
+const cell_edge = 0.4142
 
 // After this many reads, a reading gives way to any new one from its direction.
 const stale_age = 50
@@ -23,25 +24,28 @@ pub fn direction_of(vector: Vector) -> Direction {
     else => (vector.z, vector.x, vector.y)
   }
 
-  edge = depth.abs() * tan_15_degrees
+  edge = depth.abs() * cell_edge
   face = axis * 2 + Int(depth < 0.0)
-  face * 9 + third(across, edge) * 3 + third(along, edge)
+  face * 16 + quarter(across, edge) * 4 + quarter(along, edge)
 }
 
-fn third(position: F64, edge: F64) -> Int { Int(position >= -edge) + Int(position > edge) }
+fn quarter(position: F64, edge: F64) -> Int {
+  Int(position > -edge) + Int(position > 0.0) + Int(position > edge)
+}
 
-pub type DirectionSet { bits: u64 = 0 }
+pub type DirectionSet { words: [u64; 2] = [0, 0] }
 
 pub fn DirectionSet.new() -> DirectionSet { DirectionSet {} }
 
 // Returns whether the direction is new.
 pub fn DirectionSet.add(edit self, direction: Direction) -> Bool {
-  before = @bits
-  @bits |= u64(1) << direction
-  @bits != before
+  edit word = @words[direction / 64]
+  before = word
+  word |= u64(1) << (direction % 64)
+  word != before
 }
 
-pub fn DirectionSet.size(self) -> Int { Int(@bits.count_ones()) }
+pub fn DirectionSet.size(self) -> Int { Int(@words[0].count_ones()) + Int(@words[1].count_ones()) }
 
 // The field is in µT, and still has the device's distortion.
 pub data Sample { field: Vector, tilt: Tilt }

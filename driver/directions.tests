@@ -17,12 +17,12 @@ test "the cells share the sphere about evenly, and none is wide" {
     cells[direction_of(unit * 50.0)].push(unit)
   }
 
-  // By their solid angles, a face's corner, edge and middle cells should get these many.
-  shares = [354.0, 373.0, 354.0, 373.0, 427.0, 373.0, 354.0, 373.0, 354.0]
+  // By their solid angles, a face's middle, edge and corner cells should get these many.
+  shares = [233.9, 202.2, 195.0]
   for direction, cell in cells {
-    share = shares[direction % 9]
+    share = shares[Int(direction % 4 is 0 | 3) + Int(direction / 4 % 4 is 0 | 3)]
     expect F64(cell.size).is_near(share, 4.0 * share.sqrt())
-    expect cell.all(unit => unit.dot(cell[0]).min_ignoring_nan(1.0).acos().to_degrees() < 50.0)
+    expect cell.all(unit => unit.dot(cell[0]).min_ignoring_nan(1.0).acos().to_degrees() < 38.0)
   }
 }
 
@@ -37,7 +37,7 @@ test "a DirectionSet agrees with a Set" (directions: List<Direction>) {
 
 test "a direction keeps its steadiest reading, until a later visit" {
   var readings = Table()
-  readings.offer(sample(vec3(50.0, 0.0, 0.0), shake: 0.1))
+  readings.offer(sample(vec3(50.0, 0.5, 0.0), shake: 0.1))
   readings.offer(sample(vec3(50.0, 1.0, 0.0), shake: 0.01))
   for _ in 0..stale_age { readings.offer(sample(vec3(50.0, 2.0, 0.0), shake: 0.2)) }
   expect fields(readings) == [vec3(50.0, 1.0, 0.0)]

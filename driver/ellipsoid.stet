@@ -11,8 +11,8 @@ import ./directions { Table }
 import ./equations { Equations }
 import ./magnetic { Vector }
 
-// The looseness is how many µT the offset could move for each µT of noise. It's large when the
-// readings lie in a ring or a narrow patch, however many they are.
+// The looseness is how many µT the corrected field could be out, in the middle of the readings, for
+// each µT of noise. It's large when they lie in a ring or a narrow patch, however many they are.
 pub data Fit { correction: Correction, looseness: F64 }
 
 // The unknowns are five numbers for the shape, three for the offset and two for the field. The
@@ -28,14 +28,7 @@ const passes = 4
 // Returns the center of the sphere that suits the readings best. It needs no first guess, and makes
 // do with very few readings, by staying near their mean.
 pub fn rough_center(readings: Table) -> Vector? {
-  var sum = vec3(0.0, 0.0, 0.0), count = 0.0
-  for slot in readings.slots {
-    entry = slot else continue
-    sum += entry.sample.field
-    count += 1.0
-  }
-
-  mean = sum / count
+  mean = mean_of(readings)
   var equations = Equations<5>()
   for slot in readings.slots {
     entry = slot else continue
@@ -56,7 +49,8 @@ pub fn rough_center(readings: Table) -> Vector? {
 // the unknowns at all.
 pub fn fit(readings: Table, center: Vector) -> Fit? {
   var best = Fit { correction: Correction { ..no_correction, offset: center }, looseness: 0.0 }
-  for _ in 0..passes { best = try improve(readings, best.correction) }
+  mean = mean_of(readings)
+  for _ in 0..passes { best = try improve(readings, mean, best.correction) }
   best
 }
 
@@ -70,14 +64,25 @@ pub fn scatter_of(readings: Table, correction: Correction) -> Scatter {
   scatter
 }
 
+fn mean_of(readings: Table) -> Vector {
+  var sum = vec3(0.0, 0.0, 0.0), count = 0.0
+  for slot in readings.slots {
+    entry = slot else continue
+    sum += entry.sample.field
+    count += 1.0
+  }
+
+  sum / count
+}
+
 // Both equations say that the corrected field has a fixed part along some unit vector. For the
 // strength, that's the direction that the last pass gave it.
-simd fn improve(readings: Table, last: Correction) -> Fit? {
+simd fn improve(readings: Table, mean: Vector, last: Correction) -> Fit? {
   var equations = Equations<unknowns>()
   for slot in readings.slots {
     entry = slot else continue
-    (p, tilt) = (entry.sample.field - last.offset, entry.sample.tilt)
-    outward = last.shape.apply(p).normalize_or_zero()
+    (p, tilt) = (entry.sample.field - mean, entry.sample.tilt)
+    outward = last.apply(entry.sample.field).normalize_or_zero()
     equations.add(row(p, outward, 1.0, 0.0), -p.dot(outward), 1.0)
     equations.add(row(p, tilt.down, 0.0, 1.0), -p.dot(tilt.down), vertical_weight(tilt))
   }
@@ -87,7 +92,7 @@ simd fn improve(readings: Table, last: Correction) -> Fit? {
   [xx, yy, xy, xz, yz, x, y, z, _, _] = factors.solution()
   shape = Shape { xx: 1.0 + xx, yy: 1.0 + yy, zz: 1.0 - xx - yy, xy, xz, yz }
   Fit {
-    correction: Correction { offset: last.offset + shape.undo(vec3(x, y, z)), shape },
+    correction: Correction { offset: mean + shape.undo(vec3(x, y, z)), shape },
     looseness: (factors.variance(5) + factors.variance(6) + factors.variance(7)).sqrt(),
   }
 }

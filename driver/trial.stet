@@ -6,7 +6,7 @@
 import ./correction { Correction, Field, Scatter }
 import ./directions { DirectionSet, Sample, Table, direction_of }
 
-// Of the 54 directions, a candidate has to be fitted to this many, and then tried on this many.
+// Of the 96 directions, a candidate has to be fitted to this many, and then tried on this many.
 pub const min_fitted_directions = 16
 pub const min_held_back_directions = 10
 
@@ -19,7 +19,8 @@ pub const min_gain = 0.2
 // A field that moves by more than this share of its strength is no longer the same field.
 const field_tolerance = 0.05
 
-pub type Verdict = undecided | adopt | reject
+// `keep` says that the rival is good and wasn't beaten, and `reject` says nothing for either.
+pub type Verdict = undecided | adopt | keep | reject
 
 pub type Trial {
   pub readonly candidate: Correction,
@@ -65,7 +66,8 @@ pub fn Trial.observe(edit self, sample: Sample) -> Verdict {
   }
 
   if @held_back.size() < min_held_back_directions { return :undecided }
-  if is_better(@candidate_scatter.error(), @rival_scatter.error()) { :adopt } else { :reject }
+  if is_better(@candidate_scatter.error(), @rival_scatter.error()) { return :adopt }
+  if @rival_scatter.error() <= max_error { :keep } else { :reject }
 }
 
 pub fn is_better(candidate_error: F64, rival_error: F64) -> Bool {

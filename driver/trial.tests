@@ -42,14 +42,14 @@ fn verdict_of(candidate: Correction, rival: Correction, world: Vector = earth) -
 test "a trial needs 16 directions, as the candidate sees them" {
   expect trial_of(no_correction, off_by(5.0), directions: 15) is none
   expect trial_of(no_correction, off_by(5.0), directions: 16) is not none
-  expect trial_of(off_by(300.0), off_by(5.0), directions: 54) is none
+  expect trial_of(off_by(300.0), off_by(5.0), directions: 96) is none
 }
 
 test "only a candidate that's good, and clearly better, is adopted" {
   expect verdict_of(no_correction, off_by(1.0)) == :adopt
-  expect verdict_of(no_correction, off_by(0.1)) == :reject
-  expect verdict_of(no_correction, no_correction) == :reject
-  expect verdict_of(off_by(0.5), no_correction) == :reject
+  expect verdict_of(no_correction, off_by(0.1)) == :keep
+  expect verdict_of(no_correction, no_correction) == :keep
+  expect verdict_of(off_by(0.5), no_correction) == :keep
   expect verdict_of(off_by(2.0), off_by(30.0)) == :reject
 }
 

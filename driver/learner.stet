@@ -1,0 +1,99 @@
+// Learns a calibration from ordinary handling: it fills the table, fits a candidate now and then,
+// and puts that on trial.
+
+import ./correction { Correction, Field, no_correction }
+import ./directions { Sample, Table }
+import ./ellipsoid { scatter_of }
+import ./magnetic { Vector }
+import ./trial { Trial }
+
+// The field is the Earth's where the hiker is, as that correction measures it.
+pub data Calibration { correction: Correction, field: Field }
+
+// The table is looked at once in this many samples.
+const review_period = 16
+
+// With a looser fit than this, noise alone could put the corrected field out by over 0.6 µT.
+const max_looseness = 4.0
+
+// In µT. The Earth's field can't make a larger sphere, even with soft iron to stretch it.
+const max_radius = 90.0
+
+// Moving the table's center can merge directions, so it's left alone within this many µT.
+const center_tolerance = 4.0
+
+pub type Learner {
+  pub readonly readings: Table = Table(),
+  pub readonly trial: Trial? = none,
+  until_review: Int = review_period,
+}
+
+pub fn Learner.new() -> Learner { Learner {} }
+
+// Returns a calibration when there's one to adopt.
+pub fn Learner.observe(edit self, sample: Sample, current: Calibration?) -> Calibration? {
+  @readings.offer(sample)
+  if @trial is not none { return @continue_trial(sample, current) }
+
+  if @until_review > 1 {
+    @until_review -= 1
+  } else {
+    @until_review = review_period
+    @trial = propose(edit @readings, current)
+  }
+
+  none
+}
+
+fn Learner.continue_trial(edit self, sample: Sample, current: Calibration?) -> Calibration? {
+  edit running = try @trial
+  adopted: Calibration? = match running.observe(sample) {
+    :undecided => return none
+    :adopt => Calibration { correction: running.candidate, field: running.candidate_scatter.mean() }
+
+    // No fit can beat the raw readings of a device that has no distortion.
+    :keep if current is none => Calibration {
+      correction: no_correction,
+      field: running.rival_scatter.mean(),
+    }
+    :keep | :reject => none
+  }
+
+  @trial = none
+  adopted
+}
+
+fn propose(edit readings: Table, current: Calibration?) -> Trial? {
+  rival = current?.correction else no_correction
+  rival_error = scatter_of(readings, rival).error()
+
+  // This is the usual case. Even a perfect fit would keep the noise, and so couldn't win.
+  if current is not none and rival_error < 2.0 * trial.min_gain {
+    follow_center(edit readings, rival.offset)
+    return none
+  }
+
+  center = try ellipsoid.rough_center(readings)
+  radius = scatter_of(readings, Correction { ..no_correction, offset: center }).mean().strength
+  if not (radius <= max_radius) { return forget_oldest(edit readings) }
+  follow_center(edit readings, center)
+
+  // This is done even with too few directions, since a spoiled reading can be why there are few.
+  fit = try ellipsoid.fit(readings, center)
+  scatter = scatter_of(readings, fit.correction)
+  if not (scatter.error() <= trial.max_error) { return forget_oldest(edit readings) }
+  if not (fit.looseness <= max_looseness) { return none }
+  if current is not none and not trial.is_better(scatter.error(), rival_error) { return none }
+  Trial.start(readings, fit.correction, rival, scatter.mean())
+}
+
+fn follow_center(edit readings: Table, center: Vector) {
+  if (center - readings.center).length() > center_tolerance { readings.recenter(center) }
+}
+
+// Readings that no ellipsoid fits weren't all taken in the same field, or with the same battery.
+// Dropping the oldest leads to some that were.
+fn forget_oldest(edit readings: Table) -> Trial? {
+  for _ in 0..readings.size().ceil_div(4) { readings.drop_oldest() }
+  none
+}

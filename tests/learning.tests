@@ -1,0 +1,45 @@
+import vectors { vec3 }
+
+import ../simulation { Attitude, Iron }
+import ./outing { Outing, Region }
+
+test "ordinary handling calibrates the compass, anywhere on Earth" (seed: u16) {
+  outing = Outing.calibrated(seed, each(Region.all))
+  expect outing.worst_sighting() < 5.0
+}
+
+test "a device with no distortion becomes calibrated too" (seed: u16) {
+  var outing = Outing(seed)
+  outing.device.iron = Iron {}
+  outing.spend(180, :handling)
+  expect outing.compass.calibration is not none and outing.worst_sighting() < 3.0
+}
+
+test "holding still teaches nothing" (seed: u16) {
+  var outing = Outing(seed)
+  outing.spend(120, :holding_still)
+  expect outing.compass.calibration is none
+}
+
+test "spinning flat on a table teaches nothing, however many directions it passes" (seed: u16) {
+  var outing = Outing(seed, each(Region.alps, :ecuador))
+  for tick in 0..1200 {
+    outing.device.attitude = Attitude { heading: F64(tick) * 7.0 }
+    _ = outing.read()
+  }
+
+  expect outing.compass.calibration is none
+}
+
+test "a magnet that comes near while the compass is learning only delays it" (seed: u16) {
+  var outing = Outing(seed)
+  outing.spend(8, :handling)
+  for strength in [30.0, 200.0, 600.0, 3000.0, 400.0, 20.0] {
+    outing.device.nearby = vec3(0.0, strength, 0.0)
+    outing.spend(1, :handling)
+  }
+
+  outing.device.nearby = vec3(0.0, 0.0, 0.0)
+  outing.spend(180, :handling)
+  expect outing.compass.calibration is not none and outing.worst_sighting() < 5.0
+}

@@ -1,0 +1,91 @@
+// A hiker with a compass, for tests that see only what the package's users do.
+
+import random
+import vectors { vec3 }
+
+import ../compass { Compass, Heading, NoHeading }
+import ../sensors { Accelerometer, Magnetometer }
+import ../simulation { Activity, Attitude, Device, Hiker, Iron, Vector, earth_field }
+
+// The strength is in µT, and the dip in degrees.
+pub table Region | strength: F64 | dip: F64 {
+  alps           | 48.0          | 63.0
+  ecuador        | 29.0          | 20.0
+  brazil         | 23.0          | -35.0
+  lapland        | 54.0          | 77.0
+  tasmania       | 62.0          | -72.0
+}
+
+pub data Outing { compass: Compass, device: Device, hiker: Hiker, rng: random.Rng }
+
+// The device's own field is often several times the Earth's.
+pub fn Outing.new(seed: Int, region: Region = :alps) -> Outing {
+  var rng = random.stream(seed, 2), device = Device(seed)
+  device.earth = earth_field(region.strength, region.dip)
+  device.iron = any_iron(edit rng, 200.0 * rng.float())
+  Outing { compass: Compass(), device, hiker: Hiker(seed), rng }
+}
+
+// An outing on which the compass has had three minutes of handling.
+pub fn Outing.calibrated(seed: Int, region: Region = :alps) -> Outing {
+  var outing = Outing(seed, region)
+  outing.spend(180, :handling)
+  expect outing.compass.calibration is not none
+  outing
+}
+
+pub fn any_iron(edit rng: random.Rng, hard_strength: F64) -> Iron {
+  scale = any_direction(edit rng) * 0.12
+  skew = any_direction(edit rng) * 0.07
+  Iron {
+    hard: any_direction(edit rng) * hard_strength,
+    soft: [
+      vec3(1.0 + scale.x, skew.x, skew.y),
+      vec3(skew.x, 1.0 + scale.y, skew.z),
+      vec3(skew.y, skew.z, 1.0 + scale.z),
+    ],
+  }
+}
+
+pub fn any_direction(edit rng: random.Rng) -> Vector {
+  vec3(rng.normal(), rng.normal(), rng.normal()).normalize_or_zero()
+}
+
+pub fn Outing.read(edit self) -> Heading? {
+  heading = with Magnetometer, Accelerometer = edit @device { @compass.read() } catch e {
+    expect e is NoHeading(_)
+    return none
+  }
+
+  heading
+}
+
+// A tenth of a second passes.
+pub fn Outing.step(edit self, activity: Activity) -> Heading? {
+  @hiker.move(edit @device, activity)
+  @read()
+}
+
+pub fn Outing.spend(edit self, seconds: Int, activity: Activity) {
+  for _ in 0..seconds * 10 { _ = @step(activity) }
+}
+
+// How many degrees a heading is from where the device really points.
+pub fn Outing.error_of(self, heading: Heading) -> F64 {
+  ((F64(heading.degrees) - @device.attitude.heading + 180.0).floor_mod(360.0) - 180.0).abs()
+}
+
+// Takes careful sightings all around, level and tilted, with a copy of the compass. Returns the
+// worst of their errors, each averaged over a second.
+pub fn Outing.worst_sighting(self) -> F64 {
+  var worst = 0.0
+  for i in 0..12 {
+    var other = copy self, sum = 0.0
+    other.device.acceleration = vec3(0.0, 0.0, 0.0)
+    other.device.attitude = Attitude { heading: F64(i) * 30.0, roll: F64(i % 3 - 1) * 20.0 }
+    for _ in 0..10 { sum += other.error_of(other.read() else panic("no heading")) }
+    worst = max(worst, sum / 10.0)
+  }
+
+  worst
+}
