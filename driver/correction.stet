@@ -44,6 +44,10 @@ internal fn Correction.field_of(self, sample: Sample) -> Field {
   Field { strength: corrected.length(), vertical: corrected.dot(sample.tilt.down) }
 }
 
+internal fn Field.is_near(self, other: Field, tolerance: F64) -> Bool {
+  @strength.is_near(other.strength, tolerance) and @vertical.is_near(other.vertical, tolerance)
+}
+
 // How much a squared error in the vertical part counts, beside one in the strength. It's less
 // because it relies on the tilt, which is out by the shake and by some 0.015 radians that the shake
 // doesn't show. The noise is taken as 0.2 µT, and the horizontal field as 25 µT.
