@@ -9,6 +9,7 @@ import ./driver/directions { Sample }
 import ./driver/learner { Learner }
 import ./driver/magnetic { Sampler }
 import ./driver/tilt { TiltMeter }
+import ./driver/watch { Finding, Watch }
 import ./sensors
 
 // Clockwise from magnetic north.
@@ -26,8 +27,25 @@ pub data Band { low: F64, high: F64 }
 // The Earth's field is between 22 and 67 µT everywhere. This leaves room for a sensor's gain error.
 pub const earth_band: Band = Band { low: 20.0, high: 70.0 }
 
+// Once it's calibrated, the compass expects the local field's strength, give or take this share.
+const band_share = 0.05
+
+pub type Confidence =
+  | uncalibrated  // The device's own field hasn't been removed, so the heading may be anything.
+  | low           // The field is in doubt, or the device is too shaky or steep. Don't steer by it.
+  | medium        // It's fit for a glance. The field is the local one, but the hand is unsteady.
+  | high          // The field is the local one, and the hand is steady.
+
+pub type Disturbance =
+  | absent
+  | unexplained  // The field is wrong, or has been. More handling will show why.
+  | nearby       // It stays put as the device turns, like a railing's. The calibration is kept.
+  | on_device    // It turns with the device, like a battery's. A new calibration is on trial.
+
 pub data Heading {
   degrees: Degrees,
+  confidence: Confidence,
+  disturbance: Disturbance,
 
   // The field's strength, in µT.
   strength: F64,
@@ -56,19 +74,57 @@ pub type Compass {
   sampler: Sampler = Sampler(),
   tilt_meter: TiltMeter = TiltMeter(),
   learner: Learner = Learner(),
+  watch: Watch = Watch(),
 }
 
 pub fn Compass.new() -> Compass { Compass {} }
+
+// The strengths that aren't flagged.
+pub fn Compass.expected_band(self) -> Band {
+  local = (@calibration else return earth_band).field.strength
+  Band { low: local * (1.0 - band_share), high: local * (1.0 + band_share) }
+}
 
 // Reads the sensors once, and learns from what they say. Call it about ten times a second.
 pub fn Compass.read(edit self) -> Heading fails NoHeading | sensors.BusError
     uses sensors.Accelerometer, sensors.Magnetometer {
   raw = @sampler.measure() else fail NoHeading.overflow
   sample = Sample { field: raw, tilt: @tilt_meter.measure() else fail NoHeading.jolted }
-  if @learner.observe(sample, @calibration) is some(adopted) { @calibration = adopted }
+  if @learner.observe(sample, @calibration) is some(adopted) {
+    @calibration = adopted
+    @watch = Watch()
+  }
 
   field = (@calibration?.correction else no_correction).apply(raw)
-  degrees = tilt.heading(field, sample.tilt.down) else fail NoHeading.vertical
+  var finding: Finding? = none
+  if @calibration is some(known) { finding = @watch.observe(field, sample.tilt, known.field) }
+
   strength = field.length()
-  Heading { degrees, strength, is_flagged: not (earth_band.low <= strength <= earth_band.high) }
+  band = @expected_band()
+  is_flagged = not (band.low <= strength <= band.high)
+  Heading {
+    degrees: tilt.heading(field, sample.tilt.down) else fail NoHeading.vertical,
+    confidence: confidence_of(finding, is_flagged, tilt.heading_noise(field, sample.tilt)),
+    disturbance: disturbance_of(finding, @learner.has_explanation()),
+    strength,
+    is_flagged,
+  }
+}
+
+// There's no finding without a calibration. The noise is in degrees.
+fn confidence_of(finding: Finding?, is_flagged: Bool, noise: F64) -> Confidence {
+  found = finding else return :uncalibrated
+  if is_flagged or not (noise <= 25.0) { return :low }
+  match found {
+    :unsettled | :stays_put => :low
+    :clear => if noise <= 4.0 { :high } else { :medium }
+  }
+}
+
+fn disturbance_of(finding: Finding?, is_explained: Bool) -> Disturbance {
+  match (finding else return :absent) {
+    :clear => :absent
+    :stays_put => :nearby
+    :unsettled => if is_explained { :on_device } else { :unexplained }
+  }
 }

@@ -141,6 +141,7 @@ pub table Activity | turn: F64 | tilt: F64 | sway: F64 | bounce: F64 {
 
 // Moves a device as a person would, and never in a calibration pattern.
 pub type Hiker {
+  activity: Activity = :holding_still,
   goal: Attitude = Attitude {},
   ticks_left: Int = 0,
   stride: F64 = 0.0,
@@ -152,7 +153,8 @@ pub fn Hiker.new(seed: Int) -> Hiker { Hiker { rng: random.stream(seed, 1) } }
 // Carries on for a tenth of a second.
 pub fn Hiker.move(edit self, edit device: Device, activity: Activity) {
   now = device.attitude
-  if @ticks_left <= 0 {
+  if @ticks_left <= 0 or activity != @activity {
+    @activity = activity
     @ticks_left = @rng.between(10, 30)
     @goal = Attitude {
       heading: now.heading + @within(activity.turn),

@@ -16,6 +16,9 @@ const review_period = 16
 // With a looser fit than this, noise alone could put the corrected field out by over 0.6 µT.
 const max_looseness = 4.0
 
+// In µT. Noise leaves even a perfect fit about this much error.
+const least_error = 0.2
+
 // In µT. The Earth's field can't make a larger sphere, even with soft iron to stretch it.
 const max_radius = 90.0
 
@@ -33,16 +36,28 @@ pub fn Learner.new() -> Learner { Learner {} }
 // Returns a calibration when there's one to adopt.
 pub fn Learner.observe(edit self, sample: Sample, current: Calibration?) -> Calibration? {
   @readings.offer(sample)
-  if @trial is not none { return @continue_trial(sample, current) }
+  if @continue_trial(sample, current) is some(adopted) { return adopted }
 
   if @until_review > 1 {
     @until_review -= 1
   } else {
     @until_review = review_period
-    @trial = propose(edit @readings, current)
+    @review(current)
   }
 
   none
+}
+
+// Whether a candidate that would bring back the local field is winning its trial.
+pub fn Learner.has_explanation(self) -> Bool {
+  @trial is some(running) and not running.needs_walk and running.is_promising()
+}
+
+// A trial that's waiting for a walk gives way to one that needn't.
+fn Learner.review(edit self, current: Calibration?) {
+  if @trial is some(running) and not running.needs_walk { return }
+  proposed = propose(edit @readings, current) else return
+  if @trial is none or not proposed.needs_walk { @trial = proposed }
 }
 
 fn Learner.continue_trial(edit self, sample: Sample, current: Calibration?) -> Calibration? {
@@ -67,8 +82,8 @@ fn propose(edit readings: Table, current: Calibration?) -> Trial? {
   rival = current?.correction else no_correction
   rival_error = scatter_of(readings, rival).error()
 
-  // This is the usual case. Even a perfect fit would keep the noise, and so couldn't win.
-  if current is not none and rival_error < 2.0 * trial.min_gain {
+  // This is the usual case, in which no fit could win.
+  if current is not none and rival_error < least_error + trial.min_gain {
     follow_center(edit readings, rival.offset)
     return none
   }
@@ -84,7 +99,7 @@ fn propose(edit readings: Table, current: Calibration?) -> Trial? {
   if not (scatter.error() <= trial.max_error) { return forget_oldest(edit readings) }
   if not (fit.looseness <= max_looseness) { return none }
   if current is not none and not trial.is_better(scatter.error(), rival_error) { return none }
-  Trial.start(readings, fit.correction, rival, scatter.mean())
+  Trial.start(readings, fit.correction, rival, scatter.mean(), current?.field)
 }
 
 fn follow_center(edit readings: Table, center: Vector) {

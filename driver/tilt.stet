@@ -17,6 +17,24 @@ const min_horizontal_share = 0.087
 // many radians `down` may be out.
 pub data Tilt { down: Vector, shake: F64 }
 
+// Footsteps shake the device by more than this, in g, and a hand alone by less.
+const walking_shake = 0.08
+
+// A minute, at ten reads a second.
+pub const long_walk = 600
+
+// Tells when the hiker has walked far enough to have left any railing behind. Standing still counts
+// down, so that fidgeting through a long lunch doesn't add up to a walk.
+pub type Walk { reads: Int where 0 <= it <= long_walk = 0 }
+
+pub fn Walk.new() -> Walk { Walk {} }
+
+pub fn Walk.add(edit self, tilt: Tilt) {
+  @reads = if tilt.shake > walking_shake { min(@reads + 1, long_walk) } else { max(@reads - 1, 0) }
+}
+
+pub fn Walk.is_long(self) -> Bool { @reads == long_walk }
+
 pub type TiltMeter { shake_squared: F64 = 0.0 }
 
 pub fn TiltMeter.new() -> TiltMeter { TiltMeter {} }
@@ -46,4 +64,14 @@ pub fn heading(field: Vector, down: Vector) -> Degrees? {
   // Rounding comes before wrapping, so that 359.6 is 0 and not 360.
   rounded = try east.x.atan2(north.x).to_degrees().round().to_int(-180, 180)
   rounded.floor_mod(360)
+}
+
+// Estimates how many degrees noise and the hand's shake put into a heading. An error in the tilt
+// counts for more the steeper the field is, and the steeper the nose.
+pub fn heading_noise(field: Vector, tilt: Tilt) -> F64 {
+  horizontal = tilt.down.cross(field).length()
+  nose_slope = tilt.down.x.abs() / (1.0 - tilt.down.x * tilt.down.x).sqrt()
+  tilt_error = tilt.shake + 0.005
+  field_error = tilt_error * field.dot(tilt.down).abs() + 0.3
+  (field_error / horizontal + tilt_error * nose_slope).to_degrees()
 }

@@ -24,17 +24,22 @@ fn any_sample(edit rng: random.Rng, world: Vector = earth) -> Sample {
   Sample { field: attitude.to_device(world), tilt: Tilt { down, shake: 0.0 } }
 }
 
-fn trial_of(candidate: Correction, rival: Correction, directions: Int = 30) -> Trial? {
+fn trial_of(
+  candidate: Correction,
+  rival: Correction,
+  directions: Int = 30,
+  local: Field? = none,
+) -> Trial? {
   var rng = random.new(1), readings = Table()
   while readings.size() < directions { readings.offer(any_sample(edit rng)) }
-  Trial.start(readings, candidate, rival, Field { strength: 50.0, vertical: earth.z })
+  Trial.start(readings, candidate, rival, Field { strength: 50.0, vertical: earth.z }, local)
 }
 
 fn verdict_of(candidate: Correction, rival: Correction, world: Vector = earth) -> Verdict {
   var rng = random.new(2), trial = trial_of(candidate, rival) else panic("no trial")
   loop {
     verdict = trial.observe(any_sample(edit rng, world))
-    if verdict is :adopt { expect trial.held_back.size() == 10 }
+    if verdict is :adopt { expect trial.held_back.size() == 16 }
     if verdict is not :undecided { return verdict }
   }
 }
@@ -61,4 +66,16 @@ test "holding still decides nothing" {
   var rng = random.new(3), trial = trial_of(no_correction, off_by(5.0)) else panic("no trial")
   sample = any_sample(edit rng)
   for _ in 0..100 { expect trial.observe(sample) == :undecided }
+}
+
+test "a candidate that finds an unfamiliar field waits for a minute's walk" {
+  local = Field { strength: 40.0, vertical: 30.0 }
+  var rng = random.new(4)
+  var trial = trial_of(no_correction, off_by(5.0), local: local) else panic("no trial")
+  for _ in 0..1000 { expect trial.observe(any_sample(edit rng)) == :undecided }
+
+  var shaken = any_sample(edit rng)
+  shaken.tilt.shake = 0.15
+  for _ in 1..600 { expect trial.observe(shaken) == :undecided }
+  expect trial.observe(shaken) == :adopt
 }

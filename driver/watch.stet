@@ -6,102 +6,141 @@
 // does.
 
 import ./correction { Field, Scatter }
+import ./directions { DirectionSet, direction_of }
+import ./equations { Equations }
 import ./magnetic { Vector }
 import ./tilt { Tilt }
 
 // In µT. This is several times the noise and the error of a good calibration.
 const tolerance = 1.2
 
-// A turning device passes a heading where a bad calibration looks right in fewer reads than this.
-const calm_reads = 30
+// The share of each new reading in a smoothed one.
+const smoothing = 0.25
 
-// The cosines of the turns that a field has to stay the same through. To be right, 90 degrees will
-// do. To stay put takes 150, since a battery's error hardly changes around its peak.
-const right_angle = 0.0
-const about_turn = -0.866
+// A run skips this many reads, while the smoothed reading still lags the change that began it.
+const settling_reads = 8
+
+// A jerk of the hand can spoil a few reads. It takes this many to raise a doubt that lasts.
+const misses_to_doubt = 5
+
+// A field only stays put if its directions have spread this far along every axis, as a standard
+// deviation. A battery of over 5 µT would then have shown. Turning alone isn't enough, since while
+// the device is level, a battery's field along z looks just like a railing's.
+const min_spread = 0.08
 
 pub type Finding =
-  | clear        // The field has been right through a turn.
-  | unconfirmed  // It has been right for a while, but the device hasn't turned.
-  | unsettled    // It's wrong, or was a moment ago.
-  | stays_put    // It's wrong, and was just as wrong through a turn.
+  | clear      // The field is right, and has stayed right through a turn since any doubt.
+  | unsettled  // It's wrong, or has been, and the cause isn't known.
+  | stays_put  // It's wrong, and just as wrong however the device is held.
+
+// A reading as the watch sees it: the field, and which way east is in the device's axes. East is as
+// long as the horizontal field.
+type View { field: Field, east: Vector }
 
 pub type Watch {
   is_in_doubt: Bool = false,
 
-  // How many reads in a row have matched the local field.
-  calm: Int where 0 <= it <= calm_reads = calm_reads,
+  // This goes up with each read that doesn't match the local field, and down with each that does.
+  misses: Int where 0 <= it <= misses_to_doubt = 0,
 
-  smoothed: Field? = none,
-  run: Run? = none,
+  // Every movement of the hand shows in the tilt, so what depends on that is smoothed.
+  smoothed: View? = none,
+
+  run: Run = Run {},
 }
 
 // A stretch of readings that all had the same field.
 type Run {
+  to_skip: Int where 0 <= it <= settling_reads = settling_reads,
   fields: Scatter = Scatter(),
-  weakest: F64,
-  strongest: F64,
+  weakest: F64 = F64.infinity(),
+  strongest: F64 = 0.0,
 
-  // Turns are measured by how far east, as the device sees it, has swung from where it began.
-  first_east: Vector,
-  widest_turn_cosine: F64 = 1.0,
+  // It has turned once east has swung through a right angle.
+  first_east: Vector? = none,
+  has_turned: Bool = false,
+
+  // The equations are those that would find a battery's field from one reading in each direction.
+  directions: DirectionSet = DirectionSet(),
+  geometry: Equations<4> = Equations<4>(),
+  has_spread: Bool = false,
 }
 
 pub fn Watch.new() -> Watch { Watch {} }
 
 pub fn Watch.observe(edit self, corrected: Vector, tilt: Tilt, local: Field) -> Finding {
-  latest = Field { strength: corrected.length(), vertical: corrected.dot(tilt.down) }
-  smoothed = smooth(@smoothed else latest, latest)
-  @smoothed = smoothed
-
-  // Every movement of the hand shows in the vertical part, so that's judged more leniently.
-  east = tilt.down.cross(corrected)
-  slack = 1.5 * tilt.shake * east.length()
-  is_right = latest.strength.is_near(local.strength, tolerance)
-    and smoothed.vertical.is_near(local.vertical, tolerance + slack)
-
-  @calm = if is_right { min(@calm + 1, calm_reads) } else { 0 }
-  if is_right and not @is_in_doubt { return :clear }
-
-  @is_in_doubt = true
-  var run = match @run {
-    some(going) if going.goes_on_with(smoothed, slack) => going
-    else => Run.starting_with(smoothed, east)
+  latest = View {
+    field: Field { strength: corrected.length(), vertical: corrected.dot(tilt.down) },
+    east: tilt.down.cross(corrected),
   }
 
-  run.add(smoothed, tilt, east)
-  @run = run
+  view = (@smoothed else latest).moved_toward(latest)
+  @smoothed = view
 
-  // The margin is narrower here, so that a field at the edge doesn't go in and out of doubt.
-  is_run_right = run.fields.mean().is_near(local, 0.6 * tolerance)
-  if is_run_right and is_right and run.widest_turn_cosine < right_angle {
-    (@is_in_doubt, @run) = (false, none)
-    return :clear
-  }
+  // This much of the vertical part may be the hand's doing.
+  slack = 1.5 * tilt.shake * latest.east.length()
+  @tally(
+    latest.field.strength.is_near(local.strength, tolerance)
+      and view.field.vertical.is_near(local.vertical, tolerance + slack)
+  )
 
-  if not is_run_right and run.widest_turn_cosine < about_turn { return :stays_put }
-  if @calm == calm_reads { :unconfirmed } else { :unsettled }
+  if not @run.goes_on_with(view.field, local, slack) { @run = Run {} }
+  @run.add(view, corrected, tilt)
+
+  mean = @run.fields.mean()
+  if @run.has_turned and mean.is_near(local, tolerance) and @misses == 0 { @is_in_doubt = false }
+
+  // A run may vary by the tolerance, so a smaller error than twice that could be the device's.
+  if @run.has_spread and not mean.is_near(local, 2.0 * tolerance) { return :stays_put }
+  if @is_in_doubt or @misses > 0 { :unsettled } else { :clear }
 }
 
-fn smooth(last: Field, latest: Field) -> Field {
-  Field {
-    strength: last.strength + (latest.strength - last.strength) * 0.25,
-    vertical: last.vertical + (latest.vertical - last.vertical) * 0.25,
+fn Watch.tally(edit self, is_match: Bool) {
+  @misses = if is_match { max(@misses - 1, 0) } else { min(@misses + 1, misses_to_doubt) }
+  if @misses == misses_to_doubt and not @is_in_doubt {
+    @is_in_doubt = true
+    @run = Run {}  // A turn from before the doubt can't settle it.
   }
 }
 
-fn Run.starting_with(field: Field, east: Vector) -> Run {
-  Run { weakest: field.strength, strongest: field.strength, first_east: east.normalize_or_zero() }
+fn View.moved_toward(self, latest: View) -> View {
+  // The hand can't change the strength, so a jump in that is followed at once.
+  if not latest.field.strength.is_near(@field.strength, tolerance) { return latest }
+
+  field = Field {
+    strength: @field.strength + (latest.field.strength - @field.strength) * smoothing,
+    vertical: @field.vertical + (latest.field.vertical - @field.vertical) * smoothing,
+  }
+
+  View { field, east: @east.mix(latest.east, smoothing) }
 }
 
-fn Run.goes_on_with(self, field: Field, slack: F64) -> Bool {
-  @strongest - tolerance <= field.strength <= @weakest + tolerance
-    and field.vertical.is_near(@fields.mean().vertical, tolerance + slack)
+fn Run.goes_on_with(self, field: Field, local: Field, slack: F64) -> Bool {
+  if @first_east is none { return true }
+
+  // A stronger field shows more of the calibration's own error.
+  limit = tolerance + 0.03 * (field.strength - local.strength).abs()
+  @strongest - limit <= field.strength <= @weakest + limit
+    and field.vertical.is_near(@fields.mean().vertical, limit + slack)
 }
 
-fn Run.add(edit self, field: Field, tilt: Tilt, east: Vector) {
-  @fields.add(field, tilt)
-  @weakest = min(@weakest, field.strength)
-  @strongest = max(@strongest, field.strength)
-  @widest_turn_cosine = min(@widest_turn_cosine, east.normalize_or_zero().dot(@first_east))
+fn Run.add(edit self, view: View, corrected: Vector, tilt: Tilt) {
+  if @to_skip > 0 {
+    @to_skip -= 1
+    return
+  }
+
+  @fields.add(view.field, tilt)
+  @weakest = min(@weakest, view.field.strength)
+  @strongest = max(@strongest, view.field.strength)
+  first_east = @first_east else view.east
+  @first_east = first_east
+  if view.east.dot(first_east) < 0.0 { @has_turned = true }
+  if @has_spread or not @directions.add(direction_of(corrected)) { return }
+
+  unit = corrected.normalize_or_zero()
+  @geometry.add([unit.x, unit.y, unit.z, 1.0], 0.0, 1.0)
+  factors = @geometry.factor() else return
+  variance = factors.variance(0) + factors.variance(1) + factors.variance(2)
+  @has_spread = variance * F64(@directions.size()) * min_spread * min_spread <= 1.0
 }

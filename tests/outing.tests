@@ -70,6 +70,19 @@ pub fn Outing.spend(edit self, seconds: Int, activity: Activity) {
   for _ in 0..seconds * 10 { _ = @step(activity) }
 }
 
+// Looks at the compass as a hiker would to take a bearing.
+pub fn Outing.sight(edit self) -> Heading {
+  @device.attitude = Attitude { heading: @device.attitude.heading }
+  @device.acceleration = vec3(0.0, 0.0, 0.0)
+  for _ in 0..30 { _ = @read() }
+  @read() else panic("no heading")
+}
+
+// The new battery moves the device's own field by this many µT.
+pub fn Outing.change_battery(edit self, microtesla: F64) {
+  @device.iron.hard += any_direction(edit @rng) * microtesla
+}
+
 // How many degrees a heading is from where the device really points.
 pub fn Outing.error_of(self, heading: Heading) -> F64 {
   ((F64(heading.degrees) - @device.attitude.heading + 180.0).floor_mod(360.0) - 180.0).abs()

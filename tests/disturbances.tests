@@ -1,0 +1,88 @@
+import vectors { vec3 }
+
+import ../compass { Confidence, Disturbance }
+import ../simulation { Attitude }
+import ./outing { Outing, Region }
+
+test "confidence starts as uncalibrated, and is high for a steady sighting" (seed: u16) {
+  var outing = Outing(seed)
+  for _ in 0..30 {
+    if outing.step(:handling) is some(first) { expect first.confidence == :uncalibrated }
+  }
+
+  outing.spend(180, :handling)
+  heading = outing.sight()
+  expect heading.confidence == :high and heading.disturbance == :absent and not heading.is_flagged
+}
+
+test "walking or a steep nose lowers the confidence" (seed: u16) {
+  var outing = Outing.calibrated(seed)
+  outing.spend(3, :walking)
+  for _ in 0..100 { expect outing.step(:walking)?.confidence != :high }
+
+  _ = outing.sight()
+  outing.device.attitude = Attitude { pitch: 84.7 }
+  expect outing.read()?.confidence != :high
+}
+
+test "the band narrows to 5% around the local field" (seed: u16) {
+  var outing = Outing.calibrated(seed)
+  (scale, is_outside) = each((0.93, true), (0.97, false), (1.03, false), (1.07, true))
+  outing.device.earth *= scale
+  expect outing.sight().is_flagged == is_outside
+}
+
+test "a railing is called nearby, and costs no calibration" (seed: u16) {
+  set_time_limit(120s)
+  var outing = Outing.calibrated(seed, each(Region.alps, :ecuador, :tasmania))
+  outing.device.nearby = each(vec3(9.0, 14.0, 0.0), vec3(-5.0, 3.0, 22.0), vec3(60.0, -40.0, 5.0))
+  outing.spend(1, :handling)
+  var seen = List<Disturbance>()
+  for _ in 0..1200 {
+    heading = outing.step(:handling) else continue
+    expect heading.confidence == :low
+    _ = seen.push_unique(heading.disturbance)
+  }
+
+  expect seen.has(:nearby) and not seen.has(:on_device)
+
+  outing.device.nearby = vec3(0.0, 0.0, 0.0)
+  expect outing.worst_sighting() < 5.0
+  outing.spend(30, :handling)
+  expect outing.sight().confidence == :high
+}
+
+test "after a railing on a straight trail, confidence is low until a turn" (seed: u16) {
+  var outing = Outing.calibrated(seed)
+  _ = outing.sight()
+  outing.device.nearby = vec3(10.0, 10.0, 10.0)
+  expect outing.sight().is_flagged
+
+  outing.device.nearby = vec3(0.0, 0.0, 0.0)
+  outing.spend(10, :walking_straight)
+  heading = outing.sight()
+  expect heading.confidence == :low and not heading.is_flagged
+
+  outing.device.attitude.heading += 120.0
+  expect outing.sight().confidence == :high
+}
+
+test "a changed battery is called on the device, and is learned" (seed: u16) {
+  set_time_limit(120s)
+  var outing = Outing.calibrated(seed, each(Region.alps, :ecuador, :tasmania))
+  outing.change_battery(each(10.0, 30.0, 150.0))
+  var seen = List<Disturbance>()
+  for _ in 0..1800 {
+    if outing.step(:handling) is some(heading) { _ = seen.push_unique(heading.disturbance) }
+  }
+
+  expect seen.has(:on_device) and not seen.has(:nearby)
+  expect outing.sight().confidence == :high and outing.worst_sighting() < 5.0
+}
+
+test "a battery that's too like the old one to raise a flag is learned too" (seed: u16) {
+  var outing = Outing.calibrated(seed)
+  outing.change_battery(2.5)
+  outing.spend(240, :handling)
+  expect outing.worst_sighting() < 3.0
+}
