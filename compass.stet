@@ -24,8 +24,11 @@ pub type Field = correction.Field
 // A range of field strengths, in µT.
 pub data Band { low: F64, high: F64 }
 
-// The Earth's field is between 22 and 67 µT everywhere. This leaves room for a sensor's gain error.
-pub const earth_band: Band = Band { low: 20.0, high: 70.0 }
+// What's expected until the compass is calibrated: any strength that the Earth's field has.
+pub const earth_band: Band = Band {
+  low: correction.weakest_earth_field,
+  high: correction.strongest_earth_field,
+}
 
 // Once it's calibrated, the compass expects the local field's strength, give or take this share.
 const band_share = 0.05
@@ -90,10 +93,7 @@ pub fn Compass.read(edit self) -> Heading fails NoHeading | sensors.BusError
     uses sensors.Accelerometer, sensors.Magnetometer {
   raw = @sampler.measure() else fail NoHeading.overflow
   sample = Sample { field: raw, tilt: @tilt_meter.measure() else fail NoHeading.jolted }
-  if @learner.observe(sample, @calibration) is some(adopted) {
-    @calibration = adopted
-    @watch = Watch()
-  }
+  @learn(sample)
 
   field = (@calibration?.correction else no_correction).apply(raw)
   var finding: Finding? = none
@@ -108,6 +108,16 @@ pub fn Compass.read(edit self) -> Heading fails NoHeading | sensors.BusError
     disturbance: disturbance_of(finding, @learner.has_explanation()),
     strength,
     is_flagged,
+  }
+}
+
+fn Compass.learn(edit self, sample: Sample) {
+  if @learner.observe(sample, @calibration) is some(adopted) {
+    @calibration = adopted
+    @watch = Watch()
+  } else if @calibration is some(known) and @watch.new_local_field(known.field) is some(field) {
+    @calibration = Calibration { ..known, field }
+    @watch = Watch()
   }
 }
 

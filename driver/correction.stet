@@ -19,6 +19,10 @@ pub data Correction { offset: Vector, shape: Shape }
 // What can be said of a field without knowing where north is, in µT.
 pub data Field { strength: F64, vertical: F64 }
 
+// The Earth's field is between 22 and 67 µT everywhere. These leave room for a sensor's gain error.
+pub const weakest_earth_field = 20.0
+pub const strongest_earth_field = 70.0
+
 pub const no_correction = Correction {
   offset: vec3(0.0, 0.0, 0.0),
   shape: Shape { xx: 1.0, yy: 1.0, zz: 1.0, xy: 0.0, xz: 0.0, yz: 0.0 },
@@ -42,6 +46,11 @@ pub fn Correction.apply(self, field: Vector) -> Vector { @shape.apply(field - @o
 internal fn Correction.field_of(self, sample: Sample) -> Field {
   corrected = @apply(sample.field)
   Field { strength: corrected.length(), vertical: corrected.dot(sample.tilt.down) }
+}
+
+pub fn Field.could_be_earths(self) -> Bool {
+  weakest_earth_field <= @strength <= strongest_earth_field
+    and @vertical.abs() <= strongest_earth_field
 }
 
 internal fn Field.is_near(self, other: Field, tolerance: F64) -> Bool {

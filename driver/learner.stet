@@ -97,7 +97,7 @@ fn propose(edit readings: Table, current: Calibration?) -> Trial? {
   fit = try ellipsoid.fit(readings, center)
   scatter = scatter_of(readings, fit.correction)
   if not (scatter.error() <= trial.max_error) { return forget_oldest(edit readings) }
-  if not (fit.looseness <= max_looseness) { return none }
+  if not (fit.looseness <= max_looseness and scatter.mean().could_be_earths()) { return none }
   if current is not none and not trial.is_better(scatter.error(), rival_error) { return none }
   Trial.start(readings, fit.correction, rival, scatter.mean(), current?.field)
 }

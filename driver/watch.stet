@@ -9,7 +9,7 @@ import ./correction { Field, Scatter }
 import ./directions { DirectionSet, direction_of }
 import ./equations { Equations }
 import ./magnetic { Vector }
-import ./tilt { Tilt }
+import ./tilt { Tilt, Walk }
 
 // In µT. This is several times the noise and the error of a good calibration.
 const tolerance = 1.2
@@ -64,6 +64,8 @@ type Run {
   directions: DirectionSet = DirectionSet(),
   geometry: Equations<4> = Equations<4>(),
   has_spread: Bool = false,
+
+  walk: Walk = Walk(),
 }
 
 pub fn Watch.new() -> Watch { Watch {} }
@@ -93,6 +95,14 @@ pub fn Watch.observe(edit self, corrected: Vector, tilt: Tilt, local: Field) -> 
   // A run may vary by the tolerance, so a smaller error than twice that could be the device's.
   if @run.has_spread and not mean.is_near(local, 2.0 * tolerance) { return :stays_put }
   if @is_in_doubt or @misses > 0 { :unsettled } else { :clear }
+}
+
+// Another region's field looks like a railing's, except that it can't be walked away from. Returns
+// such a field, if it differs from the local one by enough to matter.
+pub fn Watch.new_local_field(self, local: Field) -> Field? {
+  if not @run.walk.is_long() or not @run.has_spread { return none }
+  field = @run.fields.mean()
+  if field.could_be_earths() and not field.is_near(local, 0.5 * tolerance) { field } else { none }
 }
 
 fn Watch.tally(edit self, is_match: Bool) {
@@ -130,6 +140,7 @@ fn Run.add(edit self, view: View, corrected: Vector, tilt: Tilt) {
     return
   }
 
+  @walk.add(tilt)
   @fields.add(view.field, tilt)
   @weakest = min(@weakest, view.field.strength)
   @strongest = max(@strongest, view.field.strength)

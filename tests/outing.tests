@@ -70,11 +70,11 @@ pub fn Outing.spend(edit self, seconds: Int, activity: Activity) {
   for _ in 0..seconds * 10 { _ = @step(activity) }
 }
 
-// Looks at the compass as a hiker would to take a bearing.
+// Looks at the compass as a hiker would to take a bearing, once their footsteps have died away.
 pub fn Outing.sight(edit self) -> Heading {
   @device.attitude = Attitude { heading: @device.attitude.heading }
   @device.acceleration = vec3(0.0, 0.0, 0.0)
-  for _ in 0..30 { _ = @read() }
+  for _ in 0..50 { _ = @read() }
   @read() else panic("no heading")
 }
 

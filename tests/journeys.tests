@@ -1,0 +1,83 @@
+import vectors { vec3 }
+
+import ../simulation { earth_field }
+import ./outing { Outing }
+
+// Walks for some minutes, and takes the compass out once in each.
+fn hike(edit outing: Outing, minutes: Int) {
+  for _ in 0..minutes {
+    outing.spend(10, :handling)
+    outing.spend(50, :walking)
+  }
+}
+
+test "after a journey, headings are flagged until the hiker has walked a while" (seed: u16) {
+  var outing = Outing.calibrated(seed)
+  outing.device.earth = each(earth_field(29.0, 20.0), earth_field(62.0, -72.0))
+  outing.spend(60, :handling)
+  expect outing.sight().is_flagged
+
+  hike(edit outing, 5)
+  heading = outing.sight()
+  expect not heading.is_flagged and heading.confidence == :high and outing.worst_sighting() < 5.0
+}
+
+test "a battery that's changed on the journey is learned after a walk" (seed: u16) {
+  var outing = Outing.calibrated(seed)
+  outing.device.earth = earth_field(29.0, 20.0)
+  outing.change_battery(30.0)
+  hike(edit outing, 8)
+  expect outing.sight().confidence == :high and outing.worst_sighting() < 5.0
+}
+
+test "a long, fidgety lunch beside a railing doesn't make its field the Earth's" (seed: u8) {
+  var outing = Outing.calibrated(seed)
+  outing.device.nearby = vec3(5.0, 12.0, 8.0)
+  for _ in 0..20 {
+    outing.spend(20, :handling)
+    outing.spend(10, :walking)
+  }
+
+  heading = outing.sight()
+  expect heading.is_flagged and heading.confidence == :low
+}
+
+test "a compass that first learned beside a railing recovers on the trail" (seed: u16) {
+  var outing = Outing(seed)
+  outing.device.nearby = vec3(5.0, 12.0, 8.0)
+  outing.spend(180, :handling)
+  outing.device.nearby = vec3(0.0, 0.0, 0.0)
+  hike(edit outing, 8)
+  expect outing.sight().confidence == :high and outing.worst_sighting() < 5.0
+}
+
+test "a field too strong to be the Earth's is never expected" (seed: u8) {
+  var outing = if each(false, true) { Outing.calibrated(seed) } else { Outing(seed) }
+  outing.device.earth = earth_field(80.0, 40.0)
+  hike(edit outing, 5)
+  expect outing.compass.expected_band().high <= 70.0
+}
+
+test "walking straight on with a changed battery doesn't hide it" (seed: u16) {
+  var outing = Outing.calibrated(seed)
+  outing.change_battery(20.0)
+  outing.spend(5, :handling)
+  outing.spend(300, :walking_straight)
+  outing.spend(5, :holding_still)
+
+  // There's no heading if the battery happens to cancel the horizontal field.
+  heading = outing.step(:holding_still) else return
+  expect heading.confidence == :low or outing.error_of(heading) < 5.0
+}
+
+test "walking past steel, whose field keeps changing, costs no calibration" (seed: u16) {
+  var outing = Outing.calibrated(seed)
+  for tick in 0..2400 {
+    along = F64(tick) * 0.06
+    outing.device.nearby = vec3(12.0 * along.sin(), 9.0 * (along * 0.37).cos(), 14.0 * along.cos())
+    _ = outing.step(if tick / 200 % 2 == 0 { :handling } else { :walking })
+  }
+
+  outing.device.nearby = vec3(0.0, 0.0, 0.0)
+  expect outing.worst_sighting() < 5.0 and not outing.sight().is_flagged
+}
