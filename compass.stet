@@ -70,6 +70,15 @@ pub NoHeading is Shown {
   }
 }
 
+// No compass could have learned this calibration, so it's probably from blank or damaged memory.
+pub data ImplausibleCalibration {}
+
+pub ImplausibleCalibration is Shown {
+  fn text(self) -> Text {
+    "the saved calibration isn't one that a compass could have learned"
+  }
+}
+
 pub type Compass {
   // This is none until the compass has been handled enough.
   pub readonly calibration: Calibration? = none,
@@ -81,6 +90,13 @@ pub type Compass {
 }
 
 pub fn Compass.new() -> Compass { Compass {} }
+
+// Starts from a calibration that was kept while the power was off. The battery may have been
+// changed since, so the confidence is low until the field has stayed right through a quarter turn.
+pub fn Compass.resume(saved: Calibration) -> Compass fails ImplausibleCalibration {
+  if not saved.is_plausible() { fail ImplausibleCalibration {} }
+  Compass { calibration: saved, watch: Watch.in_doubt() }
+}
 
 // The strengths that aren't flagged.
 pub fn Compass.expected_band(self) -> Band {

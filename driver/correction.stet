@@ -41,6 +41,12 @@ internal fn Shape.undo(self, v: Vector) -> Vector {
   vec3(y.cross(z).dot(v), z.cross(x).dot(v), x.cross(y).dot(v)) / x.dot(y.cross(z))
 }
 
+// A shape that's less than 1 from leaving vectors alone can't flatten or mirror them.
+internal fn Shape.is_mild(self) -> Bool {
+  diagonal = vec3(@xx - 1.0, @yy - 1.0, @zz - 1.0)
+  diagonal.length_squared() + 2.0 * vec3(@xy, @xz, @yz).length_squared() < 1.0
+}
+
 pub fn Correction.apply(self, field: Vector) -> Vector { @shape.apply(field - @offset) }
 
 internal fn Correction.field_of(self, sample: Sample) -> Field {

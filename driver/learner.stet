@@ -25,6 +25,10 @@ const max_radius = 90.0
 // Moving the table's center can merge directions, so it's left alone within this many µT.
 const center_tolerance = 4.0
 
+pub fn Calibration.is_plausible(self) -> Bool {
+  @correction.offset.is_finite() and @correction.shape.is_mild() and @field.could_be_earths()
+}
+
 pub type Learner {
   pub readonly readings: Table = Table(),
   pub readonly trial: Trial? = none,
@@ -75,7 +79,7 @@ fn Learner.continue_trial(edit self, sample: Sample, current: Calibration?) -> C
   }
 
   @trial = none
-  adopted
+  if adopted is some(calibration) and calibration.is_plausible() { calibration } else { none }
 }
 
 fn propose(edit readings: Table, current: Calibration?) -> Trial? {
@@ -97,7 +101,7 @@ fn propose(edit readings: Table, current: Calibration?) -> Trial? {
   fit = try ellipsoid.fit(readings, center)
   scatter = scatter_of(readings, fit.correction)
   if not (scatter.error() <= trial.max_error) { return forget_oldest(edit readings) }
-  if not (fit.looseness <= max_looseness and scatter.mean().could_be_earths()) { return none }
+  if not (fit.looseness <= max_looseness) { return none }
   if current is not none and not trial.is_better(scatter.error(), rival_error) { return none }
   Trial.start(readings, fit.correction, rival, scatter.mean(), current?.field)
 }

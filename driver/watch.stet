@@ -70,6 +70,8 @@ type Run {
 
 pub fn Watch.new() -> Watch { Watch {} }
 
+pub fn Watch.in_doubt() -> Watch { Watch { is_in_doubt: true } }
+
 pub fn Watch.observe(edit self, corrected: Vector, tilt: Tilt, local: Field) -> Finding {
   latest = View {
     field: Field { strength: corrected.length(), vertical: corrected.dot(tilt.down) },

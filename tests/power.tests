@@ -1,0 +1,53 @@
+import bytes { Bytes }
+
+import ../compass { Calibration, Compass, ImplausibleCalibration }
+import ./outing { Outing }
+
+data Flash { calibration: Calibration }
+Flash is Bytes
+
+fn saved_by(outing: Outing) -> Calibration { outing.compass.calibration else panic("uncalibrated") }
+
+fn power_cycle(edit outing: Outing) {
+  stored = bytes.encode(Flash { calibration: saved_by(outing) })
+  flash = bytes.try_decode<Flash>(stored) else panic("unreadable")
+  outing.compass = Compass.resume(flash.calibration)
+}
+
+test "a saved calibration works at once, and is trusted after a turn" (seed: u16) {
+  var outing = Outing.calibrated(seed)
+  power_cycle(edit outing)
+  heading = outing.sight()
+  expect outing.error_of(heading) < 5.0 and heading.confidence == :low and not heading.is_flagged
+
+  outing.device.attitude.heading += 100.0
+  expect outing.sight().confidence == :high
+}
+
+test "a battery that was changed while the power was off is never trusted" (seed: u16) {
+  var outing = Outing.calibrated(seed)
+  old_calibration = saved_by(outing)
+  outing.change_battery(25.0)
+  outing.device.brush_magnet()
+  power_cycle(edit outing)
+  for _ in 0..1800 {
+    heading = outing.step(:handling) else continue
+    expect heading.confidence == :low or saved_by(outing) != old_calibration
+  }
+
+  expect outing.sight().confidence == :high and outing.worst_sighting() < 5.0
+}
+
+test "a damaged calibration is refused" {
+  var saved = saved_by(Outing.calibrated(1))
+  match each(0..6) {
+    0 => saved.correction.offset.y = F64.nan()
+    1 => saved.correction.shape.xx = -1.0
+    2 => saved.correction.shape.yz = F64.nan()
+    3 => saved.field.strength = 0.0
+    4 => saved.field.strength = F64.infinity()
+    else => saved.field.vertical = F64.nan()
+  }
+
+  expect Compass.resume(saved) fails ImplausibleCalibration {}
+}
