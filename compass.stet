@@ -4,11 +4,12 @@ pub module
 
 must not panic
 
-import ./driver/correction { no_correction }
+import ./driver/correction
 import ./driver/directions { Sample }
-import ./driver/learner { Learner }
+import ./driver/learner { Learner, correction_of }
 import ./driver/magnetic { Sampler }
 import ./driver/tilt { TiltMeter }
+import ./driver/trial { Trial }
 import ./driver/watch { Finding, Watch }
 import ./sensors
 
@@ -88,12 +89,20 @@ pub type Compass {
   learner: Learner = Learner(),
   watch: Watch = Watch(),
 }
+  // A candidate is always tried against the correction that's in use.
+  claim @learner.has_rival(correction_of(@calibration))
+
+  // Whatever the compass has learned can be resumed.
+  claim if @calibration is some(known) { known.is_plausible() }
 
 pub fn Compass.new() -> Compass { Compass {} }
 
 // Starts from a calibration that was kept while the power was off. The battery may have been
 // changed since, so the confidence is low until the field has stayed right through a quarter turn.
 pub fn Compass.resume(saved: Calibration) -> Compass fails ImplausibleCalibration {
+  claim fails == not saved.is_plausible()
+  claim if succeeds { identical(result.calibration, some(saved)) }
+
   if not saved.is_plausible() { fail ImplausibleCalibration {} }
   Compass { calibration: saved, watch: Watch.in_doubt() }
 }
@@ -107,11 +116,50 @@ pub fn Compass.expected_band(self) -> Band {
 // Reads the sensors once, and learns from what they say. Call it about ten times a second.
 pub fn Compass.read(edit self) -> Heading fails NoHeading | sensors.BusError
     uses sensors.Accelerometer, sensors.Magnetometer {
+  claim terminates
+
+  // The flag is about the field that was just measured, and a flagged heading is never trusted.
+  claim if succeeds {
+    last Sampler.measure returned some(measured)
+      and identical(result.strength, correction_of(@calibration).apply(measured).length())
+  }
+
+  claim if succeeds {
+    result.is_flagged == not (@expected_band().low <= result.strength <= @expected_band().high)
+  }
+
+  claim if succeeds and (result.is_flagged or result.disturbance is not :absent) {
+    result.confidence is :low | :uncalibrated
+  }
+
+  // An overflow gives no heading and teaches nothing, and the sensor is reset before it's read
+  // again.
+  claim if magnetic.has_seen_overflow() {
+    fails
+      and identical(@learner, old @learner)
+      and identical(@calibration, old @calibration)
+      and @sampler.offset is none
+  }
+
+  claim before sensors.Magnetometer.read_field {
+    old @sampler.offset is not none or sensors.Magnetometer.restore returned _
+  }
+
+  // The correction only changes to one that was fitted before this read, and that has beaten it.
+  claim identical(correction_of(@calibration), correction_of(old @calibration))
+    or old @learner.trial is some(earlier)
+      and identical(earlier.candidate, correction_of(@calibration))
+      and any Trial.observe(judged) returned _ {
+        identical(judged.candidate, earlier.candidate)
+          and identical(judged.rival, correction_of(old @calibration))
+          and judged.is_won()
+      }
+
   raw = @sampler.measure() else fail NoHeading.overflow
   sample = Sample { field: raw, tilt: @tilt_meter.measure() else fail NoHeading.jolted }
   @learn(sample)
 
-  field = (@calibration?.correction else no_correction).apply(raw)
+  field = correction_of(@calibration).apply(raw)
   var finding: Finding? = none
   if @calibration is some(known) { finding = @watch.observe(field, sample.tilt, known.field) }
 

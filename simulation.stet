@@ -69,8 +69,7 @@ pub type Device {
   // The share of the magnetometer's domains that ignore ordinary pulses.
   pub readonly pinned: F64 = 0.0,
 
-  // The last pulse, until a read uses it.
-  polarity: Polarity? = none,
+  polarity: Polarity = :set,
   rng: random.Rng,
 }
 
@@ -94,12 +93,11 @@ pub Device is Magnetometer {
 
   fn read_field(edit self) -> FieldOutput {
     if not @is_connected { fail BusError {} }
-    polarity = @polarity.take() else panic("the magnetometer was read without a pulse")
     field = @field()
     if field.length() > upsetting_field { @brush_magnet() }
 
     // Pinned domains stay as a set pulse would leave them.
-    gain = if polarity is :set { 1.0 } else { 2.0 * @pinned - 1.0 }
+    gain = if @polarity is :set { 1.0 } else { 2.0 * @pinned - 1.0 }
     output = @sensor_offset + field * gain + normal_vector(edit @rng) * @noise
     scaled = output * F64(sensors.counts_per_microtesla)
     FieldOutput { counts: saturate(scaled), has_overflowed: scaled.max_abs_component() > 32767.0 }
@@ -108,7 +106,6 @@ pub Device is Magnetometer {
   fn restore(edit self) {
     if not @is_connected { fail BusError {} }
     @pinned = 0.0
-    @polarity = none
   }
 }
 

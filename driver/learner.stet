@@ -29,6 +29,10 @@ pub fn Calibration.is_plausible(self) -> Bool {
   @correction.offset.is_finite() and @correction.shape.is_mild() and @field.could_be_earths()
 }
 
+pub fn correction_of(calibration: Calibration?) -> Correction {
+  calibration?.correction else no_correction
+}
+
 pub type Learner {
   pub readonly readings: Table = Table(),
   pub readonly trial: Trial? = none,
@@ -39,6 +43,9 @@ pub fn Learner.new() -> Learner { Learner {} }
 
 // Returns a calibration when there's one to adopt.
 pub fn Learner.observe(edit self, sample: Sample, current: Calibration?) -> Calibration? {
+  claim if result is not none { @trial is none }
+  claim if (old self).has_rival(correction_of(current)) { @has_rival(correction_of(current)) }
+
   @readings.offer(sample)
   if @continue_trial(sample, current) is some(adopted) { return adopted }
 
@@ -50,6 +57,11 @@ pub fn Learner.observe(edit self, sample: Sample, current: Calibration?) -> Cali
   }
 
   none
+}
+
+// Whether any trial that's running is against this correction.
+pub spec fn Learner.has_rival(self, rival: Correction) -> Bool {
+  if @trial is some(running) { identical(running.rival, rival) } else { true }
 }
 
 // Whether a candidate that would bring back the local field is winning its trial.
@@ -83,7 +95,9 @@ fn Learner.continue_trial(edit self, sample: Sample, current: Calibration?) -> C
 }
 
 fn propose(edit readings: Table, current: Calibration?) -> Trial? {
-  rival = current?.correction else no_correction
+  claim if result is some(proposed) { identical(proposed.rival, correction_of(current)) }
+
+  rival = correction_of(current)
   rival_error = scatter_of(readings, rival).error()
 
   // This is the usual case, in which no fit could win.

@@ -45,6 +45,15 @@ pub type Trial {
   pub readonly candidate_scatter: Scatter = Scatter(),
   pub readonly rival_scatter: Scatter = Scatter(),
 }
+  claim @fitted_directions >= 16
+
+// What a candidate has to show, in the README's numbers.
+pub spec fn Trial.is_won(self) -> Bool {
+  @fitted_directions >= 16
+    and @held_back.size() >= 16
+    and @candidate_scatter.error() <= 0.45
+    and @candidate_scatter.error() + 0.12 <= @rival_scatter.error()
+}
 
 // Returns none if the readings have too few directions. They're counted as the candidate sees them,
 // since from a poor center, a table can fill up with noise.
@@ -55,6 +64,13 @@ pub fn Trial.start(
   field: Field,
   local: Field?,
 ) -> Trial? {
+  // No reading from the table is scored.
+  claim if result is some(started) {
+    started.held_back.size() == 0
+      and identical(started.candidate_scatter, Scatter())
+      and identical(started.rival_scatter, Scatter())
+  }
+
   var seen = DirectionSet()
   for slot in readings.slots {
     entry = slot else continue
