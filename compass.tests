@@ -1,6 +1,6 @@
 import vectors { vec3 }
 
-import ./sensors { Accelerometer, BusError, Magnetometer }
+import ./sensors { Accelerometer, BusError, Counts, FieldOutput, Magnetometer }
 import ./simulation { Attitude, Device, earth_field }
 
 fn read_once(edit compass: Compass, edit device: Device) -> Heading {
@@ -40,4 +40,48 @@ test "a read says why it has no heading, and the next one works" {
 
   device.is_connected = true
   expect (read_once(edit compass, edit device).degrees - 90).abs() <= 1
+}
+
+test "an overflow leaves the table as it was" {
+  var compass = Compass(), device = Device(1)
+  _ = read_once(edit compass, edit device)
+  before = compass.learner.readings.slots
+  expect compass.learner.readings.size() == 1
+
+  device.nearby = vec3(0.0, each(-900.0, 900.0, 50_000.0), 0.0)
+  for _ in 0..100 {
+    expect read_once(edit compass, edit device) fails NoHeading.overflow
+  }
+
+  expect compass.learner.readings.slots == before
+}
+
+// Sensors that say whatever they're told to, and then start over.
+type Babble { outputs: List<Counts>, at: Int = 0 }
+
+fn Babble.next(edit self) -> Counts {
+  @at += 1
+  @outputs[@at % @outputs.size]
+}
+
+Babble is Magnetometer {
+  fn pulse(self, _polarity: sensors.Polarity) {}
+  fn restore(self) {}
+  fn read_field(edit self) -> FieldOutput { FieldOutput { counts: @next(), has_overflowed: false } }
+}
+
+Babble is Accelerometer {
+  fn read_force(edit self) -> Counts {
+    counts = @next()
+    Counts { x: counts.x % 900, y: counts.y % 900, z: -700 }
+  }
+}
+
+test "nonsense from the sensors is never learned" (first: Counts, rest: List<Counts>) {
+  var compass = Compass(), babble = Babble { outputs: [first] + rest }
+  for _ in 0..300 {
+    heading = with Magnetometer, Accelerometer = edit babble { compass.read() } catch _ { continue }
+    expect heading.confidence == :uncalibrated
+    expect heading.is_flagged == (heading.strength < 20.0 or heading.strength > 70.0)
+  }
 }

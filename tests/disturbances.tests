@@ -1,8 +1,8 @@
 import vectors { vec3 }
 
 import ../compass { Confidence, Disturbance }
-import ../simulation { Attitude }
-import ./outing { Outing, Region }
+import ../simulation { Activity, Attitude }
+import ./outing { Outing, Region, any_direction, any_iron }
 
 test "confidence starts as uncalibrated, and is high for a steady sighting" (seed: u16) {
   var outing = Outing(seed)
@@ -85,4 +85,50 @@ test "a battery that's too like the old one to raise a flag is learned too" (see
   outing.change_battery(2.5)
   outing.spend(240, :handling)
   expect outing.worst_sighting() < 3.0
+}
+
+test "a battery whose steel case changes only the soft iron is learned" (seed: u16) {
+  var outing = Outing.calibrated(seed)
+  outing.device.iron.soft = any_iron(edit outing.rng, 0.0).soft
+
+  // It may change the field's apparent strength, which takes a walk to accept.
+  for _ in 0..4 {
+    outing.spend(40, :handling)
+    outing.spend(70, :walking)
+  }
+
+  expect outing.sight().confidence == :high and outing.worst_sighting() < 5.0
+}
+
+// This field does depend on the heading, so it can pass for the device's own while the hiker stays.
+test "swinging the compass at arm's length by a post does no lasting harm" (seed: u16) {
+  var outing = Outing.calibrated(seed)
+  post = any_direction(edit outing.rng) * 15.0
+  for _ in 0..1200 {
+    distance = 1.2 - 0.4 * outing.device.attitude.heading.to_radians().cos()
+    outing.device.nearby = post / (distance * distance)
+    _ = outing.step(:handling)
+  }
+
+  outing.device.nearby = vec3(0.0, 0.0, 0.0)
+  outing.spend(120, :handling)
+  expect outing.sight().confidence == :high and outing.worst_sighting() < 5.0
+}
+
+test "a high confidence is earned, on a day of magnets and a noisier sensor" (seed: u16) {
+  var outing = Outing(seed, each(Region.alps, :ecuador)), errors = List<F64>()
+  outing.device.noise = 0.3
+  outing.spend(180, :handling)
+  for activity in Activity.all {
+    outing.device.brush_magnet()
+    for _ in 0..400 {
+      if outing.step(activity) is some(heading) and heading.confidence == :high {
+        errors.push(outing.error_of(heading))
+      }
+    }
+  }
+
+  expect errors.size > 500
+  expect errors.count(error => error > 5.0) * 20 < errors.size
+  expect errors.all(error => error < 20.0)
 }
