@@ -67,10 +67,9 @@ test "after a railing on a straight trail, confidence is low until a turn" (seed
   expect outing.sight().confidence == :high
 }
 
-test "a changed battery is called on the device, and is learned" (seed: u16) {
-  set_time_limit(120s)
-  var outing = Outing.calibrated(seed, each(Region.alps, :ecuador, :tasmania))
-  outing.change_battery(each(10.0, 30.0, 150.0))
+fn expect_battery_is_learned(seed: Int, region: Region, microtesla: F64) {
+  var outing = Outing.calibrated(seed, region)
+  outing.change_battery(microtesla)
   var seen = List<Disturbance>()
   for _ in 0..1800 {
     if outing.step(:handling) is some(heading) { _ = seen.push_unique(heading.disturbance) }
@@ -78,6 +77,19 @@ test "a changed battery is called on the device, and is learned" (seed: u16) {
 
   expect seen.has(:on_device) and not seen.has(:nearby)
   expect outing.sight().confidence == :high and outing.worst_sighting() < 5.0
+}
+
+test "a changed battery is called on the device, and is learned" (seed: u16) {
+  set_time_limit(120s)
+  expect_battery_is_learned(seed, each(Region.alps, :ecuador, :tasmania), each(10.0, 30.0, 150.0))
+}
+
+test "batteries that were once mistaken for steel, or never blamed" {
+  expect_battery_is_learned(18, :tasmania, 30.0)
+  expect_battery_is_learned(1, :tasmania, 10.0)
+  expect_battery_is_learned(9, :ecuador, 150.0)
+  expect_battery_is_learned(6629, :ecuador, 150.0)
+  expect_battery_is_learned(18, :alps, 10.0)
 }
 
 test "a battery that's too like the old one to raise a flag is learned too" (seed: u16) {
