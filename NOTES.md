@@ -2,7 +2,8 @@
 
 ## Open questions about the spec
 - **What is "the expected band"?** The Earth's whole range would let most railings through, so once the compass is calibrated, the band is narrowed to the strength that it measured there.
-- **What should happen after a journey?** Another region's field looks just like a railing, since neither turns with the device. A field that stays the same while the hiker walks is taken to be the Earth's, and moves the band. It doesn't change the calibration.
+- **What should happen after a journey?** Another region's field looks just like a railing, since neither turns with the device. A field that stays the same through a minute's walk, and through some turns and tilts, is taken to be the Earth's, and moves the band. The correction stays. Until then headings are low, and flagged if they're outside the old band.
+- **Is refining a calibration "relearning"?** What's left of the device's distortion turns with the device too, so a better fit is adopted by the same trial, even if nothing was flagged.
 
 ## Rules that must always hold
 1. A heading is a whole number of degrees from 0 to 359.
@@ -10,4 +11,14 @@
 3. A sample that overflowed never enters the table, and never becomes a heading.
 4. After a magnet has overflowed or upset the sensor, the sensor is reset before it's believed again.
 5. A calibration is only replaced by one that was fitted to enough distinct directions, and that does better on readings that it wasn't fitted to.
-6. Steel nearby never costs me my calibration, and a changed battery is learned without my asking.
+6. A field that stays put as I turn never costs me my calibration, and a changed battery is learned without my asking.
+
+## Other rules
+- Once the field has been wrong for about half a second, and after `resume`, the confidence stays low until the field has been right through a quarter turn. A changed battery looks right at some headings, so waiting isn't enough.
+- A disturbance is only called `nearby` if it changes the strength or the vertical part by over 2.4 µT, and the device has tilted as well as turned.
+- A new calibration that finds a field over 3 µT from the local one waits for a minute's walk.
+- A fit is refused if its readings lie in a ring or a narrow patch, or if its field isn't between 20 and 70 µT.
+- If the raw readings are already as good as a fit, the first calibration is to leave them alone.
+- The sensor is reset at the first read, and whenever its offset has moved by 1 µT on any axis since the last reset.
+- There's no heading within 5° of vertical, for the nose or the field, or when the force felt is more than 0.5 g from 1 g.
+- Times are counted in reads, and assume ten a second.
