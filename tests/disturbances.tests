@@ -11,8 +11,21 @@ test "confidence starts as uncalibrated, and is high for a steady sighting" (see
   }
 
   outing.spend(180, :handling)
+
+  // Rarely, a first calibration's own error has just raised a doubt, as in the next test.
+  if outing.sight().disturbance == :unexplained { outing.spend(60, :handling) }
   heading = outing.sight()
   expect heading.confidence == :high and heading.disturbance == :absent and not heading.is_flagged
+}
+
+test "a rough first calibration that shows at a wide tilt is doubted, and then refined" {
+  var outing = Outing(1246)
+  outing.spend(183, :handling)
+  rough = outing.compass.calibration
+  expect outing.sight().disturbance == :unexplained
+
+  outing.spend(60, :handling)
+  expect outing.compass.calibration != rough and outing.sight().confidence == :high
 }
 
 test "walking or a steep nose lowers the confidence" (seed: u16) {
