@@ -78,3 +78,5 @@ Everything about accuracy is tested against the simulation, and none of it on re
 - Walking with the device level doesn't usually calibrate it. That takes the wider tilts of taking it out and putting it away.
 - Swinging it at arm's length beside a post gives a field that really does vary with the heading. In about 2 of 100 simulated five-minute stays that was learned as the device's own. Handling it elsewhere undoes that.
 - It assumes that the two sensors' axes are aligned, and that the magnetometer's noise is at most about 0.3 µT.
+- It doesn't calibrate the accelerometer. A gain that's 10% out does no harm. A bias of 0.09 g along z can put headings 5° out, and the strength by a tenth. A bias across the device looks like a tilt, and has to be under 0.02 g: at a dip of 63°, 0.04 g gave headings of high confidence that were 5° out, and 0.09 g gave 11°.
+- It takes a steady push for gravity, as in a vehicle on a long bend.

@@ -37,6 +37,9 @@ pub port Magnetometer {
 }
 
 // The tilt sensor. It reads (0, 0, -1000) when the device is level and at rest.
+//
+// Its gain may be 10% out, or it may have a bias of 0.09 g along z. A bias across the device looks
+// just like a tilt, so the provider has to remove that, to within 0.02 g.
 pub port Accelerometer {
   read_force() -> Counts fails BusError
 }

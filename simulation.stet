@@ -64,6 +64,10 @@ pub type Device {
   // The standard deviation of the magnetometer's noise, on each axis of each read.
   pub noise: F64 = 0.2,
 
+  // The accelerometer multiplies the force by its gain, and then adds its bias, which is in g.
+  pub accelerometer_gain: F64 = 1.0,
+  pub accelerometer_bias: Vector = vec3(0.0, 0.0, 0.0),
+
   pub is_connected: Bool = true,
 
   // The share of the magnetometer's domains that ignore ordinary pulses.
@@ -113,7 +117,8 @@ pub Device is Accelerometer {
   fn read_force(edit self) -> Counts {
     if not @is_connected { fail BusError {} }
     force = @attitude.to_device(@acceleration - vec3(0.0, 0.0, 1.0))
-    saturate((force + normal_vector(edit @rng) * 0.002) * F64(sensors.counts_per_g))
+    output = force * @accelerometer_gain + @accelerometer_bias + normal_vector(edit @rng) * 0.002
+    saturate(output * F64(sensors.counts_per_g))
   }
 }
 

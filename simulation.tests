@@ -26,6 +26,14 @@ test "a level device feels 1 g upward" {
   expect counts.x.abs() < 10 and counts.y.abs() < 10 and (counts.z + 1000).abs() < 10
 }
 
+test "the accelerometer's gain and bias show in what it says" {
+  var device = Device(1)
+  device.accelerometer_gain = 1.1
+  device.accelerometer_bias = vec3(0.05, -0.03, 0.2)
+  counts = with Accelerometer = edit device { Accelerometer.read_force() }
+  expect (counts.x - 50).abs() < 10 and (counts.y + 30).abs() < 10 and (counts.z + 900).abs() < 10
+}
+
 test "a hiker moves smoothly, and within the activity's tilt" (seed: u8) {
   activity = each(Activity.all)
   var hiker = Hiker(seed), device = Device(seed)

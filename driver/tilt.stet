@@ -35,7 +35,17 @@ pub fn Walk.add(edit self, tilt: Tilt) {
 
 pub fn Walk.is_long(self) -> Bool { @reads == long_walk }
 
-pub type TiltMeter { shake_squared: F64 = 0.0 }
+// The share of each read in the usual force. It follows a change in about five seconds, which is
+// longer than a hand or a hiker can keep accelerating.
+const usual_force_share = 0.02
+
+pub type TiltMeter {
+  // In g. The shake is measured from this and not from 1 g, or the sensor's own gain and bias would
+  // look like a hand that's never steady, or like footsteps.
+  usual_force: F64 = 1.0,
+
+  shake_squared: F64 = 0.0,
+}
 
 pub fn TiltMeter.new() -> TiltMeter { TiltMeter {} }
 
@@ -44,9 +54,11 @@ pub fn TiltMeter.measure(edit self) -> Tilt? {
   counts = Accelerometer.read_force()
   force = vec3(F64(counts.x), F64(counts.y), F64(counts.z))
   length = force.length()
-  jolt = length * (1.0 / F64(sensors.counts_per_g)) - 1.0
-  @shake_squared += (jolt * jolt - @shake_squared) * 0.125
-  if jolt.abs() > max_jolt { return none }
+  felt = length * (1.0 / F64(sensors.counts_per_g))
+  change = felt - @usual_force
+  @shake_squared += (change * change - @shake_squared) * 0.125
+  if (felt - 1.0).abs() > max_jolt { return none }
+  @usual_force += change * usual_force_share
   Tilt { down: force * (-1.0 / length), shake: @shake_squared.sqrt() }
 }
 

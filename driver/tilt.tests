@@ -49,3 +49,35 @@ test "a fall or a knock gives no tilt, and the shake dies away" with Acceleromet
   for _ in 0..60 { _ = meter.measure() }
   expect meter.measure() is some(calm) and calm.shake < 0.01
 }
+
+// Gives the meter a level device that feels this many thousandths of a g.
+fn feel(edit meter: TiltMeter, force: Int) -> Tilt? {
+  var device = Device(1)
+  device.accelerometer_gain = F64(force) / 1000.0
+  with Accelerometer = edit device { meter.measure() }
+}
+
+test "a force that's always out is no shake, but footsteps on top of it are" {
+  var meter = TiltMeter()
+  usual = each(850, 970, 1030, 1150)
+  for _ in 0..200 { _ = feel(edit meter, usual) }
+  expect feel(edit meter, usual) is some(still) and still.shake < 0.005
+
+  for i in 0..200 {
+    _ = feel(edit meter, usual + if i / 3 % 2 == 0 { 140 } else { -140 })
+  }
+
+  expect feel(edit meter, usual + 140) is some(walking) and walking.shake.is_near(0.14, 0.01)
+}
+
+test "a push that lasts two seconds is shake to its end" {
+  var meter = TiltMeter()
+  for _ in 1..20 { _ = feel(edit meter, 1100) }
+  expect feel(edit meter, 1100) is some(pushed) and pushed.shake > 0.07
+}
+
+test "there's no tilt further than 0.5 g from 1 g, however long that lasts" {
+  var meter = TiltMeter()
+  (force, has_tilt) = each((490, false), (510, true), (1490, true), (1510, false))
+  for _ in 0..200 { expect (feel(edit meter, force) is not none) == has_tilt }
+}

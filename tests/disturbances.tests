@@ -19,7 +19,7 @@ test "confidence starts as uncalibrated, and is high for a steady sighting" (see
 }
 
 test "a rough first calibration that shows at a wide tilt is doubted, and then refined" {
-  var outing = Outing(1246)
+  var outing = Outing(each(3303, 6019))
   outing.spend(183, :handling)
   rough = outing.compass.calibration
   expect outing.sight().disturbance == :unexplained
@@ -140,10 +140,13 @@ test "swinging the compass at arm's length by a post does no lasting harm" (seed
   expect outing.sight().confidence == :high and outing.worst_sighting() < 5.0
 }
 
-test "a high confidence is earned, on a day of magnets and a noisier sensor" (seed: u16) {
-  var outing = Outing(seed, each(Region.alps, :ecuador)), errors = List<F64>()
+fn expect_high_confidence_is_earned(seed: Int, region: Region) {
+  var outing = Outing(seed, region), errors = List<F64>()
   outing.device.noise = 0.3
   outing.spend(180, :handling)
+
+  // If a rough first calibration has just raised a doubt, holding still wouldn't end it.
+  if outing.read()?.disturbance is some(:unexplained | :on_device) { outing.spend(60, :handling) }
   for activity in Activity.all {
     outing.device.brush_magnet()
     for _ in 0..400 {
@@ -156,4 +159,12 @@ test "a high confidence is earned, on a day of magnets and a noisier sensor" (se
   expect errors.size > 500
   expect errors.count(error => error > 5.0) * 20 < errors.size
   expect errors.all(error => error < 20.0)
+}
+
+test "a high confidence is earned, on a day of magnets and a noisier sensor" (seed: u16) {
+  expect_high_confidence_is_earned(seed, each(Region.alps, :ecuador))
+}
+
+test "a high confidence is earned, on a day that begins in doubt" {
+  expect_high_confidence_is_earned(32768, :alps)
 }

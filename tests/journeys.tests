@@ -3,21 +3,13 @@ import vectors { vec3 }
 import ../simulation { earth_field }
 import ./outing { Outing }
 
-// Walks for some minutes, and takes the compass out once in each.
-fn hike(edit outing: Outing, minutes: Int) {
-  for _ in 0..minutes {
-    outing.spend(10, :handling)
-    outing.spend(50, :walking)
-  }
-}
-
 test "after a journey, headings are flagged until the hiker has walked a while" (seed: u16) {
   var outing = Outing.calibrated(seed)
   outing.device.earth = each(earth_field(29.0, 20.0), earth_field(62.0, -72.0))
   outing.spend(60, :handling)
   expect outing.sight().is_flagged
 
-  hike(edit outing, 5)
+  outing.hike(5)
   heading = outing.sight()
   expect not heading.is_flagged and heading.confidence == :high and outing.worst_sighting() < 5.0
 }
@@ -26,7 +18,7 @@ test "a battery that's changed on the journey is learned after a walk" (seed: u1
   var outing = Outing.calibrated(seed)
   outing.device.earth = earth_field(29.0, 20.0)
   outing.change_battery(30.0)
-  hike(edit outing, 8)
+  outing.hike(8)
   expect outing.sight().confidence == :high and outing.worst_sighting() < 5.0
 }
 
@@ -47,14 +39,14 @@ test "a compass that first learned beside a railing recovers on the trail" (seed
   outing.device.nearby = vec3(5.0, 12.0, 8.0)
   outing.spend(180, :handling)
   outing.device.nearby = vec3(0.0, 0.0, 0.0)
-  hike(edit outing, 8)
+  outing.hike(8)
   expect outing.sight().confidence == :high and outing.worst_sighting() < 5.0
 }
 
 test "a field too strong to be the Earth's is never expected" (seed: u8) {
   var outing = if each(false, true) { Outing.calibrated(seed) } else { Outing(seed) }
   outing.device.earth = earth_field(80.0, 40.0)
-  hike(edit outing, 5)
+  outing.hike(5)
   expect outing.compass.expected_band().high <= 70.0
 }
 

@@ -70,6 +70,14 @@ pub fn Outing.spend(edit self, seconds: Int, activity: Activity) {
   for _ in 0..seconds * 10 { _ = @step(activity) }
 }
 
+// Walks for some minutes, and takes the compass out once in each.
+pub fn Outing.hike(edit self, minutes: Int) {
+  for _ in 0..minutes {
+    @spend(10, :handling)
+    @spend(50, :walking)
+  }
+}
+
 // Looks at the compass as a hiker would to take a bearing, once their footsteps have died away.
 pub fn Outing.sight(edit self) -> Heading {
   @device.attitude = Attitude { heading: @device.attitude.heading }
