@@ -59,7 +59,7 @@ Another minute             69°  high          absent       50 µT
 | learner, trial | Try a fit against the correction in use, on readings that arrive afterward |
 | watch | Compares the field with the local one, and sees whether a difference stays put |
 
-In simulation, calibrating typically takes 20 to 55 seconds of handling, the longest near the poles, and leaves the worst heading about 1° out. A read takes about 0.1 µs on a desktop processor, or 0.35 µs on average beside steel (bench/main.stet).
+In simulation, calibrating typically takes 20 to 55 seconds of handling (turning it, and tilting it by up to 70° both ways), the longest near the poles, and leaves the worst heading about 1° out. A read takes about 0.1 µs on a desktop processor, or 0.35 µs on average beside steel (bench/main.stet).
 
 ## What's proved
 For any sensor output, and any calls that came before:
@@ -75,7 +75,7 @@ Everything about accuracy is tested against the simulation, and none of it on re
 
 ## What it can't do
 - It can't see a disturbance that changes neither the field's strength nor its vertical part by 1.2 µT. A sideways one of some 10 µT can turn the heading by 25° unnoticed, and by more near the poles. A changed battery can hide in the same way until the device turns.
-- Walking with the device level doesn't usually calibrate it. That takes the wider tilts of taking it out and putting it away.
+- It only calibrates once it has been tilted widely, and where the field is steep, that has to be from side to side as well as nose up and down. Walking with it level isn't usually enough. Carried nose down, always the same way up, and taken out level once a minute, it typically took 3 to 9 looks at a dip of up to 60°. At 66°, 95% of outings were still `uncalibrated` after 40 looks, and at 77° all were. A minute or two of turning it about in the hand is then needed.
 - Swinging it at arm's length beside a post gives a field that really does vary with the heading. In about 2 of 100 simulated five-minute stays that was learned as the device's own. Handling it elsewhere undoes that.
 - It assumes that the two sensors' axes are aligned, and that the magnetometer's noise is at most about 0.3 µT.
 - It doesn't calibrate the accelerometer. A gain that's 10% out does no harm. A bias of 0.09 g along z can put headings 5° out, and the strength by a tenth. A bias across the device looks like a tilt, and has to be under 0.02 g: at a dip of 63°, 0.04 g gave headings of high confidence that were 5° out, and 0.09 g gave 11°.
