@@ -2,7 +2,7 @@
 
 ## Open questions about the spec
 - **What is "the expected band"?** The Earth's whole range would let most railings through, so once the compass is calibrated, the band is narrowed to the strength that it measured there.
-- **What should happen after a journey?** Another region's field looks just like a railing, since neither turns with the device. A field that stays the same through a minute's walk, and through some turns and tilts, is taken to be the Earth's, and moves the band. The correction stays. Until then headings are low, and flagged if they're outside the old band.
+- **What should happen after a journey?** Another region's field looks just like a railing, since neither turns with the device. A field that stays the same through a minute's walk, and through some turns and tilts, is taken to be the Earth's, and moves the band. The correction stays. Until then headings are low, and flagged if they're outside the old band. The price is that a long walk beside steady steel is taken for a journey, and its wrong headings are trusted. Only something from outside, such as a position or the hiker's word, could tell them apart. Should the driver ask for that?
 - **Is refining a calibration "relearning"?** What's left of the device's distortion turns with the device too, so a better fit is adopted by the same trial, even if nothing was flagged.
 - **Is carrying it nose down, and never rolling it, "ordinary handling"?** Where the dip is over about 60°, that leaves the fit too loose, and the compass stays `uncalibrated`. Doubling `max_looseness` calibrates it in about six looks at 66°, but 1 in 100 of those were 5° to 8° out. Raising it to 10 left about 8 in 100 over 5°, and up to 15°, for a hiker who turns less while looking. I kept the refusal.
 

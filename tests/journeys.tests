@@ -34,6 +34,31 @@ test "a long, fidgety lunch beside a railing doesn't make its field the Earth's"
   expect heading.is_flagged and heading.confidence == :low
 }
 
+test "steady steel isn't trusted in the first minute of a walk beside it" (seed: u8) {
+  var outing = Outing.calibrated(seed)
+  before = outing.compass.expected_band()
+  outing.device.nearby = vec3(5.0, 12.0, 8.0)
+  outing.spend(30, :handling)
+  for _ in 0..590 { expect (outing.step(:walking)?.confidence else :low) == :low }
+  expect outing.compass.expected_band().high.is_near(before.high, 3.2)
+}
+
+// Nothing that the compass can sense tells this from a journey.
+test "a long walk beside steady steel moves the band, but does no lasting harm" (seed: u16) {
+  var outing = Outing.calibrated(seed)
+  outing.device.nearby = vec3(5.0, 12.0, 8.0)
+  outing.hike(5)
+  expect not outing.sight().is_flagged
+
+  // The headings are right as soon as the steel is left behind, and trusted after another walk.
+  outing.device.nearby = vec3(0.0, 0.0, 0.0)
+  heading = outing.sight()
+  expect heading.is_flagged and heading.confidence == :low and outing.worst_sighting() < 5.0
+
+  outing.hike(5)
+  expect outing.sight().confidence == :high and outing.worst_sighting() < 5.0
+}
+
 test "a compass that first learned beside a railing recovers on the trail" (seed: u16) {
   var outing = Outing(seed)
   outing.device.nearby = vec3(5.0, 12.0, 8.0)
