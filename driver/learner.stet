@@ -90,8 +90,14 @@ fn Learner.continue_trial(edit self, sample: Sample, current: Calibration?) -> C
     :keep | :reject => none
   }
 
+  has_walked = running.walk.is_long()
   @trial = none
-  if adopted is some(calibration) and calibration.is_plausible() { calibration } else { none }
+  calibration = try adopted
+
+  // The field that's adopted is that of the held-back readings. The hiker may have reached steel
+  // since the fit, so the table's having had the local field isn't enough.
+  if trial.is_unfamiliar(calibration.field, current?.field) and not has_walked { return none }
+  if calibration.is_plausible() { calibration } else { none }
 }
 
 fn propose(edit readings: Table, current: Calibration?) -> Trial? {

@@ -78,8 +78,13 @@ pub fn Trial.start(
   }
 
   if seen.size() < min_fitted_directions { return none }
-  needs_walk = local is some(known) and not field.is_near(known, familiar_tolerance)
+  needs_walk = is_unfamiliar(field, local)
   Trial { candidate, rival, field, needs_walk, fitted_directions: seen.size() }
+}
+
+// Whether it takes a walk to accept this field in place of the local one.
+pub fn is_unfamiliar(field: Field, local: Field?) -> Bool {
+  local is some(known) and not field.is_near(known, familiar_tolerance)
 }
 
 // Only the first reading from each direction is scored, so holding still counts for nothing.

@@ -1,0 +1,71 @@
+import random
+import vectors { vec3 }
+
+import ../simulation { Attitude, earth_field }
+import ./tilt { Tilt }
+
+const earth = earth_field(50.0, 60.0)
+const battery = vec3(12.0, -9.0, 5.0)
+
+// This was right before the battery was changed.
+const outdated = Calibration {
+  correction: no_correction,
+  field: Field { strength: 50.0, vertical: earth.z },
+}
+
+// An exact reading at any attitude. `world` stays put, and `hard_iron` turns with the device.
+fn any_sample(edit rng: random.Rng, world: Vector, hard_iron: Vector, shake: F64 = 0.0) -> Sample {
+  attitude = Attitude {
+    heading: rng.float() * 360.0,
+    pitch: rng.float() * 180.0 - 90.0,
+    roll: rng.float() * 360.0,
+  }
+
+  down = attitude.to_device(vec3(0.0, 0.0, 1.0))
+  Sample { field: attitude.to_device(world) + hard_iron, tilt: Tilt { down, shake } }
+}
+
+// Returns a learner that has just put a fit of the new battery on trial.
+fn learner_with_candidate(edit rng: random.Rng) -> Learner {
+  var learner = Learner()
+  while learner.trial is none {
+    expect learner.observe(any_sample(edit rng, earth, battery), outdated) is none
+  }
+
+  learner
+}
+
+// Returns the first calibration that's adopted in two minutes.
+fn next_adopted(
+  edit learner: Learner,
+  edit rng: random.Rng,
+  world: Vector,
+  shake: F64 = 0.0,
+) -> Calibration? {
+  for _ in 0..1200 {
+    adopted = learner.observe(any_sample(edit rng, world, battery, shake), outdated)
+    if adopted is not none { return adopted }
+  }
+
+  none
+}
+
+test "a battery is learned without a walk, and leaves the local field as it was" (seed: u8) {
+  var rng = random.new(seed), learner = learner_with_candidate(edit rng)
+  adopted = next_adopted(edit learner, edit rng, earth) else panic("nothing was adopted")
+  expect (adopted.correction.offset - battery).length() < 0.1
+  expect adopted.field.is_near(outdated.field, 0.1)
+}
+
+test "steel that's reached during a trial doesn't become the local field, without a walk" (
+  seed: u8,
+) {
+  var rng = random.new(seed), learner = learner_with_candidate(edit rng)
+
+  // It changes only the dip, so the candidate still finds the strength that it was fitted to.
+  beside_steel = earth_field(50.0, each(40.0, -60.0))
+  expect next_adopted(edit learner, edit rng, beside_steel) is none
+
+  walked = next_adopted(edit learner, edit rng, beside_steel, shake: 0.15)
+  expect walked is some(adopted) and adopted.field.vertical.is_near(beside_steel.z, 0.1)
+}
