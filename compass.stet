@@ -109,6 +109,12 @@ pub fn Compass.resume(saved: Calibration) -> Compass fails ImplausibleCalibratio
 
 // The strengths that aren't flagged.
 pub fn Compass.expected_band(self) -> Band {
+  claim match @calibration {
+    none => result.low == 20.0 and result.high == 70.0
+    some(known) =>
+      result.low == known.field.strength * 0.95 and result.high == known.field.strength * 1.05
+  }
+
   local = (@calibration else return earth_band).field.strength
   Band { low: local * (1.0 - band_share), high: local * (1.0 + band_share) }
 }
@@ -130,6 +136,17 @@ pub fn Compass.read(edit self) -> Heading fails NoHeading | sensors.BusError
 
   claim if succeeds and (result.is_flagged or result.disturbance is not :absent) {
     result.confidence is :low | :uncalibrated
+  }
+
+  // The confidence is as high as the field and this read's tilt allow, and no higher.
+  claim if succeeds {
+    last Sampler.measure returned some(measured)
+      and last TiltMeter.measure returned some(felt)
+      and is_fair(
+        result,
+        @calibration,
+        tilt.heading_noise(correction_of(@calibration).apply(measured), felt),
+      )
   }
 
   // An overflow gives no heading and teaches nothing, and the sensor is reset before it's read
@@ -172,6 +189,17 @@ pub fn Compass.read(edit self) -> Heading fails NoHeading | sensors.BusError
     disturbance: disturbance_of(finding, @learner.has_explanation()),
     strength,
     is_flagged,
+  }
+}
+
+// Whether a heading has the right confidence, when noise may have put it this many degrees out.
+spec fn is_fair(heading: Heading, calibration: Calibration?, noise: F64) -> Bool {
+  is_field_right = not heading.is_flagged and heading.disturbance is :absent
+  match heading.confidence {
+    :uncalibrated => calibration is none
+    :low => calibration is not none and not (is_field_right and noise <= 25.0)
+    :medium => calibration is not none and is_field_right and 4.0 < noise <= 25.0
+    :high => calibration is not none and is_field_right and noise <= 4.0
   }
 }
 

@@ -31,6 +31,30 @@ test "there's no heading if the nose or the field is vertical, or there's no fie
   expect heading(vec3(0.0, 0.0, 0.0), vec3(0.0, 0.0, 1.0)) is none
 }
 
+fn noise_at(pitch: F64, dip: F64, shake: F64) -> F64 {
+  attitude = Attitude { heading: 30.0, pitch }
+  down = attitude.to_device(vec3(0.0, 0.0, 1.0))
+  heading_noise(attitude.to_device(earth_field(50.0, dip)), Tilt { down, shake })
+}
+
+test "the noise is at least what a tilt that's out by the shake does to a heading" {
+  (pitch, dip) = (each(-75.0, 0.0, 45.0, 75.0), each(-77.0, 0.0, 40.0, 63.0))
+  shake = 0.03
+  var worst = 0
+  for degrees in 0..360 by 5 {
+    attitude = Attitude { heading: F64(degrees), pitch }
+    for around in 0..360 by 15 {
+      push = vec3(F64(around).to_radians().cos(), F64(around).to_radians().sin(), 0.0) * shake
+      down = attitude.to_device((vec3(0.0, 0.0, 1.0) + push).normalize_or_zero())
+      found = heading(attitude.to_device(earth_field(50.0, dip)), down) else panic("no heading")
+      worst = max(worst, ((found - degrees + 180).floor_mod(360) - 180).abs())
+    }
+  }
+
+  // The headings were rounded, and the estimate has a little to spare for the sensors' own noise.
+  expect F64(worst) - 0.5 <= noise_at(pitch, dip, shake) <= F64(worst) * 1.25 + 1.5
+}
+
 test "down is opposite to the force that's felt" {
   var meter = TiltMeter(), device = Device(1)
   device.attitude = Attitude { pitch: 20.0, roll: -50.0 }

@@ -38,6 +38,32 @@ test "walking or a steep nose lowers the confidence" (seed: u16) {
   expect outing.read()?.confidence != :high
 }
 
+// The vertical shake leaves `down` exact, so the field still looks right, and only the estimate of
+// the noise can lower the confidence.
+test "the confidence falls to medium and then to low, as the device gets shakier or steeper" {
+  var outing = Outing.calibrated(each(0..4))
+  (shake, pitch, expected) = each(
+    (0.015, 0.0, Confidence.high),
+    (0.04, 0.0, :medium),
+    (0.18, 0.0, :medium),
+    (0.26, 0.0, :low),
+    (0.015, 75.0, :medium),
+    (0.04, 75.0, :medium),
+    (0.1, 75.0, :low),
+  )
+
+  outing.spend(60, :handling)
+  outing.device.attitude = Attitude { pitch }
+  for tick in 0..100 {
+    outing.device.acceleration = vec3(0.0, 0.0, if tick % 2 == 0 { shake } else { -shake })
+    _ = outing.read()
+  }
+
+  heading = outing.read() else panic("no heading")
+  expect heading.confidence == expected
+  expect heading.disturbance == :absent and not heading.is_flagged
+}
+
 test "the band narrows to 5% around the local field" (seed: u16) {
   var outing = Outing.calibrated(seed)
   (scale, is_outside) = each((0.93, true), (0.97, false), (1.03, false), (1.07, true))
