@@ -28,6 +28,28 @@ pub fn Sampler.measure(edit self) -> Vector? {
     old @offset is not none or Magnetometer.restore returned _
   }
 
+  // The field is from the latest pair of reads. Either that came just after a restore, or its
+  // offset is within 1 µT of the one that did. That offset is kept, so that small moves add up.
+  claim if succeeds and result is some(field) {
+    last read_pair returned some(pair)
+      and identical(field, pair.field)
+      and if Magnetometer.restore called {
+        identical(@offset, some(pair.offset))
+          and after Magnetometer.restore returned _ { read_pair called }
+      } else {
+        old @offset is some(trusted)
+          and is_unmoved(pair.offset, trusted)
+          and identical(@offset, old @offset)
+      }
+  }
+
+  // A restore takes power, so a healthy sensor doesn't get one.
+  claim before Magnetometer.restore {
+    if old @offset is some(trusted) {
+      last read_pair returned some(pair) and not is_unmoved(pair.offset, trusted)
+    }
+  }
+
   // Pulses alternate, and each read has its own.
   claim before Magnetometer.pulse(polarity) {
     (polarity is :set) == (Magnetometer.pulse.calls.size % 2 == 0)
@@ -50,6 +72,12 @@ pub fn Sampler.measure(edit self) -> Vector? {
   fresh = try read_pair()
   @offset = fresh.offset
   fresh.field
+}
+
+spec fn is_unmoved(offset: Vector, trusted: Vector) -> Bool {
+  (offset.x - trusted.x).abs() <= 1.0
+    and (offset.y - trusted.y).abs() <= 1.0
+    and (offset.z - trusted.z).abs() <= 1.0
 }
 
 // What a set read and a reset read say together, in µT.

@@ -45,6 +45,40 @@ test "a healthy sensor is only restored at the start" with Magnetometer = Device
   expect Magnetometer.restore.calls.size == 1
 }
 
+fn quiet_device() -> Device {
+  var device = Device(1)
+  device.noise = 0.0
+  device
+}
+
+test "the sensor is restored once its offset has moved 1 µT on any axis, however slowly"
+    with Magnetometer = quiet_device() {
+  var sampler = Sampler()
+  axis = each(vec3(1.0, 0.0, 0.0), vec3(0.0, 1.0, 0.0), vec3(0.0, 0.0, 1.0)) * each(-1.0, 1.0)
+  _ = sampler.measure()
+  for _ in 0..19 {
+    Magnetometer.sensor_offset += axis * 0.05
+    _ = sampler.measure()
+  }
+
+  expect Magnetometer.restore.calls.size == 1
+
+  Magnetometer.sensor_offset += axis * 0.1
+  for _ in 0..2 { _ = sampler.measure() }
+  expect Magnetometer.restore.calls.size == 2
+}
+
+test "however weak a magnet is, it leaves the field no more than 1 µT out on any axis" {
+  var sampler = Sampler(), device = quiet_device()
+  device.attitude.heading = each(0.0, 120.0)
+  _ = measuring_error(edit sampler, edit device)
+  device.brush_magnet(F64(each(0..60)) * 0.001)
+  measured = with Magnetometer = edit device { sampler.measure() }
+
+  // A count is 0.025 µT.
+  expect measured is some(field) and (field - device.field()).max_abs_component() <= 1.025
+}
+
 test "a magnet that passes unseen doesn't spoil the next measurement" {
   var sampler = Sampler(), device = Device(1)
   if each(false, true) { _ = measuring_error(edit sampler, edit device) }
