@@ -34,18 +34,69 @@ fn quarter(position: F64, edge: F64) -> Int {
 }
 
 pub type DirectionSet { words: [u64; 2] = [0, 0] }
+  claim ones_in(@words) == directions_in(@words)
 
-pub fn DirectionSet.new() -> DirectionSet { DirectionSet {} }
+pub fn DirectionSet.new() -> DirectionSet {
+  claim every direction: Direction { not result.has(direction) }
+
+  proof none_counted([0, 0])
+  DirectionSet {}
+}
+
+pub spec fn DirectionSet.has(self, direction: Int) -> Bool { has_bit(@words, direction) }
 
 // Returns whether the direction is new.
 pub fn DirectionSet.add(edit self, direction: Direction) -> Bool {
-  edit word = @words[direction / 64]
-  before = word
-  word |= u64(1) << (direction % 64)
-  word != before
+  claim result == not (old self).has(direction)
+  claim every other: Direction { @has(other) == ((old self).has(other) or other == direction) }
+
+  var words = @words
+  words[direction / 64] |= u64(1) << (direction % 64)
+  prove every other: Direction {
+    has_bit(words, other) == (has_bit(@words, other) or other == direction)
+  }
+
+  prove ones_in(words) == ones_in(@words) + Int(not has_bit(@words, direction))
+  proof one_more_counted(@words, words, direction)
+  is_new = words[direction / 64] != @words[direction / 64]
+  @words = words
+  is_new
 }
 
-pub fn DirectionSet.size(self) -> Int { Int(@words[0].count_ones()) + Int(@words[1].count_ones()) }
+pub fn DirectionSet.size(self) -> Int {
+  claim result == range_list(0, direction_count).count(direction => @has(direction))
+
+  ones_in(@words)
+}
+
+fn ones_in(words: [u64; 2]) -> Int { Int(words[0].count_ones()) + Int(words[1].count_ones()) }
+
+spec fn has_bit(words: [u64; 2], at: Int) -> Bool {
+  if 0 <= at < direction_count { ((words[at / 64] >> (at % 64)) & 1) == 1 } else { false }
+}
+
+spec fn directions_in(words: [u64; 2]) -> Int {
+  range_list(0, direction_count).count(at => has_bit(words, at))
+}
+
+proof fn none_counted(words: [u64; 2]) {
+  require words[0] == 0, words[1] == 0
+  claim directions_in(words) == 0
+
+  prove every at in range_list(0, direction_count) { not has_bit(words, at) }
+}
+
+proof fn one_more_counted(before: [u64; 2], after: [u64; 2], added: Direction) {
+  require every at: Direction { has_bit(after, at) == (has_bit(before, at) or at == added) }
+  claim directions_in(after) == directions_in(before) + Int(not has_bit(before, added))
+
+  count_differs_at(
+    range_list(0, direction_count),
+    added,
+    at => has_bit(after, at),
+    at => has_bit(before, at),
+  )
+}
 
 // The field is in µT, and still has the device's distortion.
 pub data Sample { field: Vector, tilt: Tilt }

@@ -4,7 +4,7 @@
 // as from the fit, so a passing disturbance that happened to look like an ellipsoid won't win.
 
 import ./correction { Correction, Field, Scatter }
-import ./directions { DirectionSet, Sample, Table, direction_of }
+import ./directions { Direction, DirectionSet, Sample, Table, direction_of }
 import ./tilt { Walk }
 
 // Of the 96 directions, a candidate has to be fitted to this many, and then tried on this many.
@@ -71,15 +71,41 @@ pub fn Trial.start(
       and identical(started.rival_scatter, Scatter())
   }
 
+  // Each direction counts once, and 16 are enough.
+  spec distinct = range_list(0, directions.direction_count)
+    .count(direction => is_covered(readings, directions.direction_count, candidate, direction))
+
+  claim (result is none) == (distinct < 16)
+  claim if result is some(started) { started.fitted_directions == distinct }
+
   var seen = DirectionSet()
-  for slot in readings.slots {
+  for at, slot in readings.slots {
+    invariant every direction: Direction {
+      seen.has(direction) == is_covered(readings, at, candidate, direction)
+    }
+
     entry = slot else continue
     _ = seen.add(direction_of(candidate.apply(entry.sample.field)))
   }
 
+  proof count_same(
+    range_list(0, directions.direction_count),
+    direction => seen.has(direction),
+    direction => is_covered(readings, directions.direction_count, candidate, direction),
+  )
   if seen.size() < min_fitted_directions { return none }
   needs_walk = is_unfamiliar(field, local)
   Trial { candidate, rival, field, needs_walk, fitted_directions: seen.size() }
+}
+
+// Whether any of the table's first few slots has a reading from this direction, once it's
+// corrected.
+spec fn is_covered(readings: Table, slots: Int, correction: Correction, direction: Int) -> Bool {
+  any at, slot in readings.slots {
+    at < slots
+      and slot is some(entry)
+      and direction_of(correction.apply(entry.sample.field)) == direction
+  }
 }
 
 // Whether it takes a walk to accept this field in place of the local one.
@@ -89,6 +115,26 @@ pub fn is_unfamiliar(field: Field, local: Field?) -> Bool {
 
 // Only the first reading from each direction is scored, so holding still counts for nothing.
 pub fn Trial.observe(edit self, sample: Sample) -> Verdict {
+  spec direction = direction_of((old @candidate).apply(sample.field))
+
+  // Either the reading is left out, or its direction is new and both corrections are scored on it.
+  claim if identical(@held_back, old @held_back) {
+    identical(@candidate_scatter, old @candidate_scatter)
+      and identical(@rival_scatter, old @rival_scatter)
+      and (result is :reject or @held_back.has(direction))
+  } else {
+    not (old @held_back).has(direction)
+      and every other: Direction {
+        @held_back.has(other) == ((old @held_back).has(other) or other == direction)
+      }
+      and identical(@candidate_scatter, scored(old @candidate_scatter, @candidate, sample))
+      and identical(@rival_scatter, scored(old @rival_scatter, @rival, sample))
+  }
+
+  claim identical(@candidate, old @candidate) and identical(@rival, old @rival)
+  claim @fitted_directions == old @fitted_directions
+  claim if result is :adopt { @is_won() }
+
   field = @candidate.field_of(sample)
   if not field.strength.is_near(@field.strength, @field.strength * field_tolerance) {
     return :reject
@@ -106,6 +152,12 @@ pub fn Trial.observe(edit self, sample: Sample) -> Verdict {
   }
 
   if @rival_scatter.error() <= max_error { :keep } else { :reject }
+}
+
+spec fn scored(scatter: Scatter, correction: Correction, sample: Sample) -> Scatter {
+  var updated = scatter
+  updated.add(correction.field_of(sample), sample.tilt)
+  updated
 }
 
 // Whether the candidate is winning, or is at least far ahead, with at least half of the directions

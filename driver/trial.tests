@@ -68,6 +68,34 @@ test "holding still decides nothing" {
   for _ in 0..100 { expect trial.observe(sample) == :undecided }
 }
 
+test "lingering in one direction doesn't drown out the others" {
+  // This candidate is too far out to win, except on many readings that are all alike.
+  var rng = random.new(2), trial = trial_of(off_by(1.5), off_by(30.0)) else panic("no trial")
+  resting = any_sample(edit rng)
+  for _ in 0..1000 { expect trial.observe(resting) == :undecided }
+
+  var verdict = Verdict.undecided
+  while verdict is :undecided { verdict = trial.observe(any_sample(edit rng)) }
+  expect verdict == :reject
+}
+
+test "a trial scores the first reading from each direction, and no other" (seed: u8) {
+  var rng = random.new(seed), trial = trial_of(off_by(1.0), off_by(5.0)) else panic("no trial")
+  var seen = Set<Int>(), candidate_scatter = Scatter(), rival_scatter = Scatter()
+  for _ in 0..100 {
+    sample = any_sample(edit rng)
+    _ = trial.observe(sample)
+    direction = direction_of(off_by(1.0).apply(sample.field))
+    if seen.has(direction) { continue }
+    seen.add(direction)
+    candidate_scatter.add(off_by(1.0).field_of(sample), sample.tilt)
+    rival_scatter.add(off_by(5.0).field_of(sample), sample.tilt)
+  }
+
+  expect trial.held_back.size() == seen.size
+  expect trial.candidate_scatter == candidate_scatter and trial.rival_scatter == rival_scatter
+}
+
 test "a candidate that finds an unfamiliar field waits for a minute's walk" {
   local = Field { strength: 40.0, vertical: 30.0 }
   var rng = random.new(4)
