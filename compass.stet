@@ -9,7 +9,6 @@ import ./driver/directions { Sample }
 import ./driver/learner { Learner, correction_of }
 import ./driver/magnetic { Sampler }
 import ./driver/tilt { TiltMeter }
-import ./driver/trial { Trial }
 import ./driver/watch { Finding, Watch }
 import ./sensors
 
@@ -162,15 +161,16 @@ pub fn Compass.read(edit self) -> Heading fails NoHeading | sensors.BusError
     old @sampler.offset is not none or sensors.Magnetometer.restore returned _
   }
 
-  // The correction only changes to one that was fitted before this read, and that has beaten it.
-  claim identical(correction_of(@calibration), correction_of(old @calibration))
-    or old @learner.trial is some(earlier)
-      and identical(earlier.candidate, correction_of(@calibration))
-      and any Trial.observe(judged) returned _ {
-        identical(judged.candidate, earlier.candidate)
-          and identical(judged.rival, correction_of(old @calibration))
-          and judged.is_won()
-      }
+  // The calibration only changes by a trial that began before this read, or by a walk.
+  claim identical(@calibration, old @calibration)
+    or last Sampler.measure returned some(measured)
+      and last TiltMeter.measure returned some(felt)
+      and (old self).may_change_to(@calibration, Sample { field: measured, tilt: felt })
+
+  // The walk that can move the local field grows by at most one a read, and only by footsteps.
+  claim @watch.walk().reads <= (old @watch).walk().reads
+    or last TiltMeter.measure returned some(felt)
+      and @watch.walk().follows((old @watch).walk(), felt)
 
   raw = @sampler.measure() else fail NoHeading.overflow
   sample = Sample { field: raw, tilt: @tilt_meter.measure() else fail NoHeading.jolted }
@@ -203,7 +203,18 @@ spec fn is_fair(heading: Heading, calibration: Calibration?, noise: F64) -> Bool
   }
 }
 
+// A trial may bring a new correction and its field. A walk may only bring a new field.
+spec fn Compass.may_change_to(self, calibration: Calibration?, sample: Sample) -> Bool {
+  next = calibration else return false
+  learner.is_earned(next, @calibration, @learner.trial, sample)
+    or @calibration is some(known)
+      and identical(next.correction, known.correction)
+      and @watch.has_walked_in(next.field)
+}
+
 fn Compass.learn(edit self, sample: Sample) {
+  claim identical(@calibration, old @calibration) or (old self).may_change_to(@calibration, sample)
+
   if @learner.observe(sample, @calibration) is some(adopted) {
     @calibration = adopted
     @watch = Watch()

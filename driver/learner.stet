@@ -44,7 +44,15 @@ pub fn Learner.new() -> Learner { Learner {} }
 // Returns a calibration when there's one to adopt.
 pub fn Learner.observe(edit self, sample: Sample, current: Calibration?) -> Calibration? {
   claim if result is not none { @trial is none }
-  claim if (old self).has_rival(correction_of(current)) { @has_rival(correction_of(current)) }
+  claim if (old self).has_rival(correction_of(current)) {
+    @has_rival(correction_of(current))
+      and if result is some(next) { is_earned(next, current, old @trial, sample) }
+  }
+
+  // A trial is only ever scored on samples that came after its fit, and on each of them once.
+  claim if @trial is some(running) {
+    running.is_fresh() or old @trial is some(earlier) and identical(running, earlier.after(sample))
+  }
 
   @readings.offer(sample)
   if @continue_trial(sample, current) is some(adopted) { return adopted }
@@ -59,6 +67,36 @@ pub fn Learner.observe(edit self, sample: Sample, current: Calibration?) -> Cali
   none
 }
 
+// Whether a trial that was running before this sample has, with it, earned `next` the place of
+// `current`.
+pub spec fn is_earned(
+  next: Calibration,
+  current: Calibration?,
+  running: Trial?,
+  sample: Sample,
+) -> Bool {
+  earlier = running else return false
+  judged = earlier.after(sample)
+  if not identical(judged.rival, correction_of(current)) { return false }
+
+  is_candidate = judged.is_won()
+    and identical(next.correction, judged.candidate)
+    and identical(next.field, judged.candidate_scatter.mean())
+
+  known = current else {
+    // A first calibration may instead leave the raw readings alone, if they're good as they are.
+    is_raw = judged.has_good_rival()
+      and not judged.is_won()
+      and identical(next.correction, no_correction)
+      and identical(next.field, judged.rival_scatter.mean())
+    return is_candidate or is_raw
+  }
+
+  is_same_field = (next.field.strength - known.field.strength).abs() <= 3.0
+    and (next.field.vertical - known.field.vertical).abs() <= 3.0
+  is_candidate and (is_same_field or judged.walk.reads == 600)
+}
+
 // Whether any trial that's running is against this correction.
 pub spec fn Learner.has_rival(self, rival: Correction) -> Bool {
   if @trial is some(running) { identical(running.rival, rival) } else { true }
@@ -71,6 +109,8 @@ pub fn Learner.has_explanation(self) -> Bool {
 
 // A trial that's waiting for a walk gives way to one that needn't.
 fn Learner.review(edit self, current: Calibration?) {
+  claim identical(@trial, old @trial) or @trial is some(started) and started.is_fresh()
+
   if @trial is some(running) and not running.needs_walk { return }
   proposed = propose(edit @readings, current) else return
   if @trial is none or not proposed.needs_walk { @trial = proposed }
@@ -102,6 +142,20 @@ fn Learner.continue_trial(edit self, sample: Sample, current: Calibration?) -> C
 
 fn propose(edit readings: Table, current: Calibration?) -> Trial? {
   claim if result is some(proposed) { identical(proposed.rival, correction_of(current)) }
+  claim if result is some(proposed) { proposed.is_fresh() }
+
+  // The candidate is a tight fit, of the very readings whose directions the trial has counted.
+  claim if result is some(proposed) {
+    any ellipsoid.fit(fitted, _) returned found {
+      found is some(fit)
+        and identical(fit.correction, proposed.candidate)
+        and fit.looseness <= 4.0
+        and identical(fitted, readings)
+    }
+      and any Trial.start(counted, _, _, _, _) returned started {
+        identical(started, result) and identical(counted, readings)
+      }
+  }
 
   rival = correction_of(current)
   rival_error = scatter_of(readings, rival).error()

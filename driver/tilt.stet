@@ -25,12 +25,18 @@ pub const long_walk = 600
 
 // Tells when the hiker has walked far enough to have left any railing behind. Standing still counts
 // down, so that fidgeting through a long lunch doesn't add up to a walk.
-pub type Walk { reads: Int where 0 <= it <= long_walk = 0 }
+pub type Walk { pub readonly reads: Int where 0 <= it <= long_walk = 0 }
 
 pub fn Walk.new() -> Walk { Walk {} }
 
 pub fn Walk.add(edit self, tilt: Tilt) {
   @reads = if tilt.shake > walking_shake { min(@reads + 1, long_walk) } else { max(@reads - 1, 0) }
+}
+
+// Whether this walk claims no more than an earlier one and one more read allow. Only a shaken read
+// adds to it, so it takes at least a minute of those to reach 600.
+pub spec fn Walk.follows(self, earlier: Walk, tilt: Tilt) -> Bool {
+  @reads <= earlier.reads + Int(tilt.shake > 0.08)
 }
 
 pub fn Walk.is_long(self) -> Bool { @reads == long_walk }

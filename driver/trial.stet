@@ -55,6 +55,26 @@ pub spec fn Trial.is_won(self) -> Bool {
     and @candidate_scatter.error() + 0.12 <= @rival_scatter.error()
 }
 
+// What the correction in use has to show, if it's to be called good.
+pub spec fn Trial.has_good_rival(self) -> Bool {
+  @fitted_directions >= 16 and @held_back.size() >= 16 and @rival_scatter.error() <= 0.45
+}
+
+// Whether no reading has been scored yet, not even one from the table, and no walk counted.
+pub spec fn Trial.is_fresh(self) -> Bool {
+  @held_back.size() == 0
+    and identical(@candidate_scatter, Scatter())
+    and identical(@rival_scatter, Scatter())
+    and @walk.reads == 0
+}
+
+// The trial as it stands once it has seen one more sample.
+pub spec fn Trial.after(self, sample: Sample) -> Trial {
+  var later = self
+  _ = later.observe(sample)
+  later
+}
+
 // Returns none if the readings have too few directions. They're counted as the candidate sees them,
 // since from a poor center, a table can fill up with noise.
 pub fn Trial.start(
@@ -64,12 +84,11 @@ pub fn Trial.start(
   field: Field,
   local: Field?,
 ) -> Trial? {
-  // No reading from the table is scored.
   claim if result is some(started) {
-    started.held_back.size() == 0
-      and identical(started.candidate_scatter, Scatter())
-      and identical(started.rival_scatter, Scatter())
+    identical(started.candidate, candidate) and identical(started.rival, rival)
   }
+
+  claim if result is some(started) { started.is_fresh() }
 
   // Each direction counts once, and 16 are enough.
   spec distinct = range_list(0, directions.direction_count)
@@ -134,6 +153,8 @@ pub fn Trial.observe(edit self, sample: Sample) -> Verdict {
   claim identical(@candidate, old @candidate) and identical(@rival, old @rival)
   claim @fitted_directions == old @fitted_directions
   claim if result is :adopt { @is_won() }
+  claim if result is :keep { @has_good_rival() and not @is_won() }
+  claim @walk.follows(old @walk, sample.tilt)
 
   field = @candidate.field_of(sample)
   if not field.strength.is_near(@field.strength, @field.strength * field_tolerance) {

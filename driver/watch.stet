@@ -73,6 +73,8 @@ pub fn Watch.new() -> Watch { Watch {} }
 pub fn Watch.in_doubt() -> Watch { Watch { is_in_doubt: true } }
 
 pub fn Watch.observe(edit self, corrected: Vector, tilt: Tilt, local: Field) -> Finding {
+  claim @walk().follows((old self).walk(), tilt)
+
   latest = View {
     field: Field { strength: corrected.length(), vertical: corrected.dot(tilt.down) },
     east: tilt.down.cross(corrected),
@@ -102,9 +104,19 @@ pub fn Watch.observe(edit self, corrected: Vector, tilt: Tilt, local: Field) -> 
 // Another region's field looks like a railing's, except that it can't be walked away from. Returns
 // such a field, if it differs from the local one by enough to matter.
 pub fn Watch.new_local_field(self, local: Field) -> Field? {
+  claim if result is some(field) { @has_walked_in(field) and field.could_be_earths() }
+
   if not @run.walk.is_long() or not @run.has_spread { return none }
   field = @run.fields.mean()
   if field.could_be_earths() and not field.is_near(local, 0.5 * tolerance) { field } else { none }
+}
+
+// The walk since the field last changed.
+pub spec fn Watch.walk(self) -> Walk { @run.walk }
+
+// Whether this was the field through a minute's walk, and through some turns and tilts.
+pub spec fn Watch.has_walked_in(self, field: Field) -> Bool {
+  @run.walk.reads == 600 and @run.has_spread and identical(field, @run.fields.mean())
 }
 
 fn Watch.tally(edit self, is_match: Bool) {
