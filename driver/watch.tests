@@ -4,6 +4,7 @@ import ../simulation { Attitude }
 
 const earth = vec3(25.0, 0.0, 43.0)
 const nothing = vec3(0.0, 0.0, 0.0)
+const local = Field { strength: earth.length(), vertical: earth.z }
 
 // Holds a device at each heading in turn, rocking it by `rock` degrees. `steel` stays put, and
 // `battery` turns with it.
@@ -13,18 +14,14 @@ fn findings(
   steel: Vector = nothing,
   battery: Vector = nothing,
   rock: F64 = 0.0,
+  shake: F64 = 0.0,
 ) -> List<Finding> {
-  local = Field { strength: earth.length(), vertical: earth.z }
   var found = List<Finding>()
   for heading in headings {
     attitude = Attitude { heading: F64(heading), roll: rock * (F64(heading) / 15.0).sin() }
     field = attitude.to_device(earth + steel) + battery
     found.push(
-      watch.observe(
-        field,
-        Tilt { down: attitude.to_device(vec3(0.0, 0.0, 1.0)), shake: 0.0 },
-        local,
-      )
+      watch.observe(field, Tilt { down: attitude.to_device(vec3(0.0, 0.0, 1.0)), shake }, local)
     )
   }
 
@@ -77,4 +74,84 @@ test "a battery's field neither stays put nor clears, though it looks right at s
   battery = vec3(each(6.0, 15.0, 40.0), 0.0, 0.0)
   found = findings(edit watch, turn_to(720), battery: battery, rock: each(0.0, 35.0))
   expect found.all(finding => finding == :unsettled)
+}
+
+// The steel that adds these many µT to the field's strength, and to its vertical part.
+fn steel_adding(strength: F64, vertical: F64 = 0.0) -> Vector {
+  (total, down) = (local.strength + strength, local.vertical + vertical)
+  vec3((total * total - down * down).sqrt(), 0.0, down) - earth
+}
+
+// The same, for one of the two, in either direction.
+fn each_steel_of(microtesla: F64) -> Vector {
+  change = each(microtesla, -microtesla)
+  each(steel_adding(change), steel_adding(0.0, vertical: change))
+}
+
+test "a field is wrong once its strength or its vertical part is 1.2 µT out" {
+  var watch = Watch()
+  (microtesla, expected) = each((1.15, Finding.clear), (1.25, :unsettled))
+  expect phases(findings(edit watch, turn_to(360), steel: each_steel_of(microtesla))) == [expected]
+}
+
+test "steel is only said to stay put if it changes the field by 2.4 µT" {
+  var watch = Watch()
+  (microtesla, is_named) = each((2.3, false), (2.5, true))
+  found = findings(edit watch, turn_to(360), steel: each_steel_of(microtesla), rock: 35.0)
+  expect found.has(:stays_put) == is_named
+}
+
+test "half a second of a wrong field raises a doubt that lasts" {
+  var watch = Watch()
+  (reads, expected) = each((4, Finding.clear), (5, :unsettled))
+  _ = findings(edit watch, List.filled(reads, 0), steel: vec3(8.0, 0.0, 0.0))
+  expect findings(edit watch, List.filled(100, 0)).last() == expected
+}
+
+test "less than a quarter turn doesn't end a doubt" {
+  var watch = Watch.in_doubt()
+  (degrees, expected) =
+    each((85, Finding.unsettled), (-85, :unsettled), (95, :clear), (-95, :clear))
+  found = findings(edit watch, List.filled(20, 0) + List.filled(50, degrees))
+  expect found.last() == expected
+}
+
+// In the next two, the field changes too little to start a new run by itself.
+test "a turn from before a doubt doesn't end it" {
+  var watch = Watch()
+  expect phases(findings(edit watch, turn_to(180), steel: steel_adding(0.8))) == [:clear]
+  _ = findings(edit watch, List.filled(5, 180), steel: steel_adding(1.5))
+  expect phases(findings(edit watch, List.filled(100, 180), steel: steel_adding(0.8)))
+    == [:unsettled]
+}
+
+test "a turn in the wrong field doesn't end a doubt" {
+  var watch = Watch()
+  _ = findings(edit watch, turn_to(360), steel: steel_adding(1.6))
+  expect phases(findings(edit watch, List.filled(20, 0), steel: steel_adding(1.0))) == [:unsettled]
+}
+
+test "a walk moves the local field if it has turned and tilted, and the field differs by 0.6 µT" {
+  var watch = Watch()
+  (microtesla, rock, shake, is_moved) = each(
+    (0.7, 35.0, 0.085, true),
+    (0.5, 35.0, 0.085, false),
+    (10.0, 35.0, 0.085, true),
+    (10.0, 0.0, 0.085, false),
+    (10.0, 35.0, 0.075, false),
+    (21.0, 35.0, 0.085, false),  // This is too strong to be the Earth's.
+  )
+
+  _ = findings(
+    edit watch,
+    turn_to(4 * 650),
+    steel: steel_adding(microtesla),
+    rock: rock,
+    shake: shake,
+  )
+  moved = watch.new_local_field(local)
+  expect (moved is not none) == is_moved
+  if moved is some(field) {
+    expect field.strength.is_near(local.strength + microtesla, 0.01)
+  }
 }
