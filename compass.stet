@@ -94,6 +94,9 @@ pub type Compass {
   // Whatever the compass has learned can be resumed.
   claim if @calibration is some(known) { known.is_plausible() }
 
+  // Whatever it has learned or been given, it only expects a field that the Earth could have.
+  claim if @calibration is some(known) { 20.0 <= known.field.strength <= 70.0 }
+
 pub fn Compass.new() -> Compass { Compass {} }
 
 // Starts from a calibration that was kept while the power was off. The battery may have been
@@ -214,6 +217,9 @@ spec fn Compass.may_change_to(self, calibration: Calibration?, sample: Sample) -
 
 fn Compass.learn(edit self, sample: Sample) {
   claim identical(@calibration, old @calibration) or (old self).may_change_to(@calibration, sample)
+
+  // What the watch saw under one calibration says nothing about the next.
+  claim identical(@calibration, old @calibration) or identical(@watch, Watch())
 
   if @learner.observe(sample, @calibration) is some(adopted) {
     @calibration = adopted

@@ -69,3 +69,13 @@ test "steel that's reached during a trial doesn't become the local field, withou
   walked = next_adopted(edit learner, edit rng, beside_steel, shake: 0.15)
   expect walked is some(adopted) and adopted.field.vertical.is_near(beside_steel.z, 0.1)
 }
+
+test "a trial that's waiting for a walk gives way once the steel is left behind" (seed: u8) {
+  var rng = random.new(seed), learner = Learner()
+  expect next_adopted(edit learner, edit rng, earth_field(50.0, 40.0)) is none
+  expect learner.trial is some(waiting) and waiting.needs_walk
+
+  adopted = next_adopted(edit learner, edit rng, earth) else panic("nothing was adopted")
+  expect (adopted.correction.offset - battery).length() < 1.0
+  expect adopted.field.is_near(outdated.field, 1.0)
+}

@@ -55,6 +55,16 @@ test "the noise is at least what a tilt that's out by the shake does to a headin
   expect F64(worst) - 0.5 <= noise_at(pitch, dip, shake) <= F64(worst) * 1.25 + 1.5
 }
 
+test "there's no heading from just under 5 degrees of the vertical" {
+  expect heading_at(Attitude { pitch: 84.9 }) == 0 and heading_at(Attitude {}, dip: 84.9) == 0
+  expect heading_at(Attitude { pitch: 85.1 }) is none and heading_at(Attitude {}, dip: 85.1) is none
+}
+
+test "the sensors' own noise is too much for high confidence near a pole, even on a table" {
+  expect noise_at(pitch: 0.0, dip: 80.0, shake: 0.0) < 4.0
+  expect noise_at(pitch: 0.0, dip: 82.0, shake: 0.0) > 4.0
+}
+
 test "down is opposite to the force that's felt" {
   var meter = TiltMeter(), device = Device(1)
   device.attitude = Attitude { pitch: 20.0, roll: -50.0 }

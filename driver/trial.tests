@@ -60,6 +60,8 @@ test "only a candidate that's good, and clearly better, is adopted" {
 
 test "a candidate is rejected if the field changes under it" {
   expect verdict_of(no_correction, off_by(5.0), world: earth * 1.1) == :reject
+  expect verdict_of(no_correction, off_by(5.0), world: earth * each(0.94, 1.06)) == :reject
+  expect verdict_of(no_correction, off_by(5.0), world: earth * each(0.96, 1.04)) == :adopt
 }
 
 test "holding still decides nothing" {

@@ -40,12 +40,16 @@ test "a battery that was changed while the power was off is never trusted" (seed
 
 test "a damaged calibration is refused" {
   var saved = saved_by(Outing.calibrated(1))
-  match each(0..6) {
+  match each(0..10) {
     0 => saved.correction.offset.y = F64.nan()
     1 => saved.correction.shape.xx = -1.0
     2 => saved.correction.shape.yz = F64.nan()
     3 => saved.field.strength = 0.0
     4 => saved.field.strength = F64.infinity()
+    5 => saved.field.strength = 19.9
+    6 => saved.field.strength = 70.1
+    7 => saved.field.vertical = -70.1
+    8 => saved.correction.shape.xy = 1.2  // This would mirror the field.
     else => saved.field.vertical = F64.nan()
   }
 
