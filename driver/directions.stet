@@ -39,7 +39,6 @@ pub type DirectionSet { words: [u64; 2] = [0, 0] }
 pub fn DirectionSet.new() -> DirectionSet {
   claim every direction: Direction { not result.has(direction) }
 
-  proof none_counted([0, 0])
   DirectionSet {}
 }
 
@@ -77,13 +76,6 @@ spec fn has_bit(words: [u64; 2], at: Int) -> Bool {
 
 spec fn directions_in(words: [u64; 2]) -> Int {
   range_list(0, direction_count).count(at => has_bit(words, at))
-}
-
-proof fn none_counted(words: [u64; 2]) {
-  require words[0] == 0, words[1] == 0
-  claim directions_in(words) == 0
-
-  prove every at in range_list(0, direction_count) { not has_bit(words, at) }
 }
 
 proof fn one_more_counted(before: [u64; 2], after: [u64; 2], added: Direction) {
