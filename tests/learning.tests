@@ -31,8 +31,7 @@ test "spinning flat on a table teaches nothing, however many directions it passe
   expect outing.compass.calibration is none
 }
 
-test "a magnet that comes near while the compass is learning only delays it" (seed: u16) {
-  var outing = Outing(seed)
+fn learn_through_a_magnet(edit outing: Outing) {
   outing.spend(8, :handling)
   for strength in [30.0, 200.0, 600.0, 3000.0, 400.0, 20.0] {
     outing.device.nearby = vec3(0.0, strength, 0.0)
@@ -41,5 +40,30 @@ test "a magnet that comes near while the compass is learning only delays it" (se
 
   outing.device.nearby = vec3(0.0, 0.0, 0.0)
   outing.spend(180, :handling)
+}
+
+test "a magnet that comes near while the compass is learning only delays it" (seed: u16) {
+  var outing = Outing(seed)
+  learn_through_a_magnet(edit outing)
+
+  // Rarely, it has skewed the local field so far that a better fit waits for a walk, as in the next
+  // test. That takes 3 µT, and two good calibrations can differ by about 1.
+  found = outing.compass.calibration?.field else panic("uncalibrated")
+  usual = Outing.calibrated(seed).compass.calibration?.field else panic("uncalibrated")
+  if not (found.strength.is_near(usual.strength, 2.0)
+      and found.vertical.is_near(usual.vertical, 2.0)) {
+    outing.hike(2)
+  }
+
   expect outing.compass.calibration is not none and outing.worst_sighting() < 5.0
+}
+
+// The rough calibration's field is over 3 µT from the true one, so a better fit is unfamiliar.
+test "a first calibration that a magnet left rough is refined after a walk" {
+  var outing = Outing(416)
+  learn_through_a_magnet(edit outing)
+  expect 5.0 < outing.worst_sighting() < 7.0
+
+  outing.hike(2)
+  expect outing.worst_sighting() < 3.0
 }
