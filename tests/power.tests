@@ -55,3 +55,9 @@ test "a damaged calibration is refused" {
 
   expect Compass.resume(saved) fails ImplausibleCalibration {}
 }
+
+test "an offset that one flipped bit has made enormous is refused" {
+  var saved = saved_by(Outing.calibrated(1))
+  saved.correction.offset.x = F64.from_bits(saved.correction.offset.x.bits() ^ (u64(1) << 61))
+  expect Compass.resume(saved) fails ImplausibleCalibration {}
+}
