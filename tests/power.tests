@@ -61,3 +61,45 @@ test "an offset that one flipped bit has made enormous is refused" {
   saved.correction.offset.x = F64.from_bits(saved.correction.offset.x.bits() ^ (u64(1) << 61))
   expect Compass.resume(saved) fails ImplausibleCalibration {}
 }
+
+// Picks one of the calibration's eleven numbers.
+type Part = Int where 0 <= it < 11
+
+fn part_of(calibration: Calibration, part: Part) -> edit F64 {
+  match part {
+    0 => calibration.correction.offset.x
+    1 => calibration.correction.offset.y
+    2 => calibration.correction.offset.z
+    3 => calibration.correction.shape.xx
+    4 => calibration.correction.shape.yy
+    5 => calibration.correction.shape.zz
+    6 => calibration.correction.shape.xy
+    7 => calibration.correction.shape.xz
+    8 => calibration.correction.shape.yz
+    9 => calibration.field.strength
+    else => calibration.field.vertical
+  }
+}
+
+fn expect_refused_or_recovered(part: Part, damage: fn(F64) -> F64) {
+  var outing = Outing.calibrated(1), saved = saved_by(outing)
+  edit number = part_of(edit saved, part)
+  number = damage(number)
+  outing.compass = Compass.resume(saved) catch _ { return }
+  outing.spend(120, :handling)
+  outing.hike(4)
+  expect outing.sight().confidence == :high and outing.worst_sighting() < 5.0
+}
+
+test "a calibration with any high bit flipped is refused, or else put right by a hike" {
+  set_time_limit(120s)
+  bit = each(50..64)
+  expect_refused_or_recovered(each(0..11), number => F64.from_bits(number.bits() ^ (u64(1) << bit)))
+}
+
+test "a calibration with any number in it is refused, or else put right by a hike" (
+  part: Part,
+  number: F64,
+) {
+  expect_refused_or_recovered(part, _ => number)
+}
