@@ -25,8 +25,15 @@ const max_radius = 90.0
 // Moving the table's center can merge directions, so it's left alone within this many µT.
 const center_tolerance = 4.0
 
+// In µT. The magnetometer's range ends at 1,419 along a diagonal, so with a larger offset than
+// this, every reading would overflow.
+const max_offset = 1500.0
+
+// Every number is bounded, so a wrong calibration still has an error that a fit can beat.
 pub fn Calibration.is_plausible(self) -> Bool {
-  @correction.offset.is_finite() and @correction.shape.is_mild() and @field.could_be_earths()
+  @correction.offset.length() <= max_offset
+    and @correction.shape.is_mild()
+    and @field.could_be_earths()
 }
 
 pub fn correction_of(calibration: Calibration?) -> Correction {

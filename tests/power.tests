@@ -1,4 +1,5 @@
 import bytes { Bytes }
+import vectors { vec3 }
 
 import ../compass { Calibration, Compass, ImplausibleCalibration }
 import ./outing { Outing }
@@ -102,4 +103,12 @@ test "a calibration with any number in it is refused, or else put right by a hik
   number: F64,
 ) {
   expect_refused_or_recovered(part, _ => number)
+}
+
+test "an offset near the end of the sensor's range is still learned and resumed" {
+  var outing = Outing(1)
+  outing.device.iron.hard = vec3(680.0, -680.0, 680.0)
+  outing.spend(180, :handling)
+  power_cycle(edit outing)
+  expect outing.worst_sighting() < 5.0
 }
