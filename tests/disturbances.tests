@@ -106,6 +106,22 @@ test "after a railing on a straight trail, confidence is low until a turn" (seed
   expect outing.sight().confidence == :high
 }
 
+test "a device that a clasp has magnetized isn't trusted, though its field looks right" {
+  var outing = Outing.calibrated(1)
+  outing.device.attitude = Attitude { heading: 40.0 }
+  misleading = outing.device.field()
+  outing.device.attitude = Attitude {}
+  expect outing.sight().confidence == :high
+
+  outing.device.nearby = vec3(3000.0, 0.0, 0.0)
+  for _ in 0..50 { expect outing.read() is none }
+  outing.device.nearby = vec3(0.0, 0.0, 0.0)
+  outing.device.iron.hard += misleading - outing.device.field()
+  heading = outing.sight()
+  expect outing.error_of(heading) > 35.0 and not heading.is_flagged
+  expect heading.confidence == :low
+}
+
 fn expect_battery_is_learned(seed: Int, region: Region, microtesla: F64) {
   var outing = Outing.calibrated(seed, region)
   outing.change_battery(microtesla)
