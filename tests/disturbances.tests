@@ -106,6 +106,25 @@ test "after a railing on a straight trail, confidence is low until a turn" (seed
   expect outing.sight().confidence == :high
 }
 
+// In µT. The sensor overflows from about 800.
+type MagnetStrength = Int where 200 <= it <= 100_000
+
+test "half a second of any magnet leaves the confidence low until a turn" (
+  seed: u8,
+  strength: MagnetStrength,
+  more_reads: u8,
+) {
+  var outing = Outing.calibrated(seed)
+  _ = outing.sight()
+  outing.device.nearby = any_direction(edit outing.rng) * F64(strength)
+  for _ in 0..5 + Int(more_reads) { _ = outing.read() }
+
+  outing.device.nearby = vec3(0.0, 0.0, 0.0)
+  for _ in 0..100 { expect outing.read()?.confidence == :low }
+  outing.device.attitude.heading += 120.0
+  expect outing.sight().confidence == :high
+}
+
 test "a device that a clasp has magnetized isn't trusted, though its field looks right" {
   var outing = Outing.calibrated(1)
   outing.device.attitude = Attitude { heading: 40.0 }
