@@ -175,7 +175,11 @@ pub fn Compass.read(edit self) -> Heading fails NoHeading | sensors.BusError
     or last TiltMeter.measure returned some(felt)
       and @watch.walk().follows((old @watch).walk(), felt)
 
-  raw = @sampler.measure() else fail NoHeading.overflow
+  raw = @sampler.measure() else {
+    @watch.observe_overflow()
+    fail NoHeading.overflow
+  }
+
   sample = Sample { field: raw, tilt: @tilt_meter.measure() else fail NoHeading.jolted }
   @learn(sample)
 

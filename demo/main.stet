@@ -68,6 +68,8 @@ fn main() {
   hike.sight("Against a magnetic clasp")
   hike.device.nearby = vec3(0.0, 0.0, 0.0)
   hike.sight("Away from the clasp")
+  _ = hike.spend(10, :sighting)
+  hike.sight("After a look around")
 
   hike.device.iron.hard += vec3(-14.0, 9.0, 12.0)
   hike.sight("A new battery")

@@ -11,9 +11,10 @@ test "the demo tells the story that the README shows" {
     Beside a steel railing     40°  low           nearby       61 µT flagged
     Further down the trail     69°  high          absent       49 µT
     Against a magnetic clasp  no heading: the field is too strong to measure
-    Away from the clasp        70°  high          absent       49 µT
-    A new battery             104°  low           unexplained  57 µT flagged
+    Away from the clasp        70°  low           unexplained  49 µT
+    After a look around        70°  high          absent       49 µT
+    A new battery             103°  low           unexplained  56 µT flagged
       (It turns with the device, so it's relearned.)
-    Another minute             69°  high          absent       50 µT
+    Another minute             71°  high          absent       49 µT
     """
 }

@@ -101,6 +101,12 @@ pub fn Watch.observe(edit self, corrected: Vector, tilt: Tilt, local: Field) -> 
   if @is_in_doubt or @misses > 0 { :unsettled } else { :clear }
 }
 
+// A field that's too strong to measure is wrong too, and may have magnetized the device.
+pub fn Watch.observe_overflow(edit self) {
+  @tally(false)
+  @run = Run {}
+}
+
 // Another region's field looks like a railing's, except that it can't be walked away from. Returns
 // such a field, if it differs from the local one by enough to matter.
 pub fn Watch.new_local_field(self, local: Field) -> Field? {
