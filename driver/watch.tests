@@ -128,7 +128,8 @@ test "a turn from before a doubt doesn't end it" {
 test "a turn in the wrong field doesn't end a doubt" {
   var watch = Watch()
   _ = findings(edit watch, turn_to(360), steel: steel_adding(1.6))
-  expect phases(findings(edit watch, List.filled(20, 0), steel: steel_adding(1.0))) == [:unsettled]
+  waiting = List.filled(each(20, 1000), 0)
+  expect phases(findings(edit watch, waiting, steel: steel_adding(1.0))) == [:unsettled]
 }
 
 test "a walk moves the local field if it has turned and tilted, and the field differs by 0.6 µT" {
