@@ -132,6 +132,36 @@ test "a turn in the wrong field doesn't end a doubt" {
   expect phases(findings(edit watch, waiting, steel: steel_adding(1.0))) == [:unsettled]
 }
 
+// How many µT steel adds to the strength. The first two pass for the local field.
+table Steel | strength: F64 {
+  absent    | 0.0
+  faint     | 1.0
+  weak      | 1.6
+  strong    | 8.0
+}
+
+type Motion = wait | turn_left | turn_right
+type Stretches = List<(Steel, Motion, u8)> where it.size <= 12
+
+test "a doubt lasts until the device has turned in the right field, whatever came before" (
+  stretches: Stretches,
+) {
+  // These are the furthest headings since the field was last wrong.
+  var watch = Watch.in_doubt(), heading = 0, leftmost = 0, rightmost = 0
+  for (steel, motion, more_reads) in stretches {
+    for _ in 0..10 + Int(more_reads) {
+      heading += 4 * (Int(motion is :turn_right) - Int(motion is :turn_left))
+      (leftmost, rightmost) = (min(leftmost, heading), max(rightmost, heading))
+
+      // The smoothed heading lags a few degrees behind.
+      found = findings(edit watch, [heading], steel: steel_adding(steel.strength))
+      if found == [:clear] { expect rightmost - leftmost >= 84 }
+    }
+
+    if steel is :weak | :strong { (leftmost, rightmost) = (heading, heading) }
+  }
+}
+
 test "a walk moves the local field if it has turned and tilted, and the field differs by 0.6 µT" {
   var watch = Watch()
   (microtesla, rock, shake, is_moved) = each(
