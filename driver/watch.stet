@@ -46,6 +46,9 @@ pub type Watch {
   // Every movement of the hand shows in the tilt, so what depends on that is smoothed.
   smoothed: View? = none,
 
+  // Where east was when the field came right. It's none while the field is wrong.
+  first_east: Vector? = none,
+
   run: Run = Run {},
 }
 
@@ -55,10 +58,6 @@ type Run {
   fields: Scatter = Scatter(),
   weakest: F64 = F64.infinity(),
   strongest: F64 = 0.0,
-
-  // It has turned once east has swung through a right angle.
-  first_east: Vector? = none,
-  has_turned: Bool = false,
 
   // The equations are those that would find a battery's field from one reading in each direction.
   directions: DirectionSet = DirectionSet(),
@@ -91,10 +90,14 @@ pub fn Watch.observe(edit self, corrected: Vector, tilt: Tilt, local: Field) -> 
   )
 
   if not @run.goes_on_with(view.field, local, slack) { @run = Run {} }
-  @run.add(view, corrected, tilt)
+  @run.add(view.field, corrected, tilt)
 
   mean = @run.fields.mean()
-  if @run.has_turned and mean.is_near(local, tolerance) and @misses == 0 { @is_in_doubt = false }
+  is_right = @misses == 0 and mean.is_near(local, tolerance)
+  @first_east = if is_right { some(@first_east else view.east) } else { none }
+
+  // The device has turned once east has swung through a right angle.
+  if @first_east is some(first) and view.east.dot(first) < 0.0 { @is_in_doubt = false }
 
   // A run may vary by the tolerance, so a smaller error than twice that could be the device's.
   if @run.has_spread and not mean.is_near(local, 2.0 * tolerance) { return :stays_put }
@@ -129,7 +132,7 @@ fn Watch.tally(edit self, is_match: Bool) {
   @misses = if is_match { max(@misses - 1, 0) } else { min(@misses + 1, misses_to_doubt) }
   if @misses == misses_to_doubt and not @is_in_doubt {
     @is_in_doubt = true
-    @run = Run {}  // A turn from before the doubt can't settle it.
+    @run = Run {}  // Readings from before the doubt can't settle it.
   }
 }
 
@@ -146,7 +149,7 @@ fn View.moved_toward(self, latest: View) -> View {
 }
 
 fn Run.goes_on_with(self, field: Field, local: Field, slack: F64) -> Bool {
-  if @first_east is none { return true }
+  if @weakest > @strongest { return true }  // It has no readings yet.
 
   // A stronger field shows more of the calibration's own error.
   limit = tolerance + 0.03 * (field.strength - local.strength).abs()
@@ -154,19 +157,16 @@ fn Run.goes_on_with(self, field: Field, local: Field, slack: F64) -> Bool {
     and field.vertical.is_near(@fields.mean().vertical, limit + slack)
 }
 
-fn Run.add(edit self, view: View, corrected: Vector, tilt: Tilt) {
+fn Run.add(edit self, field: Field, corrected: Vector, tilt: Tilt) {
   if @to_skip > 0 {
     @to_skip -= 1
     return
   }
 
   @walk.add(tilt)
-  @fields.add(view.field, tilt)
-  @weakest = min(@weakest, view.field.strength)
-  @strongest = max(@strongest, view.field.strength)
-  first_east = @first_east else view.east
-  @first_east = first_east
-  if view.east.dot(first_east) < 0.0 { @has_turned = true }
+  @fields.add(field, tilt)
+  @weakest = min(@weakest, field.strength)
+  @strongest = max(@strongest, field.strength)
   if @has_spread or not @directions.add(direction_of(corrected)) { return }
 
   unit = corrected.normalize_or_zero()
