@@ -91,6 +91,14 @@ test "a railing is called nearby, and costs no calibration" (seed: u16) {
   expect outing.sight().confidence == :high
 }
 
+test "a weak railing isn't trusted when a fit happens to be refined beside it" {
+  var outing = Outing.calibrated(each(100, 125, 184))
+  outing.device.nearby = vec3(0.0, 5.0, 2.0)
+  outing.spend(120, :handling)
+  heading = outing.sight()
+  expect outing.error_of(heading) > 10.0 and heading.confidence == :low
+}
+
 test "after a railing on a straight trail, confidence is low until a turn" (seed: u16) {
   var outing = Outing.calibrated(seed)
   _ = outing.sight()
