@@ -79,3 +79,25 @@ test "a trial that's waiting for a walk gives way once the steel is left behind"
   expect (adopted.correction.offset - battery).length() < 1.0
   expect adopted.field.is_near(outdated.field, 1.0)
 }
+
+// In tenths of a µT. The watch notices 1.2 µT, and a rough correction can hide some more.
+type Noticeable = Int where 20 <= it <= 60
+type Slight = Int where 0 <= it <= 10
+
+test "steel that's noticed is never blamed on the device, or made the local field by handling" (
+  seed: u8,
+  steel: Noticeable,
+  roughness: Slight,
+) {
+  // The steel changes the strength or the vertical part, and the correction could be refined.
+  change = F64(steel) * each(0.1, -0.1)
+  (strength, vertical) = each((50.0 + change, earth.z), (50.0, earth.z + change))
+  world = vec3((strength * strength - vertical * vertical).sqrt(), 0.0, vertical)
+  hard_iron = battery.normalize_or_zero() * (F64(roughness) * 0.1)
+
+  var rng = random.new(seed), learner = Learner(), current = outdated
+  for _ in 0..300 {
+    current = learner.observe(any_sample(edit rng, world, hard_iron), current) else current
+    expect current.field == outdated.field and not learner.has_explanation()
+  }
+}
