@@ -19,6 +19,7 @@
 - Once the field has been wrong, or too strong to measure, for about half a second, and after `resume`, the confidence stays low until the field has been right through a quarter turn. A changed battery looks right at some headings, so waiting isn't enough.
 - A disturbance is only called `nearby` if it changes the strength or the vertical part by over 2.4 µT, and the device has tilted as well as turned.
 - A new calibration that finds a field over 3 µT from the local one waits for a minute's walk. If only its held-back readings find one, it's dropped, and the table is fitted again.
+- If the correction in use is nearly right, and both it and a better fit find a steady field that's over 1.2 µT from the local one, the fit is adopted, but the local field stays until a walk.
 - A fit is refused if its readings lie in a ring or a narrow patch, or if its field isn't between 20 and 70 µT.
 - If the raw readings are already as good as a fit, the first calibration is to leave them alone.
 - The sensor is reset at the first read, and whenever its offset has moved by 1 µT on any axis since the last reset.

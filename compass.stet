@@ -185,7 +185,11 @@ pub fn Compass.read(edit self) -> Heading fails NoHeading | sensors.BusError
 
   field = correction_of(@calibration).apply(raw)
   var finding: Finding? = none
-  if @calibration is some(known) { finding = @watch.observe(field, sample.tilt, known.field) }
+  var is_explained = false
+  if @calibration is some(known) {
+    finding = @watch.observe(field, sample.tilt, known.field)
+    is_explained = @learner.has_explanation(known.field)
+  }
 
   strength = field.length()
   band = @expected_band()
@@ -193,7 +197,7 @@ pub fn Compass.read(edit self) -> Heading fails NoHeading | sensors.BusError
   Heading {
     degrees: tilt.heading(field, sample.tilt.down) else fail NoHeading.vertical,
     confidence: confidence_of(finding, is_flagged, tilt.heading_noise(field, sample.tilt)),
-    disturbance: disturbance_of(finding, @learner.has_explanation()),
+    disturbance: disturbance_of(finding, is_explained),
     strength,
     is_flagged,
   }

@@ -86,22 +86,23 @@ pub spec fn is_earned(
   judged = earlier.after(sample)
   if not identical(judged.rival, correction_of(current)) { return false }
 
-  is_candidate = judged.is_won()
-    and identical(next.correction, judged.candidate)
-    and identical(next.field, judged.candidate_scatter.mean())
-
+  is_candidate = judged.is_won() and identical(next.correction, judged.candidate)
+  found = judged.candidate_scatter.mean()
   known = current else {
     // A first calibration may instead leave the raw readings alone, if they're good as they are.
     is_raw = judged.has_good_rival()
       and not judged.is_won()
       and identical(next.correction, no_correction)
       and identical(next.field, judged.rival_scatter.mean())
-    return is_candidate or is_raw
+    return is_candidate and identical(next.field, found) or is_raw
   }
 
-  is_same_field = (next.field.strength - known.field.strength).abs() <= 3.0
-    and (next.field.vertical - known.field.vertical).abs() <= 3.0
-  is_candidate and (is_same_field or judged.walk.reads == 600)
+  if judged.walk.reads == 600 { return is_candidate and identical(next.field, found) }
+
+  is_same_field = (found.strength - known.field.strength).abs() <= 3.0
+    and (found.vertical - known.field.vertical).abs() <= 3.0
+  field = if judged.is_beside_steel(known.field) { known.field } else { found }
+  is_candidate and is_same_field and identical(next.field, field)
 }
 
 // Whether any trial that's running is against this correction.
@@ -110,8 +111,9 @@ pub spec fn Learner.has_rival(self, rival: Correction) -> Bool {
 }
 
 // Whether a candidate that would bring back the local field is winning its trial.
-pub fn Learner.has_explanation(self) -> Bool {
-  @trial is some(running) and not running.needs_walk and running.is_promising()
+pub fn Learner.has_explanation(self, local: Field) -> Bool {
+  running = @trial else return false
+  running.is_promising() and not running.needs_walk and not running.is_beside_steel(local)
 }
 
 // A trial that's waiting for a walk gives way to one that needn't.
@@ -137,13 +139,17 @@ fn Learner.continue_trial(edit self, sample: Sample, current: Calibration?) -> C
     :keep | :reject => none
   }
 
-  has_walked = running.walk.is_long()
+  judged = copy running
   @trial = none
-  calibration = try adopted
+  var calibration = try adopted
 
   // The field that's adopted is that of the held-back readings. The hiker may have reached steel
   // since the fit, so the table's having had the local field isn't enough.
-  if trial.is_unfamiliar(calibration.field, current?.field) and not has_walked { return none }
+  if current is some(known) and not judged.walk.is_long() {
+    if trial.is_unfamiliar(calibration.field, known.field) { return none }
+    if judged.is_beside_steel(known.field) { calibration.field = known.field }
+  }
+
   if calibration.is_plausible() { calibration } else { none }
 }
 

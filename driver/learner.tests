@@ -98,6 +98,6 @@ test "steel that's noticed is never blamed on the device, or made the local fiel
   var rng = random.new(seed), learner = Learner(), current = outdated
   for _ in 0..300 {
     current = learner.observe(any_sample(edit rng, world, hard_iron), current) else current
-    expect current.field == outdated.field and not learner.has_explanation()
+    expect current.field == outdated.field and not learner.has_explanation(current.field)
   }
 }

@@ -6,6 +6,7 @@
 import ./correction { Correction, Field, Scatter }
 import ./directions { Direction, DirectionSet, Sample, Table, direction_of }
 import ./tilt { Walk }
+import ./watch
 
 // Of the 96 directions, a candidate has to be fitted to this many, and then tried on this many.
 pub const min_fitted_directions = 16
@@ -130,6 +131,14 @@ spec fn is_covered(readings: Table, slots: Int, correction: Correction, directio
 // Whether it takes a walk to accept this field in place of the local one.
 pub fn is_unfamiliar(field: Field, local: Field?) -> Bool {
   local is some(known) and not field.is_near(known, familiar_tolerance)
+}
+
+// Whether the correction in use has found a wrong field that stays put as the device turns, and the
+// candidate doesn't put it right. It may still be the better correction.
+pub fn Trial.is_beside_steel(self, local: Field) -> Bool {
+  @rival_scatter.error() <= watch.tolerance
+    and not @rival_scatter.mean().is_near(local, watch.tolerance)
+    and not @candidate_scatter.mean().is_near(local, watch.tolerance)
 }
 
 // Only the first reading from each direction is scored, so holding still counts for nothing.

@@ -12,7 +12,7 @@ import ./magnetic { Vector }
 import ./tilt { Tilt, Walk }
 
 // In µT. This is several times the noise and the error of a good calibration.
-const tolerance = 1.2
+pub const tolerance = 1.2
 
 // The share of each new reading in a smoothed one.
 const smoothing = 0.25
