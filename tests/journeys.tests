@@ -1,7 +1,7 @@
 import vectors { vec3 }
 
 import ../simulation { earth_field }
-import ./outing { Outing }
+import ./outing { Outing, Region }
 
 test "after a journey, headings are flagged until the hiker has walked a while" (seed: u16) {
   var outing = Outing.calibrated(seed)
@@ -90,6 +90,15 @@ test "a sighting is trusted after a rough walk in open country" {
   walk_roughly(edit outing, sway: 0.16)
   outing.spend(30, :sighting)
   expect outing.sight().confidence == :high
+}
+
+test "no way of walking changes a calibration that's right" (seed: u8, milli_g: u8) {
+  set_time_limit(120s)
+  var outing = Outing(seed, each(Region.all))
+  outing.remove_distortion()
+  right = outing.compass.calibration
+  walk_roughly(edit outing, sway: F64(milli_g) / 1000.0)
+  expect outing.compass.calibration == right
 }
 
 test "walking straight on with a changed battery doesn't hide it" (seed: u16) {

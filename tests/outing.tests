@@ -3,7 +3,7 @@
 import random
 import vectors { vec3 }
 
-import ../compass { Compass, Heading, NoHeading }
+import ../compass { Calibration, Compass, Correction, Field, Heading, NoHeading, Shape }
 import ../sensors { Accelerometer, Magnetometer }
 import ../simulation { Activity, Attitude, Device, Hiker, Iron, Vector, earth_field }
 
@@ -32,6 +32,15 @@ pub fn Outing.calibrated(seed: Int, region: Region = :alps) -> Outing {
   outing.spend(180, :handling)
   expect outing.compass.calibration is not none
   outing
+}
+
+// Takes the iron out of the device, and gives the compass the calibration that's then exact.
+pub fn Outing.remove_distortion(edit self) {
+  @device.iron = Iron {}
+  field = Field { strength: @device.earth.length(), vertical: @device.earth.z }
+  shape = Shape { xx: 1.0, yy: 1.0, zz: 1.0, xy: 0.0, xz: 0.0, yz: 0.0 }
+  correction = Correction { offset: @device.iron.hard, shape }
+  @compass = Compass.resume(Calibration { correction, field })
 }
 
 pub fn any_iron(edit rng: random.Rng, hard_strength: F64) -> Iron {
