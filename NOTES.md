@@ -15,7 +15,7 @@
 6. A field that stays put as I turn never costs me my calibration, and a changed battery is learned without my asking.
 
 ## Other rules
-- The local field follows a walk once it differs by over 0.6 µT in its strength or its vertical part.
+- The local field follows a walk once it differs by over 0.6 µT in its strength or its vertical part. Sway skews the vertical part, so on a walk with no stops, that has to differ by some 7% of the strength.
 - Once the field has been wrong, or too strong to measure, for about half a second, and after `resume`, the confidence stays low until the field has been right through a quarter turn. A changed battery looks right at some headings, so waiting isn't enough.
 - A disturbance is only called `nearby` if it changes the strength or the vertical part by over 2.4 µT, and the device has tilted as well as turned.
 - A new calibration that finds a field over 3 µT from the local one waits for a minute's walk. If only its held-back readings find one, it's dropped, and the table is fitted again.

@@ -63,11 +63,15 @@ internal fn Field.is_near(self, other: Field, tolerance: F64) -> Bool {
   @strength.is_near(other.strength, tolerance) and @vertical.is_near(other.vertical, tolerance)
 }
 
+// A tilt that's out by this many radians does as much to the vertical part as noise does. The noise
+// is taken as 0.2 µT, and the horizontal field as 25 µT.
+const noise_angle = 0.2 / 25.0
+
 // How much a squared error in the vertical part counts, beside one in the strength. It's less
 // because it relies on the tilt, which is out by the shake and by some 0.015 radians that the shake
-// doesn't show. The noise is taken as 0.2 µT, and the horizontal field as 25 µT.
+// doesn't show.
 pub fn vertical_weight(tilt: Tilt) -> F64 {
-  (0.2 / 25.0) * (0.2 / 25.0) / (0.015 * 0.015 + tilt.shake * tilt.shake)
+  noise_angle * noise_angle / (0.015 * 0.015 + tilt.shake * tilt.shake)
 }
 
 // How much some readings' fields differ from one another. It's measured about their own mean, so a
@@ -82,6 +86,11 @@ pub fn Scatter.add(edit self, field: Field, tilt: Tilt) {
 }
 
 pub fn Scatter.mean(self) -> Field { Field { strength: @strength.mean, vertical: @vertical.mean } }
+
+// The mean square of the tilt's error in radians, with each reading weighted as it is in the mean.
+pub fn Scatter.tilt_variance(self) -> F64 {
+  noise_angle * noise_angle * @strength.weight / @vertical.weight
+}
 
 // The root mean square in µT, or NaN if nothing was added.
 pub fn Scatter.error(self) -> F64 {

@@ -28,6 +28,11 @@ const misses_to_doubt = 5
 // the device is level, a battery's field along z looks just like a railing's.
 const min_spread = 0.08
 
+// A tilt that's out shortens the vertical part whichever way it leans, so a walker's sway doesn't
+// average away. The shake is mostly up and down, and the sway's variance may be this many times
+// its.
+const sway_factor = 3.0
+
 pub type Finding =
   | clear      // The field is right, and has stayed right through a turn since any doubt.
   | unsettled  // It's wrong, or has been, and the cause isn't known.
@@ -117,7 +122,10 @@ pub fn Watch.new_local_field(self, local: Field) -> Field? {
 
   if not @run.walk.is_long() or not @run.has_spread { return none }
   field = @run.fields.mean()
-  if field.could_be_earths() and not field.is_near(local, 0.5 * tolerance) { field } else { none }
+  sway_error = sway_factor * @run.fields.tilt_variance() * field.strength
+  is_same = field.strength.is_near(local.strength, 0.5 * tolerance)
+    and field.vertical.is_near(local.vertical, max(0.5 * tolerance, sway_error))
+  if field.could_be_earths() and not is_same { field } else { none }
 }
 
 // The walk since the field last changed.

@@ -14,6 +14,16 @@ test "after a journey, headings are flagged until the hiker has walked a while" 
   expect not heading.is_flagged and heading.confidence == :high and outing.worst_sighting() < 5.0
 }
 
+test "a journey that only makes the field shallower is learned too" (seed: u8) {
+  var outing = Outing(seed)
+  outing.remove_distortion()
+  outing.device.earth = earth_field(Region.alps.strength, Region.alps.dip - each(4.0, 8.0, 20.0))
+  expect outing.sight().confidence == :low
+
+  outing.hike(5)
+  expect outing.sight().confidence == :high
+}
+
 test "a battery that's changed on the journey is learned after a walk" (seed: u16) {
   var outing = Outing.calibrated(seed)
   outing.device.earth = earth_field(29.0, 20.0)
@@ -92,13 +102,21 @@ test "a sighting is trusted after a rough walk in open country" {
   expect outing.sight().confidence == :high
 }
 
-test "no way of walking changes a calibration that's right" (seed: u8, milli_g: u8) {
-  set_time_limit(120s)
-  var outing = Outing(seed, each(Region.all))
+fn expect_walk_changes_nothing(seed: Int, region: Region, sway: F64) {
+  var outing = Outing(seed, region)
   outing.remove_distortion()
   right = outing.compass.calibration
-  walk_roughly(edit outing, sway: F64(milli_g) / 1000.0)
+  walk_roughly(edit outing, sway)
   expect outing.compass.calibration == right
+}
+
+test "no way of walking changes a calibration that's right" (seed: u8, milli_g: u8) {
+  set_time_limit(120s)
+  expect_walk_changes_nothing(seed, each(Region.all), sway: F64(milli_g) / 1000.0)
+}
+
+test "in a shallow field, the scatter that sway leaves in a walk's mean changes nothing" {
+  expect_walk_changes_nothing(97, :ecuador, sway: 0.17)
 }
 
 test "walking straight on with a changed battery doesn't hide it" (seed: u16) {
