@@ -64,6 +64,16 @@ test "the confidence falls to medium and then to low, as the device gets shakier
   expect heading.disturbance == :absent and not heading.is_flagged
 }
 
+// The hand moves by 5 cm either way, about once a second.
+test "a hand that sways from side to side doesn't get high confidence" {
+  var outing = Outing.calibrated(1)
+  _ = outing.sight()
+  for tick in 0..100 {
+    outing.device.acceleration = vec3(0.0, 0.2 * (F64(tick) * 0.6).cos(), 0.0)
+    expect outing.read()?.confidence != :high
+  }
+}
+
 test "the band narrows to 5% around the local field" (seed: u16) {
   var outing = Outing.calibrated(seed)
   (scale, is_outside) = each((0.93, true), (0.97, false), (1.03, false), (1.07, true))
