@@ -74,6 +74,28 @@ test "a hand that sways from side to side doesn't get high confidence" {
   }
 }
 
+// In tenths of a swing each second.
+type Pace = Int where 5 <= it <= 40
+
+test "a heading of high confidence is within 10°, whichever way the hand is shaken" (
+  seed: u8,
+  milli_g: u8,
+  pace: Pace,
+) {
+  var outing = Outing(seed, each(Region.all))
+  outing.remove_distortion()
+  _ = outing.sight()
+  outing.device.attitude.heading = 100.0 + outing.rng.float() * 160.0
+  expect outing.sight().confidence == :high
+
+  push = any_direction(edit outing.rng) * (F64(milli_g) / 1000.0)
+  for tick in 0..100 {
+    outing.device.acceleration = push * (F64(tick * pace) * 3.6).to_radians().sin()
+    heading = outing.read() else continue
+    expect heading.confidence != :high or outing.error_of(heading) <= 10.0
+  }
+}
+
 test "the band narrows to 5% around the local field" (seed: u16) {
   var outing = Outing.calibrated(seed)
   (scale, is_outside) = each((0.93, true), (0.97, false), (1.03, false), (1.07, true))
