@@ -25,4 +25,5 @@
 - The sensor is reset at the first read, and whenever its offset has moved by 1 µT on any axis since the last reset.
 - There's no heading within 5° of vertical, for the nose or the field, or when the force felt is more than 0.5 g from 1 g.
 - The shake is measured from the force that was usual over the last five seconds or so, and not from 1 g. A walk is any shake of over 0.08 g, and standing counts it back down.
+- A sideways sway lowers the confidence as a shake does, but never counts as a walk. It's however much more down has swung than the field has.
 - Times are counted in reads, and assume ten a second.

@@ -55,6 +55,7 @@ Another minute             71°  high          absent       49 µT
 |-|-|
 | magnetic | Reads after a set pulse and after a reset pulse. Half their difference is the field, and half their sum is the sensor's offset. An overflow, or a jump in that offset, brings a full reset |
 | tilt | Finds down, the hand's shake, and the heading |
+| sway | Notices a sideways push, which swings down but not the field |
 | directions | Keeps one reading for each of 96 directions |
 | ellipsoid, equations | Fit the correction that makes the field's strength and vertical part the same in all of those |
 | learner, trial | Try a fit against the correction in use, on readings that arrive afterward |

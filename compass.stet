@@ -8,6 +8,7 @@ import ./driver/correction
 import ./driver/directions { Sample }
 import ./driver/learner { Learner, correction_of }
 import ./driver/magnetic { Sampler }
+import ./driver/sway { SwayMeter }
 import ./driver/tilt { TiltMeter }
 import ./driver/watch { Finding, Watch }
 import ./sensors
@@ -85,6 +86,7 @@ pub type Compass {
 
   sampler: Sampler = Sampler(),
   tilt_meter: TiltMeter = TiltMeter(),
+  sway_meter: SwayMeter = SwayMeter(),
   learner: Learner = Learner(),
   watch: Watch = Watch(),
 }
@@ -144,10 +146,11 @@ pub fn Compass.read(edit self) -> Heading fails NoHeading | sensors.BusError
   claim if succeeds {
     last Sampler.measure returned some(measured)
       and last TiltMeter.measure returned some(felt)
+      and last SwayMeter.measure returned swayed
       and is_fair(
         result,
         @calibration,
-        tilt.heading_noise(correction_of(@calibration).apply(measured), felt),
+        tilt.heading_noise(correction_of(@calibration).apply(measured), felt, swayed),
       )
   }
 
@@ -194,9 +197,10 @@ pub fn Compass.read(edit self) -> Heading fails NoHeading | sensors.BusError
   strength = field.length()
   band = @expected_band()
   is_flagged = not (band.low <= strength <= band.high)
+  noise = tilt.heading_noise(field, sample.tilt, @sway_meter.measure(field, sample.tilt.down))
   Heading {
     degrees: tilt.heading(field, sample.tilt.down) else fail NoHeading.vertical,
-    confidence: confidence_of(finding, is_flagged, tilt.heading_noise(field, sample.tilt)),
+    confidence: confidence_of(finding, is_flagged, noise),
     disturbance: disturbance_of(finding, is_explained),
     strength,
     is_flagged,

@@ -13,8 +13,8 @@ const max_jolt = 0.5
 // Within 5 degrees of the vertical, this being the sine, a vector has no useful direction on a map.
 const min_horizontal_share = 0.087
 
-// `down` has a length of 1. The shake is the hand's recent acceleration in g, and so roughly how
-// many radians `down` may be out.
+// `down` has a length of 1. The shake is the hand's recent acceleration up and down, in g. If it
+// moves as much sideways, that's roughly how many radians `down` may be out.
 pub data Tilt { down: Vector, shake: F64 }
 
 // Footsteps shake the device by more than this, in g, and a hand alone by less.
@@ -84,12 +84,12 @@ pub fn heading(field: Vector, down: Vector) -> Degrees? {
   rounded.floor_mod(360)
 }
 
-// Estimates how many degrees noise and the hand's shake put into a heading. An error in the tilt
-// counts for more the steeper the field is, and the steeper the nose.
-pub fn heading_noise(field: Vector, tilt: Tilt) -> F64 {
+// Estimates how many degrees noise and the hand's shake or sway put into a heading. An error in the
+// tilt counts for more the steeper the field is, and the steeper the nose.
+pub fn heading_noise(field: Vector, tilt: Tilt, sway: F64) -> F64 {
   horizontal = tilt.down.cross(field).length()
   nose_slope = tilt.down.x.abs() / (1.0 - tilt.down.x * tilt.down.x).sqrt()
-  tilt_error = tilt.shake + 0.005
+  tilt_error = max(tilt.shake, sway) + 0.005
   field_error = tilt_error * field.dot(tilt.down).abs() + 0.3
   (field_error / horizontal + tilt_error * nose_slope).to_degrees()
 }

@@ -34,7 +34,7 @@ test "there's no heading if the nose or the field is vertical, or there's no fie
 fn noise_at(pitch: F64, dip: F64, shake: F64) -> F64 {
   attitude = Attitude { heading: 30.0, pitch }
   down = attitude.to_device(vec3(0.0, 0.0, 1.0))
-  heading_noise(attitude.to_device(earth_field(50.0, dip)), Tilt { down, shake })
+  heading_noise(attitude.to_device(earth_field(50.0, dip)), Tilt { down, shake }, sway: 0.0)
 }
 
 test "the noise is at least what a tilt that's out by the shake does to a heading" {
