@@ -39,6 +39,18 @@ test "a battery that was changed while the power was off is never trusted" (seed
   expect outing.sight().confidence == :high and outing.worst_sighting() < 5.0
 }
 
+test "a rough fit of a new battery that shows at a wide tilt is doubted, and then refined" {
+  var outing = Outing.calibrated(1251)
+  outing.change_battery(25.0)
+  outing.device.brush_magnet()
+  power_cycle(edit outing)
+  outing.spend(180, :handling)
+  expect outing.sight().confidence == :low and outing.worst_sighting() < 5.0
+
+  outing.spend(60, :handling)
+  expect outing.sight().confidence == :high and outing.worst_sighting() < 5.0
+}
+
 test "a damaged calibration is refused" {
   var saved = saved_by(Outing.calibrated(1))
   match each(0..10) {
