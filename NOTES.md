@@ -3,6 +3,8 @@
 ## Open questions about the spec
 - **What is "the expected band"?** The Earth's whole range would let most railings through, so once the compass is calibrated, the band is narrowed to the strength that it measured there.
 - **What should happen after a journey?** Another region's field looks just like a railing, since neither turns with the device. A field that stays the same through a minute's walk, and through some turns and tilts, is taken to be the Earth's, and moves the band. The correction stays. Until then headings are low, and flagged if they're outside the old band. The price is that a long walk beside steady steel is taken for a journey, and its wrong headings are trusted. Only something from outside, such as a position or the hiker's word, could tell them apart. Should the driver ask for that?
+- **Should a new battery wait for a walk more often?** Without one, its fit may move the local field by 3 µT, so a battery that's learned beside steel can make wrong headings trusted. A limit of 1.2 µT cut that from 12 in 100 to 2 in 100, beside 12 µT of steel, but 3 in 1,000 batteries in open country then weren't learned by handling alone. I kept 3 µT.
+- **Should a device that's turning ever get high confidence?** Without a gyroscope, a sideways push during a turn can't be told from a tilt. Counting every movement as sway would close that gap, but `high` would then need a few still seconds at each look. I kept it for a moving device.
 - **Is refining a calibration "relearning"?** What's left of the device's distortion turns with the device too, so a better fit is adopted by the same trial, even if nothing was flagged.
 - **Is carrying it nose down, and never rolling it, "ordinary handling"?** Where the dip is over about 60°, that leaves the fit too loose, and the compass stays `uncalibrated`. Doubling `max_looseness` calibrates it in about six looks at 66°, but 1 in 100 of those were 5° to 8° out. Raising it to 10 left about 8 in 100 over 5°, and up to 15°, for a hiker who turns less while looking. I kept the refusal.
 
@@ -16,10 +18,11 @@
 
 ## Other rules
 - The local field follows a walk once it differs by over 0.6 µT in its strength or its vertical part. Sway skews the vertical part, so on a walk with no stops, that has to differ by some 7% of the strength.
-- Once the field has been wrong, or too strong to measure, for about half a second, and after `resume`, the confidence stays low until the field has been right through a quarter turn. A changed battery looks right at some headings, so waiting isn't enough.
+- Once the field has been wrong, or too strong to measure, for about half a second, and after `resume`, the confidence stays low until the field has been right through a quarter turn. A changed battery looks right at some headings, so waiting isn't enough. The turn is measured by the field, and starts again at any wrong read.
 - A disturbance is only called `nearby` if it changes the strength or the vertical part by over 2.4 µT, and the device has tilted as well as turned.
 - A new calibration that finds a field over 3 µT from the local one waits for a minute's walk. If only its held-back readings find one, it's dropped, and the table is fitted again.
 - If the correction in use is nearly right, and both it and a better fit find a steady field that's over 1.2 µT from the local one, the fit is adopted, but the local field stays until a walk.
+- `resume` refuses an offset of over 1,500 µT, a shape that could flatten or mirror the field, and a field that the Earth couldn't have.
 - A fit is refused if its readings lie in a ring or a narrow patch, or if its field isn't between 20 and 70 µT.
 - If the raw readings are already as good as a fit, the first calibration is to leave them alone.
 - The sensor is reset at the first read, and whenever its offset has moved by 1 µT on any axis since the last reset.
