@@ -36,6 +36,9 @@ test "a battery that was changed while the power was off is never trusted" (seed
     expect heading.confidence == :low or saved_by(outing) != old_calibration
   }
 
+  // Rarely, the new fit's own error has just raised a doubt, as in the next test.
+  expect outing.worst_sighting() < 5.0
+  if outing.sight().disturbance is :unexplained | :on_device { outing.spend(60, :handling) }
   expect outing.sight().confidence == :high and outing.worst_sighting() < 5.0
 }
 
