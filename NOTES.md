@@ -1,12 +1,7 @@
 # Notes
 
 ## Open questions about the spec
-- **What is "the expected band"?** The Earth's whole range would let most railings through, so once the compass is calibrated, the band is narrowed to the strength that it measured there.
-- **What should happen after a journey?** Another region's field looks just like a railing, since neither turns with the device. A field that stays the same through a minute's walk, and through some turns and tilts, is taken to be the Earth's, and moves the band. The correction stays. Until then headings are low, and flagged if they're outside the old band. The price is that a long walk beside steady steel is taken for a journey, and its wrong headings are trusted. Only something from outside, such as a position or the hiker's word, could tell them apart. Should the driver ask for that?
 - **Should a new battery wait for a walk more often?** Without one, its fit may move the local field by 3 µT, so a battery that's learned beside steel can make wrong headings trusted. A limit of 1.2 µT cut that from 12 in 100 to 2 in 100, beside 12 µT of steel, but 3 in 1,000 batteries in open country then weren't learned by handling alone. I kept 3 µT.
-- **Should a device that's turning ever get high confidence?** Without a gyroscope, a sideways push during a turn can't be told from a tilt. Counting every movement as sway would close that gap, but `high` would then need a few still seconds at each look. I kept it for a moving device.
-- **Is refining a calibration "relearning"?** What's left of the device's distortion turns with the device too, so a better fit is adopted by the same trial, even if nothing was flagged.
-- **Is carrying it nose down, and never rolling it, "ordinary handling"?** Where the dip is over about 60°, that leaves the fit too loose, and the compass stays `uncalibrated`. Doubling `max_looseness` calibrates it in about six looks at 66°, but 1 in 100 of those were 5° to 8° out. Raising it to 10 left about 8 in 100 over 5°, and up to 15°, for a hiker who turns less while looking. I kept the refusal.
 
 ## Rules that must always hold
 1. A heading is a whole number of degrees from 0 to 359.
@@ -17,6 +12,11 @@
 6. A field that stays put as I turn never costs me my calibration, and a changed battery is learned without my asking.
 
 ## Other rules
+- Once the compass is calibrated, the expected band is the local field ±5%. The Earth's whole range would let most railings through.
+- A field that stays the same through a minute's walk, and through some turns and tilts, is taken to be the Earth's, and moves the band. The correction stays. The driver takes no position or word from the hiker for that.
+- A device that's turning may get `high`.
+- Refining a calibration goes by the same trial as relearning, even if nothing was flagged.
+- A loose fit is refused, also when the compass is carried nose down. Allowing twice the looseness left 1 in 100 such calibrations 5° to 8° out.
 - The local field follows a walk once it differs by over 0.6 µT in its strength or its vertical part. Sway skews the vertical part, so on a walk with no stops, that has to differ by some 7% of the strength.
 - Once the field has been wrong, or too strong to measure, for about half a second, and after `resume`, the confidence stays low until the field has been right through a quarter turn. A changed battery looks right at some headings, so waiting isn't enough. The turn is measured by the field, and starts again at any wrong read.
 - A disturbance is only called `nearby` if it changes the strength or the vertical part by over 2.4 µT, and the device has tilted as well as turned.

@@ -90,7 +90,8 @@ The simulated hiker tilts the device at random on both axes, and is shaken as mu
 - It can't see a disturbance that changes neither the field's strength nor its vertical part by 1.2 µT. A sideways one of some 10 µT can turn the heading by 25° unnoticed, and by more near the poles. Footsteps hide a few µT more of the vertical part.
 - A changed battery can hide in the same way until the device turns, and a small one until it's tilted widely. At a dip of 77°, with only level sightings, 7 in 100 batteries of 8 µT got medium or high confidence while 15° to 56° out.
 - A battery that's learned beside steel makes the steel's field the local one, if the two are within 3 µT in strength and vertical part. **Wrong headings then get high confidence** there, and the right ones further on are low until a walk. Beside an added 12 µT, 12 in 100 were trusted, and up to 34° out. It can go the other way too: up to 2 in 100 batteries that differ by only 2 to 4 µT are learned, but stay low until a walk.
-- A walk of over a minute beside steel whose field stays the same, as a long bridge's or a pipeline's might, passes for a journey. That field is then taken for the Earth's, and **wrong headings get high confidence**. After three minutes in an added 15 µT, 87% of simulated sightings had it, and were up to 45° out. Away from the steel the headings are right at once, but low until another such walk. It's the same if the first calibration is made beside steel. Anything that shakes the device as footsteps do counts as walking.
+- A walk of over a minute beside steel whose field stays the same, as a long bridge's or a pipeline's might, passes for a journey. That field is then taken for the Earth's, and **wrong headings get high confidence**. After three minutes in an added 15 µT, 87% of simulated sightings had it, and were up to 45° out. Away from the steel the headings are right at once, but low until another such walk. It's the same if the first calibration is made beside steel. Only a position or the hiker's word could tell the two apart, and the driver takes neither. Anything that shakes the device as footsteps do counts as walking.
+- A refined calibration has to win the same trial as a new one, so a small error can stay until the device has been turned and tilted widely.
 - It only calibrates once it has been tilted widely, and where the field is steep, that has to be from side to side as well as nose up and down. Walking with it level isn't usually enough. Carried nose down, always the same way up, and taken out level once a minute, it typically took 3 to 9 looks at a dip of up to 60°. At 66°, 95% of outings were still `uncalibrated` after 40 looks, and at 77° all were. A minute or two of turning it about in the hand is then needed.
 - A magnet that passes while it's first learning left about 1 in 100 first calibrations over 5° out. More handling refines most of them, but about 1 in 1,000 stayed 5° to 11° out until the hiker had walked.
 - Swinging it at arm's length beside a post gives a field that really does vary with the heading. In about 2 of 100 simulated five-minute stays that was learned as the device's own. Handling it elsewhere undoes that.
