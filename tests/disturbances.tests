@@ -2,7 +2,7 @@ import vectors { vec3 }
 
 import ../compass { Confidence, Disturbance }
 import ../simulation { Activity, Attitude }
-import ./outing { Outing, Region, any_direction, any_iron }
+import ./outing { Outing, Region, any_direction, any_iron, count_of_200 }
 
 test "confidence starts as uncalibrated, and is high for a steady sighting" (seed: u16) {
   var outing = Outing(seed)
@@ -241,13 +241,16 @@ test "swinging the compass at arm's length by a post does no lasting harm" (seed
   expect outing.sight().confidence == :high and outing.worst_sighting() < 5.0
 }
 
-fn expect_high_confidence_is_earned(seed: Int, region: Region) {
-  var outing = Outing(seed, region), errors = List<F64>()
+fn handled_with_noisier_sensor(seed: Int, region: Region) -> Outing {
+  var outing = Outing(seed, region)
   outing.device.noise = 0.3
   outing.spend(180, :handling)
+  outing
+}
 
-  // If a rough first calibration has just raised a doubt, holding still wouldn't end it.
-  if outing.read()?.disturbance is some(:unexplained | :on_device) { outing.spend(60, :handling) }
+// Goes through every activity, each after a magnet, and judges the headings that were high.
+fn is_high_confidence_earned(edit outing: Outing) -> Bool {
+  var errors = List<F64>()
   for activity in Activity.all {
     outing.device.brush_magnet()
     for _ in 0..400 {
@@ -257,9 +260,17 @@ fn expect_high_confidence_is_earned(seed: Int, region: Region) {
     }
   }
 
-  expect errors.size > 500
-  expect errors.count(error => error > 5.0) * 20 < errors.size
-  expect errors.all(error => error < 20.0)
+  errors.size > 500
+    and errors.count(error => error > 5.0) * 20 < errors.size
+    and errors.all(error => error < 20.0)
+}
+
+fn expect_high_confidence_is_earned(seed: Int, region: Region) {
+  var outing = handled_with_noisier_sensor(seed, region)
+
+  // If a rough first calibration has just raised a doubt, holding still wouldn't end it.
+  if outing.read()?.disturbance is some(:unexplained | :on_device) { outing.spend(60, :handling) }
+  expect is_high_confidence_earned(edit outing)
 }
 
 test "a high confidence is earned, on a day of magnets and a noisier sensor" (seed: u16) {
@@ -268,4 +279,13 @@ test "a high confidence is earned, on a day of magnets and a noisier sensor" (se
 
 test "a high confidence is earned, on a day that begins in doubt" {
   expect_high_confidence_is_earned(32768, :alps)
+}
+
+test "in 196 of 200 outings, a high confidence is earned with no extra minute" {
+  set_time_limit(120s)
+  region = each(Region.alps, :ecuador)
+  expect count_of_200(seed => {
+    var outing = handled_with_noisier_sensor(seed, region)
+    is_high_confidence_earned(edit outing)
+  }) >= 196
 }

@@ -1,7 +1,7 @@
 import vectors { vec3 }
 
 import ../simulation { Attitude, Iron }
-import ./outing { Outing, Region }
+import ./outing { Outing, Region, count_of_200 }
 
 test "ordinary handling calibrates the compass, anywhere on Earth" (seed: u16) {
   outing = Outing.calibrated(seed, each(Region.all))
@@ -56,6 +56,15 @@ test "a magnet that comes near while the compass is learning only delays it" (se
   }
 
   expect outing.compass.calibration is not none and outing.worst_sighting() < 5.0
+}
+
+test "in 196 of 200 outings, a magnet that comes near while it's learning costs no walk" {
+  set_time_limit(120s)
+  expect count_of_200(seed => {
+    var outing = Outing(seed)
+    learn_through_a_magnet(edit outing)
+    outing.compass.calibration is not none and outing.worst_sighting() < 5.0
+  }) >= 196
 }
 
 // The rough calibration's field is over 3 µT from the true one, so a better fit is unfamiliar.

@@ -119,3 +119,16 @@ pub fn Outing.worst_sighting(self) -> F64 {
 
   worst
 }
+
+// How many of seeds 1 to 200 this is true of. A test that allows a rare outing some extra help also
+// counts those that need none, so that they stay rare.
+pub fn count_of_200(is_true: fn(Int) -> Bool) -> Int {
+  var count = 0
+  for seed in 1..=200 { count += Int(is_true(seed)) }
+  count
+}
+
+// Whether a sighting is high, and all sightings are under 5° out.
+pub fn Outing.is_fit_to_steer_by(edit self) -> Bool {
+  @sight().confidence == :high and @worst_sighting() < 5.0
+}

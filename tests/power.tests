@@ -2,7 +2,7 @@ import bytes { Bytes }
 import vectors { vec3 }
 
 import ../compass { Calibration, Compass, ImplausibleCalibration }
-import ./outing { Outing }
+import ./outing { Outing, count_of_200 }
 
 data Flash { calibration: Calibration }
 Flash is Bytes
@@ -25,7 +25,9 @@ test "a saved calibration works at once, and is trusted after a turn" (seed: u16
   expect outing.sight().confidence == :high
 }
 
-test "a battery that was changed while the power was off is never trusted" (seed: u16) {
+// Changes the battery while the power is off, and then handles the compass for three minutes. The
+// old calibration is never trusted meanwhile.
+fn restarted_with_new_battery(seed: Int) -> Outing {
   var outing = Outing.calibrated(seed)
   old_calibration = saved_by(outing)
   outing.change_battery(25.0)
@@ -35,6 +37,12 @@ test "a battery that was changed while the power was off is never trusted" (seed
     heading = outing.step(:handling) else continue
     expect heading.confidence == :low or saved_by(outing) != old_calibration
   }
+
+  outing
+}
+
+test "a battery that was changed while the power was off is never trusted" (seed: u16) {
+  var outing = restarted_with_new_battery(seed)
 
   // Rarely, the new fit's own error has just raised a doubt, as in the next test.
   expect outing.worst_sighting() < 5.0
@@ -52,6 +60,14 @@ test "a rough fit of a new battery that shows at a wide tilt is doubted, and the
 
   outing.spend(60, :handling)
   expect outing.sight().confidence == :high and outing.worst_sighting() < 5.0
+}
+
+test "in 196 of 200 outings, a battery changed while off is learned with no extra minute" {
+  set_time_limit(120s)
+  expect count_of_200(seed => {
+    var outing = restarted_with_new_battery(seed)
+    outing.is_fit_to_steer_by()
+  }) >= 196
 }
 
 test "a damaged calibration is refused" {
