@@ -87,7 +87,7 @@ Everything about accuracy is tested against the simulation, and none of it on re
 The simulated hiker tilts the device at random on both axes, and is shaken as much up and down as sideways, and the accelerometer has only noise. Only a few tests depart from that. The outings are random, so a long `stet test --for` can find a rare one that misses a test's limit.
 
 ## What it can't do
-- It can't see a disturbance that changes neither the field's strength nor its vertical part by 1.2 µT. A sideways one of some 10 µT can turn the heading by 25° unnoticed, and by more near the poles. Footsteps hide a few µT more of the vertical part.
+- It can't see a disturbance that changes neither the field's strength nor its vertical part by 1.2 µT. A sideways one of some 10 µT can turn the heading by 25° unnoticed, and by more near the poles. Footsteps hide some 5 to 8 µT more of the vertical part, and can delay noticing 12 µT by a few seconds.
 - A changed battery can hide in the same way until the device turns, and a small one until it's tilted widely. At a dip of 77°, with only level sightings, 7 in 100 batteries of 8 µT got medium or high confidence while 15° to 56° out.
 - A battery that's learned beside steel makes the steel's field the local one, if the two are within 3 µT in strength and vertical part. **Wrong headings then get high confidence** there, and the right ones further on are low until a walk. Beside an added 12 µT, 12 in 100 were trusted, and up to 34° out. It can go the other way too: up to 2 in 100 batteries that differ by only 2 to 4 µT are learned, but stay low until a walk.
 - A walk of over a minute beside steel whose field stays the same, as a long bridge's or a pipeline's might, passes for a journey. That field is then taken for the Earth's, and **wrong headings get high confidence**. After three minutes in an added 15 µT, 87% of simulated sightings had it, and were up to 45° out. Away from the steel the headings are right at once, but low until another such walk. It's the same if the first calibration is made beside steel. Only a position or the hiker's word could tell the two apart, and the driver takes neither. Anything that shakes the device as footsteps do counts as walking.
@@ -98,4 +98,4 @@ The simulated hiker tilts the device at random on both axes, and is shaken as mu
 - It assumes that the two sensors' axes are aligned, and that the magnetometer's noise is at most about 0.3 µT.
 - It doesn't calibrate the accelerometer. A gain that's 10% out does no harm. A bias of 0.09 g along z can put headings 5° out, and the strength by a tenth. A bias across the device looks like a tilt, and has to be under 0.02 g: at a dip of 63°, 0.04 g gave headings of high confidence that were 5° out, and 0.09 g gave 11°.
 - It takes a steady push for gravity, as in a vehicle on a long bend. It also misses a sideways sway while the device is turning by as much. With 0.1 g of sway while looking around, 5 in 100 reads had high confidence and were 10° to 17° out.
-- After a journey, a rough walk with no stops learns the new field a little wrong. With 0.16 g of sway, half of the sightings that followed were low, until another walk that had a stop in it.
+- After a journey, a rough walk with no stops learns the new field a little wrong. With 0.16 g of sway, half of the sightings that followed were low, until another walk that had a stop in it. If the vertical part changes by under some 12% of the strength just as a walk begins, that walk may miss it too.

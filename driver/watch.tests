@@ -116,6 +116,19 @@ test "less than a quarter turn doesn't end a doubt" {
   expect found.last() == expected
 }
 
+test "one wrong read starts the quarter turn again, and an overflow is one" {
+  var watch = Watch.in_doubt()
+  _ = findings(edit watch, List.filled(20, 0) + List.filled(20, 60))
+  if each(false, true) {
+    watch.observe_overflow()
+  } else {
+    _ = findings(edit watch, [60], steel: steel_adding(each(1.3, -1.3, 8.0)))
+  }
+
+  expect phases(findings(edit watch, List.filled(20, 60) + List.filled(50, 145))) == [:unsettled]
+  expect findings(edit watch, List.filled(50, 155)).last() == :clear
+}
+
 // In the next two, the field changes too little to start a new run by itself.
 test "a turn from before a doubt doesn't end it" {
   var watch = Watch()
@@ -185,4 +198,13 @@ test "a walk moves the local field if it has turned and tilted, and the field di
   if moved is some(field) {
     expect field.strength.is_near(local.strength + microtesla, 0.01)
   }
+}
+
+// A shake of 0.15 g is that of ordinary footsteps.
+test "a walk with no stops moves the vertical part if it differs by some 7% of the strength" {
+  var watch = Watch()
+  (share, is_moved) = each((0.06, false), (0.08, true))
+  steel = steel_adding(0.0, vertical: each(share, -share) * local.strength)
+  _ = findings(edit watch, turn_to(4 * 650), steel: steel, rock: 35.0, shake: 0.15)
+  expect (watch.new_local_field(local) is not none) == is_moved
 }

@@ -131,6 +131,28 @@ test "a weak railing isn't trusted when a fit happens to be refined beside it" {
   expect outing.error_of(heading) > 10.0 and heading.confidence == :low
 }
 
+// The heading is 30° out, and only the vertical part shows it, which footsteps blur.
+fn expect_low_on_a_walk_by_steel(seed: Int, seconds_to_notice: Int) {
+  var outing = Outing.calibrated(seed)
+  outing.spend(10, :walking_straight)
+  outing.device.nearby = vec3(10.0, 18.4, -11.9)
+  expect (outing.device.earth + outing.device.nearby).length().is_near(48.0, 0.1)
+
+  outing.spend(seconds_to_notice, :walking_straight)
+  for _ in 0..200 {
+    expect (outing.step(:walking_straight)?.confidence else :low) == :low
+  }
+}
+
+test "steel that's noticed gives low confidence during a walk too" {
+  expect_low_on_a_walk_by_steel(each(1..=200), seconds_to_notice: 4)
+}
+
+// This is the only one of seeds 0 to 4,999 that takes over four seconds.
+test "heavy footsteps can hide steel for a few seconds more" {
+  expect_low_on_a_walk_by_steel(221, seconds_to_notice: 7)
+}
+
 test "after a railing on a straight trail, confidence is low until a turn" (seed: u16) {
   var outing = Outing.calibrated(seed)
   _ = outing.sight()
@@ -162,6 +184,25 @@ test "half a second of any magnet leaves the confidence low until a turn" (
   outing.device.nearby = vec3(0.0, 0.0, 0.0)
   for _ in 0..100 { expect outing.read()?.confidence == :low }
   outing.device.attitude.heading += 120.0
+  expect outing.sight().confidence == :high
+}
+
+test "the quarter turn that ends a doubt starts again at an overflow" (seed: u8) {
+  var outing = Outing(seed)
+  outing.remove_distortion()
+  _ = outing.sight()
+  outing.device.attitude.heading = 60.0
+  _ = outing.sight()
+
+  (steel, expected) = each((900.0, Confidence.low), (0.0, :high))
+  outing.device.nearby = vec3(0.0, 0.0, steel)
+  expect (outing.read() is none) == (steel > 0.0)
+  outing.device.nearby = vec3(0.0, 0.0, 0.0)
+  _ = outing.sight()
+  outing.device.attitude.heading = 110.0
+  expect outing.sight().confidence == expected
+
+  outing.device.attitude.heading = 160.0
   expect outing.sight().confidence == :high
 }
 

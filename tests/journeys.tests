@@ -24,6 +24,13 @@ test "a journey that only makes the field shallower is learned too" (seed: u8) {
   expect outing.sight().confidence == :high
 }
 
+test "a walk with no stops learns a vertical part that's 15% of the strength out" (seed: u8) {
+  var outing = Outing.calibrated(seed)
+  outing.device.earth = earth_field(48.0, 48.0)
+  outing.spend(300, :walking)
+  expect outing.sight().confidence == :high
+}
+
 test "a battery that's changed on the journey is learned after a walk" (seed: u16) {
   var outing = Outing.calibrated(seed)
   outing.device.earth = earth_field(29.0, 20.0)
