@@ -68,11 +68,15 @@ test "in 196 of 200 outings, a magnet that comes near while it's learning costs 
 }
 
 // The rough calibration's field is over 3 µT from the true one, so a better fit is unfamiliar.
-test "a first calibration that a magnet left rough is refined after a walk" {
+test "a first calibration that a magnet left rough is low, until it's refined after a walk" {
   var outing = Outing(416)
   learn_through_a_magnet(edit outing)
   expect 5.0 < outing.worst_sighting() < 7.0
+  for heading in 0..360 by 30 {
+    outing.device.attitude.heading = F64(heading)
+    expect outing.sight().confidence == :low
+  }
 
   outing.hike(2)
-  expect outing.worst_sighting() < 3.0
+  expect outing.worst_sighting() < 3.0 and outing.sight().confidence == :high
 }
