@@ -142,6 +142,11 @@ pub fn Compass.read(edit self) -> Heading fails NoHeading | sensors.BusError
     result.confidence is :low | :uncalibrated
   }
 
+  // Nor is a correction that a fit has beaten, for as long as the winner has to wait.
+  claim if succeeds and @learner.trial is some(running) and running.is_won() {
+    result.confidence is :low | :uncalibrated
+  }
+
   // The confidence is as high as the field and this read's tilt allow, and no higher.
   claim if succeeds {
     last Sampler.measure returned some(measured)
