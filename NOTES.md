@@ -21,6 +21,7 @@
 - Once the field has been wrong, or too strong to measure, for about half a second, and after `resume`, the confidence stays low until the field has been right through a quarter turn. A changed battery looks right at some headings, so waiting isn't enough. The turn is measured by the field, and starts again at any wrong read.
 - A disturbance is only called `nearby` if it changes the strength or the vertical part by over 2.4 µT, and the device has tilted as well as turned.
 - A new calibration that finds a field over 3 µT from the local one waits for a minute's walk. If only its held-back readings find one, it's dropped, and the table is fitted again.
+- While a fit that has won its trial waits for a walk, the confidence is low. The disturbance may still be `absent`.
 - If the correction in use is nearly right, and both it and a better fit find a steady field that's over 1.2 µT from the local one, the fit is adopted, but the local field stays until a walk.
 - `resume` refuses an offset of over 1,500 µT, a shape that could flatten or mirror the field, and a field that the Earth couldn't have.
 - A fit is refused if its readings lie in a ring or a narrow patch, or if its field isn't between 20 and 70 µT.

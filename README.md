@@ -28,7 +28,7 @@ For real hardware, provide the two ports in sensors.stet, which gives their axes
 | A heading has | Meaning |
 |-|-|
 | `degrees` | 0 to 359, clockwise from magnetic north |
-| `confidence` | `high`: steer by it. `medium`: the hand is unsteady, or the field is steep. `low`: the field is in doubt, or the device is far too shaky. `uncalibrated`: it could be anything |
+| `confidence` | `high`: steer by it. `medium`: the hand is unsteady, or the field is steep. `low`: the field is in doubt, a better calibration is waiting for a minute's walk, or the device is far too shaky. `uncalibrated`: it could be anything |
 | `disturbance` | `absent`, `unexplained` so far, `nearby` (it stays put, like a railing) or `on_device` (it turns with the device, and is being learned) |
 | `strength`, `is_flagged` | The field in µT, and whether it's outside `expected_band()`. That's 20 to 70 µT at first, and the local field ±5% once calibrated |
 
@@ -71,7 +71,7 @@ These hold for any sensor output, and any calls that came before.
 | A read never panics, and always ends if the sensors answer. Its heading is from 0 to 359 | That the heading is the right one is only tested |
 | With the simulated sensors, a read allocates nothing | Your own providers might |
 | A heading is flagged exactly when the corrected field's strength is outside `expected_band()`. That's 20 to 70 µT until it's calibrated, and then ±5% around a local field that's from 20 to 70 µT | The local field could be steel's (see below) |
-| The confidence is `uncalibrated` exactly when there's no calibration. Otherwise it's `low` if the heading is flagged, has a disturbance, or has an estimated noise of over 25°, `medium` if that's over 4°, and `high` if not | Estimating the noise from the shake and the sway, and noticing a disturbance, are only tested |
+| The confidence is `uncalibrated` exactly when there's no calibration. Otherwise it's `low` if a fit that has won its trial is still waiting, or the heading is flagged, has a disturbance, or has an estimated noise of over 25°. It's `medium` if that's over 4°, and `high` if not | Estimating the noise from the shake and the sway, and noticing a disturbance, are only tested |
 | A read in which the magnetometer overflows gives no heading, and changes neither the table nor the calibration. The sensor is reset before it's read again | |
 | A field is only used if it was measured just after a reset, or the sensor's offset is within 1 µT, on every axis, of what it was then. The sensor is only reset at first, when its offset has moved further, or after it has overflowed or failed to answer | That a magnet moves the offset, and working out the field and the offset from two reads, are only tested |
 | Within a read, set and reset pulses alternate, with one before each measurement | |

@@ -10,6 +10,7 @@ import ./driver/learner { Learner, correction_of }
 import ./driver/magnetic { Sampler }
 import ./driver/sway { SwayMeter }
 import ./driver/tilt { TiltMeter }
+import ./driver/trial { Trial }
 import ./driver/watch { Finding, Watch }
 import ./sensors
 
@@ -36,7 +37,7 @@ const band_share = 0.05
 
 pub type Confidence =
   | uncalibrated  // The device's own field hasn't been removed, so the heading may be anything.
-  | low           // The field is in doubt, or the device is too shaky or steep. Don't steer by it.
+  | low           // The field or the calibration is in doubt, or it's too shaky or steep to steer.
   | medium        // It's fit for a glance. The field is the local one, but the hand is unsteady.
   | high          // The field is the local one, and the hand is steady.
 
@@ -155,6 +156,7 @@ pub fn Compass.read(edit self) -> Heading fails NoHeading | sensors.BusError
       and is_fair(
         result,
         @calibration,
+        @learner.trial,
         tilt.heading_noise(correction_of(@calibration).apply(measured), felt, swayed),
       )
   }
@@ -205,7 +207,7 @@ pub fn Compass.read(edit self) -> Heading fails NoHeading | sensors.BusError
   noise = tilt.heading_noise(field, sample.tilt, @sway_meter.measure(field, sample.tilt.down))
   Heading {
     degrees: tilt.heading(field, sample.tilt.down) else fail NoHeading.vertical,
-    confidence: confidence_of(finding, is_flagged, noise),
+    confidence: confidence_of(finding, is_flagged, @learner.has_waiting_winner(), noise),
     disturbance: disturbance_of(finding, is_explained),
     strength,
     is_flagged,
@@ -213,8 +215,9 @@ pub fn Compass.read(edit self) -> Heading fails NoHeading | sensors.BusError
 }
 
 // Whether a heading has the right confidence, when noise may have put it this many degrees out.
-spec fn is_fair(heading: Heading, calibration: Calibration?, noise: F64) -> Bool {
-  is_field_right = not heading.is_flagged and heading.disturbance is :absent
+spec fn is_fair(heading: Heading, calibration: Calibration?, on_trial: Trial?, noise: F64) -> Bool {
+  is_beaten = on_trial is some(running) and running.is_won()
+  is_field_right = not heading.is_flagged and heading.disturbance is :absent and not is_beaten
   match heading.confidence {
     :uncalibrated => calibration is none
     :low => calibration is not none and not (is_field_right and noise <= 25.0)
@@ -248,9 +251,9 @@ fn Compass.learn(edit self, sample: Sample) {
 }
 
 // There's no finding without a calibration. The noise is in degrees.
-fn confidence_of(finding: Finding?, is_flagged: Bool, noise: F64) -> Confidence {
+fn confidence_of(finding: Finding?, is_flagged: Bool, is_beaten: Bool, noise: F64) -> Confidence {
   found = finding else return :uncalibrated
-  if is_flagged or not (noise <= 25.0) { return :low }
+  if is_flagged or is_beaten or not (noise <= 25.0) { return :low }
   match found {
     :unsettled | :stays_put => :low
     :clear => if noise <= 4.0 { :high } else { :medium }

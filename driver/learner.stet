@@ -116,6 +116,10 @@ pub fn Learner.has_explanation(self, local: Field) -> Bool {
   running.is_promising() and not running.needs_walk and not running.is_beside_steel(local)
 }
 
+// Whether a candidate has beaten the correction in use. Only the lack of a walk keeps such a trial
+// running.
+pub fn Learner.has_waiting_winner(self) -> Bool { @trial is some(running) and running.has_winner() }
+
 // A trial that's waiting for a walk gives way to one that needn't.
 fn Learner.review(edit self, current: Calibration?) {
   claim identical(@trial, old @trial) or @trial is some(started) and started.is_fresh()

@@ -177,7 +177,7 @@ pub fn Trial.observe(edit self, sample: Sample) -> Verdict {
   }
 
   if @held_back.size() < min_held_back_directions { return :undecided }
-  if is_better(@candidate_scatter.error(), @rival_scatter.error()) {
+  if @has_winner() {
     return if @needs_walk and not @walk.is_long() { :undecided } else { :adopt }
   }
 
@@ -188,6 +188,11 @@ spec fn scored(scatter: Scatter, correction: Correction, sample: Sample) -> Scat
   var updated = scatter
   updated.add(correction.field_of(sample), sample.tilt)
   updated
+}
+
+pub fn Trial.has_winner(self) -> Bool {
+  @held_back.size() >= min_held_back_directions
+    and is_better(@candidate_scatter.error(), @rival_scatter.error())
 }
 
 // Whether the candidate is winning, or is at least far ahead, with at least half of the directions
