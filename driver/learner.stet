@@ -99,8 +99,10 @@ pub spec fn is_earned(
 
   if judged.walk.reads == 600 { return is_candidate and identical(next.field, found) }
 
-  is_same_field = (found.strength - known.field.strength).abs() <= 3.0
-    and (found.vertical - known.field.vertical).abs() <= 3.0
+  // Only a refinement of a correction that's nearly right may move the field by over 1.2 µT.
+  limit = if judged.rival_scatter.error() <= 1.2 { 3.0 } else { 1.2 }
+  is_same_field = (found.strength - known.field.strength).abs() <= limit
+    and (found.vertical - known.field.vertical).abs() <= limit
   field = if judged.is_beside_steel(known.field) { known.field } else { found }
   is_candidate and is_same_field and identical(next.field, field)
 }

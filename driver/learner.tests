@@ -80,6 +80,13 @@ test "a trial that's waiting for a walk gives way once the steel is left behind"
   expect adopted.field.is_near(outdated.field, 1.0)
 }
 
+// A field whose strength or vertical part differs from the Earth's by this much, either way.
+fn each_field_off_by(microtesla: F64) -> Vector {
+  change = each(microtesla, -microtesla)
+  (strength, vertical) = each((50.0 + change, earth.z), (50.0, earth.z + change))
+  vec3((strength * strength - vertical * vertical).sqrt(), 0.0, vertical)
+}
+
 // In tenths of a µT. The watch notices 1.2 µT, and a rough correction can hide some more.
 type Noticeable = Int where 20 <= it <= 60
 type Slight = Int where 0 <= it <= 10
@@ -90,14 +97,25 @@ test "steel that's noticed is never blamed on the device, or made the local fiel
   roughness: Slight,
 ) {
   // The steel changes the strength or the vertical part, and the correction could be refined.
-  change = F64(steel) * each(0.1, -0.1)
-  (strength, vertical) = each((50.0 + change, earth.z), (50.0, earth.z + change))
-  world = vec3((strength * strength - vertical * vertical).sqrt(), 0.0, vertical)
+  world = each_field_off_by(F64(steel) * 0.1)
   hard_iron = battery.normalize_or_zero() * (F64(roughness) * 0.1)
 
   var rng = random.new(seed), learner = Learner(), current = outdated
   for _ in 0..300 {
     current = learner.observe(any_sample(edit rng, world, hard_iron), current) else current
     expect current.field == outdated.field and not learner.has_explanation(current.field)
+  }
+}
+
+test "a new battery waits for a walk if, and only if, it finds the field over 1.2 µT off" (
+  seed: u8,
+) {
+  (microtesla, has_to_wait) = each((1.1, false), (1.3, true), (2.9, true))
+  world = each_field_off_by(microtesla)
+  var rng = random.new(seed), learner = Learner()
+  expect (next_adopted(edit learner, edit rng, world) is none) == has_to_wait
+  expect learner.has_waiting_winner() == has_to_wait
+  if has_to_wait {
+    expect next_adopted(edit learner, edit rng, world, shake: 0.15) is not none
   }
 }
