@@ -1,7 +1,7 @@
 # Notes
 
 ## Open questions about the spec
-- **Should a new battery wait for a walk more often?** Without one, its fit may move the local field by 3 µT, so a battery that's learned beside steel can make wrong headings trusted. A limit of 1.2 µT cut that from 12 in 100 to 2 in 100, beside 12 µT of steel, but 3 in 1,000 batteries in open country then weren't learned by handling alone. I kept 3 µT.
+- **Is a very small battery a new battery, or a refinement?** One that differs by only 2 to 5 µT can leave the calibration nearly right, and nothing tells that from a rough calibration. Refining stays as it was, so such a battery can still move the local field by up to 3 µT, against rule 7. README.md says how often. Holding refinements to 1.2 µT too would close that gap, but more rough calibrations would wait for a walk.
 
 ## Rules that must always hold
 1. A heading is a whole number of degrees from 0 to 359.
@@ -10,6 +10,7 @@
 4. After a magnet has overflowed or upset the sensor, the sensor is reset before it's believed again.
 5. A calibration is only replaced by one that was fitted to enough distinct directions, and that does better on readings that it wasn't fitted to.
 6. A field that stays put as I turn never costs me my calibration, and a changed battery is learned without my asking.
+7. Without a walk, a new battery never moves the local field by more than 1.2 µT.
 
 ## Other rules
 - Once the compass is calibrated, the expected band is the local field ±5%. The Earth's whole range would let most railings through.
@@ -20,7 +21,8 @@
 - The local field follows a walk once it differs by over 0.6 µT in its strength or its vertical part. Sway skews the vertical part, so on a walk with no stops, that has to differ by some 7% of the strength.
 - Once the field has been wrong, or too strong to measure, for about half a second, and after `resume`, the confidence stays low until the field has been right through a quarter turn. A changed battery looks right at some headings, so waiting isn't enough. The turn is measured by the field, and starts again at any wrong read.
 - A disturbance is only called `nearby` if it changes the strength or the vertical part by over 2.4 µT, and the device has tilted as well as turned.
-- A new calibration that finds a field over 3 µT from the local one waits for a minute's walk. If only its held-back readings find one, it's dropped, and the table is fitted again.
+- A fit is a refinement if the correction in use is nearly right, with an error of at most 1.2 µT both in the table and on the held-back readings. Any other fit is taken to be for a new battery.
+- A new battery's fit waits for a minute's walk if it finds the strength or the vertical part over 1.2 µT from the local field's, and a refinement if it's over 3 µT. If only its held-back readings find that, it's dropped, and the table is fitted again.
 - While a fit that has won its trial waits for a walk, the confidence is low. The disturbance may still be `absent`.
 - If the correction in use is nearly right, and both it and a better fit find a steady field that's over 1.2 µT from the local one, the fit is adopted, but the local field stays until a walk.
 - `resume` refuses an offset of over 1,500 µT, a shape that could flatten or mirror the field, and a field that the Earth couldn't have.

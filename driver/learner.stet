@@ -152,7 +152,7 @@ fn Learner.continue_trial(edit self, sample: Sample, current: Calibration?) -> C
   // The field that's adopted is that of the held-back readings. The hiker may have reached steel
   // since the fit, so the table's having had the local field isn't enough.
   if current is some(known) and not judged.walk.is_long() {
-    if trial.is_unfamiliar(calibration.field, known.field) { return none }
+    if trial.is_unfamiliar(calibration.field, known.field, judged.is_refinement()) { return none }
     if judged.is_beside_steel(known.field) { calibration.field = known.field }
   }
 

@@ -107,12 +107,10 @@ test "steel that's noticed is never blamed on the device, or made the local fiel
   }
 }
 
-test "a new battery waits for a walk if, and only if, it finds the field over 1.2 µT off" (
-  seed: u8,
-) {
+test "a new battery waits for a walk if, and only if, it finds the field over 1.2 µT off" {
   (microtesla, has_to_wait) = each((1.1, false), (1.3, true), (2.9, true))
   world = each_field_off_by(microtesla)
-  var rng = random.new(seed), learner = Learner()
+  var rng = random.new(each(0..8)), learner = Learner()
   expect (next_adopted(edit learner, edit rng, world) is none) == has_to_wait
   expect learner.has_waiting_winner() == has_to_wait
   if has_to_wait {

@@ -5,6 +5,7 @@
 
 import ./correction { Correction, Field, Scatter }
 import ./directions { Direction, DirectionSet, Sample, Table, direction_of }
+import ./ellipsoid { scatter_of }
 import ./tilt { Walk }
 import ./watch
 
@@ -21,8 +22,9 @@ pub const min_gain = 0.12
 // A field that moves by more than this share of its strength is no longer the same field.
 const field_tolerance = 0.05
 
-// In µT. Two calibrations measure the same field at least this much alike.
-const familiar_tolerance = 3.0
+// In µT. A rough correction may have measured the local field this far out, so refining it may move
+// the field as far. A new battery's fit has no such excuse, and gets the watch's tolerance.
+const refining_tolerance = 3.0
 
 // `keep` says that the rival is good and wasn't beaten, and `reject` says nothing for either.
 pub type Verdict = undecided | adopt | keep | reject
@@ -33,6 +35,9 @@ pub type Trial {
 
   // The field that the candidate found in the table.
   pub readonly field: Field,
+
+  // Whether the rival was nearly right in the table.
+  was_rival_close: Bool,
 
   // Removing a disturbance that's on the device leaves the Earth's field as it was. If the
   // candidate finds another field, either the hiker has traveled or there's steel nearby, whose
@@ -114,8 +119,9 @@ pub fn Trial.start(
     direction => is_covered(readings, directions.direction_count, candidate, direction),
   )
   if seen.size() < min_fitted_directions { return none }
-  needs_walk = is_unfamiliar(field, local)
-  Trial { candidate, rival, field, needs_walk, fitted_directions: seen.size() }
+  was_rival_close = is_nearly_right(scatter_of(readings, rival))
+  needs_walk = is_unfamiliar(field, local, is_refinement: was_rival_close)
+  Trial { candidate, rival, field, was_rival_close, needs_walk, fitted_directions: seen.size() }
 }
 
 // Whether any of the table's first few slots has a reading from this direction, once it's
@@ -129,14 +135,21 @@ spec fn is_covered(readings: Table, slots: Int, correction: Correction, directio
 }
 
 // Whether it takes a walk to accept this field in place of the local one.
-pub fn is_unfamiliar(field: Field, local: Field?) -> Bool {
-  local is some(known) and not field.is_near(known, familiar_tolerance)
+pub fn is_unfamiliar(field: Field, local: Field?, is_refinement: Bool) -> Bool {
+  tolerance = if is_refinement { refining_tolerance } else { watch.tolerance }
+  local is some(known) and not field.is_near(known, tolerance)
 }
+
+fn is_nearly_right(scatter: Scatter) -> Bool { scatter.error() <= watch.tolerance }
+
+// Whether the correction in use is nearly right, in the table and on the held-back readings. If it
+// isn't, the candidate is taken to be for a new battery.
+pub fn Trial.is_refinement(self) -> Bool { @was_rival_close and is_nearly_right(@rival_scatter) }
 
 // Whether the correction in use has found a wrong field that stays put as the device turns, and the
 // candidate doesn't put it right. It may still be the better correction.
 pub fn Trial.is_beside_steel(self, local: Field) -> Bool {
-  @rival_scatter.error() <= watch.tolerance
+  is_nearly_right(@rival_scatter)
     and not @rival_scatter.mean().is_near(local, watch.tolerance)
     and not @candidate_scatter.mean().is_near(local, watch.tolerance)
 }

@@ -22,6 +22,6 @@ test "at most 15 of 200 batteries that are changed beside weak steel are trusted
   set_time_limit(120s)
   expect count_of_200(seed => {
     var outing = with_new_battery_in_car_park(seed)
-    outing.sight().confidence is :medium | :high
+    outing.try_sight()?.confidence is some(:medium | :high)
   }) <= 15
 }

@@ -88,11 +88,14 @@ pub fn Outing.hike(edit self, minutes: Int) {
 }
 
 // Looks at the compass as a hiker would to take a bearing, once their footsteps have died away.
-pub fn Outing.sight(edit self) -> Heading {
+pub fn Outing.sight(edit self) -> Heading { @try_sight() else panic("no heading") }
+
+// There's no heading if a battery that hasn't been learned happens to cancel the horizontal field.
+pub fn Outing.try_sight(edit self) -> Heading? {
   @device.attitude = Attitude { heading: @device.attitude.heading }
   @device.acceleration = vec3(0.0, 0.0, 0.0)
   for _ in 0..50 { _ = @read() }
-  @read() else panic("no heading")
+  @read()
 }
 
 // The new battery moves the device's own field by this many µT.
@@ -130,5 +133,13 @@ pub fn count_of_200(is_true: fn(Int) -> Bool) -> Int {
 
 // Whether a sighting is high, and all sightings are under 5° out.
 pub fn Outing.is_fit_to_steer_by(edit self) -> Bool {
-  @sight().confidence == :high and @worst_sighting() < 5.0
+  @try_sight()?.confidence == :high and @worst_sighting() < 5.0
+}
+
+// Rarely, the local field was measured so roughly that a new battery's fit finds it over 1.2 µT
+// off, even in open country. The old calibration then stays, untrusted, until a walk.
+pub fn Outing.walk_if_battery_waits(edit self, old_calibration: Calibration?) {
+  if @compass.calibration != old_calibration { return }
+  expect (@try_sight()?.confidence else :low) == :low
+  @hike(3)
 }

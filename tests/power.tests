@@ -27,8 +27,7 @@ test "a saved calibration works at once, and is trusted after a turn" (seed: u16
 
 // Changes the battery while the power is off, and then handles the compass for three minutes. The
 // old calibration is never trusted meanwhile.
-fn restarted_with_new_battery(seed: Int) -> Outing {
-  var outing = Outing.calibrated(seed)
+fn restart_with_new_battery(edit outing: Outing) {
   old_calibration = saved_by(outing)
   outing.change_battery(25.0)
   outing.device.brush_magnet()
@@ -37,17 +36,26 @@ fn restarted_with_new_battery(seed: Int) -> Outing {
     heading = outing.step(:handling) else continue
     expect heading.confidence == :low or saved_by(outing) != old_calibration
   }
-
-  outing
 }
 
-test "a battery that was changed while the power was off is never trusted" (seed: u16) {
-  var outing = restarted_with_new_battery(seed)
+fn expect_battery_is_learned_after_restart(seed: Int) {
+  var outing = Outing.calibrated(seed)
+  old_calibration = saved_by(outing)
+  restart_with_new_battery(edit outing)
+  outing.walk_if_battery_waits(old_calibration)
 
-  // Rarely, the new fit's own error has just raised a doubt, as in the next test.
+  // Rarely, the new fit's own error has just raised a doubt, as with seed 1251 below.
   expect outing.worst_sighting() < 5.0
   if outing.sight().disturbance is :unexplained | :on_device { outing.spend(60, :handling) }
   expect outing.sight().confidence == :high and outing.worst_sighting() < 5.0
+}
+
+test "a battery that was changed while the power was off is never trusted" (seed: u16) {
+  expect_battery_is_learned_after_restart(seed)
+}
+
+test "a battery that was changed while the power was off may wait for a walk" {
+  expect_battery_is_learned_after_restart(215)
 }
 
 test "a rough fit of a new battery that shows at a wide tilt is doubted, and then refined" {
@@ -62,10 +70,11 @@ test "a rough fit of a new battery that shows at a wide tilt is doubted, and the
   expect outing.sight().confidence == :high and outing.worst_sighting() < 5.0
 }
 
-test "in 196 of 200 outings, a battery changed while off is learned with no extra minute" {
+test "in 196 of 200 outings, a battery changed while off needs no extra minute or walk" {
   set_time_limit(120s)
   expect count_of_200(seed => {
-    var outing = restarted_with_new_battery(seed)
+    var outing = Outing.calibrated(seed)
+    restart_with_new_battery(edit outing)
     outing.is_fit_to_steer_by()
   }) >= 196
 }
