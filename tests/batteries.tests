@@ -25,3 +25,14 @@ test "at most 15 of 200 batteries that are changed beside weak steel are trusted
     outing.try_sight()?.confidence is some(:medium | :high)
   }) <= 15
 }
+
+// In these, the battery's first fit is rough enough to find the field within 1.2 µT.
+test "refining a new battery's fit doesn't take the local field on to the steel's" {
+  seed = each(8, 76, 88, 104, 170)
+  before = Outing.calibrated(seed).compass.calibration?.field else panic("uncalibrated")
+  var outing = with_new_battery_in_car_park(seed)
+  after = outing.compass.calibration?.field else panic("uncalibrated")
+  expect after.strength.is_near(before.strength, 1.2)
+  expect after.vertical.is_near(before.vertical, 1.2)
+  expect outing.sight().confidence == :low
+}
