@@ -80,11 +80,15 @@ test "a trial that's waiting for a walk gives way once the steel is left behind"
   expect adopted.field.is_near(outdated.field, 1.0)
 }
 
+fn field_off_by(strength: F64, vertical: F64) -> Vector {
+  (total, down) = (50.0 + strength, earth.z + vertical)
+  vec3((total * total - down * down).sqrt(), 0.0, down)
+}
+
 // A field whose strength or vertical part differs from the Earth's by this much, either way.
 fn each_field_off_by(microtesla: F64) -> Vector {
   change = each(microtesla, -microtesla)
-  (strength, vertical) = each((50.0 + change, earth.z), (50.0, earth.z + change))
-  vec3((strength * strength - vertical * vertical).sqrt(), 0.0, vertical)
+  each(field_off_by(change, 0.0), field_off_by(0.0, change))
 }
 
 // In tenths of a µT. The watch notices 1.2 µT, and a rough correction can hide some more.
@@ -115,5 +119,26 @@ test "a new battery waits for a walk if, and only if, it finds the field over 1.
   expect learner.has_waiting_winner() == has_to_wait
   if has_to_wait {
     expect next_adopted(edit learner, edit rng, world, shake: 0.15) is not none
+  }
+}
+
+// In tenths of a µT: how far the field's strength and vertical part are from the Earth's, and how
+// much the device's own field has changed since the stretch before.
+type Drift = Int where -30 <= it <= 30
+type IronChange = Int where 0 <= it <= 50
+type Stretches = List<(Drift, Drift, IronChange)> where 2 <= it.size <= 6
+
+test "without a walk, the fits that follow a new battery move the local field by 1.2 µT in all" (
+  seed: u8,
+  stretches: Stretches,
+) {
+  var rng = random.new(seed), learner = Learner(), current = outdated, hard_iron = battery
+  for (strength, vertical, iron_change) in stretches {
+    world = field_off_by(F64(strength) * 0.1, F64(vertical) * 0.1)
+    hard_iron.x += F64(iron_change) * 0.1
+    for _ in 0..300 {
+      current = learner.observe(any_sample(edit rng, world, hard_iron), current) else current
+      expect current.field.is_near(outdated.field, 1.2)
+    }
   }
 }
