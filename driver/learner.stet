@@ -5,6 +5,7 @@ import ./correction { Correction, Field, no_correction }
 import ./directions { Sample, Table }
 import ./ellipsoid { scatter_of }
 import ./magnetic { Vector }
+import ./tilt { Walk }
 import ./trial { Trial }
 
 // The field is the Earth's where the hiker is, as that correction measures it.
@@ -40,9 +41,14 @@ pub fn correction_of(calibration: Calibration?) -> Correction {
   calibration?.correction else no_correction
 }
 
+// The local field as it was before a new battery, and the walk since that was learned. Later fits
+// are held to it too, or a rough fit and its refinement could reach steel's field in two steps.
+data Anchor { field: Field, walk: Walk = Walk() }
+
 pub type Learner {
   pub readonly readings: Table = Table(),
   pub readonly trial: Trial? = none,
+  anchor: Anchor? = none,
   until_review: Int = review_period,
 }
 
@@ -59,6 +65,35 @@ pub fn Learner.observe(edit self, sample: Sample, current: Calibration?) -> Cali
   // A trial is only ever scored on samples that came after its fit, and on each of them once.
   claim if @trial is some(running) {
     running.is_fresh() or old @trial is some(earlier) and identical(running, earlier.after(sample))
+  }
+
+  // A new battery sets an anchor. That stays until a minute's walk, and the field stays near it.
+  spec judged = (old @trial).map(running => running.after(sample))
+
+  claim if result is not none and current is some(known) and judged is some(ended) {
+    if ended.walk.reads < 600 and not (ended.rival_scatter.error() <= 1.2) {
+      @anchor is some(held)
+        and held.walk.reads == 0
+        and (identical(held.field, known.field) or identical(some(held.field), old @anchor?.field))
+    }
+  }
+
+  claim if old @anchor is some(earlier) {
+    earlier.walk.reads >= 599 and sample.tilt.shake > 0.08
+      or @anchor is some(held)
+        and identical(held.field, earlier.field)
+        and held.walk.follows(earlier.walk, sample.tilt)
+  }
+
+  claim if result is some(next) and current is some(known) and @anchor is some(held) {
+    judged?.walk.reads == 600
+      or identical(next.field, known.field)
+      or is_within(next.field, held.field, 1.2)
+  }
+
+  if edit @anchor is some(held) {
+    held.walk.add(sample.tilt)
+    if held.walk.is_long() { @anchor = none }
   }
 
   @readings.offer(sample)
@@ -101,10 +136,12 @@ pub spec fn is_earned(
 
   // Only a refinement of a correction that's nearly right may move the field by over 1.2 µT.
   limit = if judged.rival_scatter.error() <= 1.2 { 3.0 } else { 1.2 }
-  is_same_field = (found.strength - known.field.strength).abs() <= limit
-    and (found.vertical - known.field.vertical).abs() <= limit
   field = if judged.is_beside_steel(known.field) { known.field } else { found }
-  is_candidate and is_same_field and identical(next.field, field)
+  is_candidate and is_within(found, known.field, limit) and identical(next.field, field)
+}
+
+spec fn is_within(a: Field, b: Field, limit: F64) -> Bool {
+  (a.strength - b.strength).abs() <= limit and (a.vertical - b.vertical).abs() <= limit
 }
 
 // Whether any trial that's running is against this correction.
@@ -127,7 +164,7 @@ fn Learner.review(edit self, current: Calibration?) {
   claim identical(@trial, old @trial) or @trial is some(started) and started.is_fresh()
 
   if @trial is some(running) and not running.needs_walk { return }
-  proposed = propose(edit @readings, current) else return
+  proposed = propose(edit @readings, current, @anchor?.field) else return
   if @trial is none or not proposed.needs_walk { @trial = proposed }
 }
 
@@ -152,14 +189,19 @@ fn Learner.continue_trial(edit self, sample: Sample, current: Calibration?) -> C
   // The field that's adopted is that of the held-back readings. The hiker may have reached steel
   // since the fit, so the table's having had the local field isn't enough.
   if current is some(known) and not judged.walk.is_long() {
-    if trial.is_unfamiliar(calibration.field, known.field, judged.is_refinement()) { return none }
+    is_refinement = judged.is_refinement()
+    if trial.is_unfamiliar(calibration.field, known.field, @anchor?.field, is_refinement) {
+      return none
+    }
+
     if judged.is_beside_steel(known.field) { calibration.field = known.field }
+    if not is_refinement { @anchor = Anchor { field: @anchor?.field else known.field } }
   }
 
   if calibration.is_plausible() { calibration } else { none }
 }
 
-fn propose(edit readings: Table, current: Calibration?) -> Trial? {
+fn propose(edit readings: Table, current: Calibration?, anchor: Field?) -> Trial? {
   claim if result is some(proposed) { identical(proposed.rival, correction_of(current)) }
   claim if result is some(proposed) { proposed.is_fresh() }
 
@@ -171,7 +213,7 @@ fn propose(edit readings: Table, current: Calibration?) -> Trial? {
         and fit.looseness <= 4.0
         and identical(fitted, readings)
     }
-      and any Trial.start(counted, _, _, _, _) returned started {
+      and any Trial.start(counted, _, _, _, _, _) returned started {
         identical(started, result) and identical(counted, readings)
       }
   }
@@ -196,7 +238,7 @@ fn propose(edit readings: Table, current: Calibration?) -> Trial? {
   if not (scatter.error() <= trial.max_error) { return forget_oldest(edit readings) }
   if not (fit.looseness <= max_looseness) { return none }
   if current is not none and not trial.is_better(scatter.error(), rival_error) { return none }
-  Trial.start(readings, fit.correction, rival, scatter.mean(), current?.field)
+  Trial.start(readings, fit.correction, rival, scatter.mean(), current?.field, anchor)
 }
 
 fn follow_center(edit readings: Table, center: Vector) {

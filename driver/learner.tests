@@ -142,3 +142,22 @@ test "without a walk, the fits that follow a new battery move the local field by
     }
   }
 }
+
+test "a minute's walk after a new battery lets a refinement move the local field by 3 µT again" {
+  var rng = random.new(each(0..8)), learner = Learner()
+  var current = next_adopted(edit learner, edit rng, earth) else panic("nothing was adopted")
+  (steps, is_moved) = each((599, false), (600, true))
+  for _ in 0..steps {
+    expect learner.observe(any_sample(edit rng, earth, battery, shake: 0.15), current) is none
+  }
+
+  // This field is 2 µT from the one before the battery, but too near the local one to be noticed.
+  current.field.strength += 1.0
+  hard_iron = battery + vec3(1.0, 0.0, 0.0)
+  for _ in 0..1200 {
+    sample = any_sample(edit rng, field_off_by(2.0, 0.0), hard_iron)
+    current = learner.observe(sample, current) else current
+  }
+
+  expect current.field.strength.is_near(if is_moved { 52.0 } else { 51.0 }, 0.1)
+}

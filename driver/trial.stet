@@ -89,6 +89,7 @@ pub fn Trial.start(
   rival: Correction,
   field: Field,
   local: Field?,
+  anchor: Field?,
 ) -> Trial? {
   claim if result is some(started) {
     identical(started.candidate, candidate) and identical(started.rival, rival)
@@ -120,7 +121,7 @@ pub fn Trial.start(
   )
   if seen.size() < min_fitted_directions { return none }
   was_rival_close = is_nearly_right(scatter_of(readings, rival))
-  needs_walk = is_unfamiliar(field, local, is_refinement: was_rival_close)
+  needs_walk = is_unfamiliar(field, local, anchor, is_refinement: was_rival_close)
   Trial { candidate, rival, field, was_rival_close, needs_walk, fitted_directions: seen.size() }
 }
 
@@ -134,8 +135,10 @@ spec fn is_covered(readings: Table, slots: Int, correction: Correction, directio
   }
 }
 
-// Whether it takes a walk to accept this field in place of the local one.
-pub fn is_unfamiliar(field: Field, local: Field?, is_refinement: Bool) -> Bool {
+// Whether it takes a walk to accept this field in place of the local one. The anchor is the local
+// field from before any new battery that hasn't been walked with yet.
+pub fn is_unfamiliar(field: Field, local: Field?, anchor: Field?, is_refinement: Bool) -> Bool {
+  if anchor is some(earlier) and not field.is_near(earlier, watch.tolerance) { return true }
   tolerance = if is_refinement { refining_tolerance } else { watch.tolerance }
   local is some(known) and not field.is_near(known, tolerance)
 }
