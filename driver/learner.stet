@@ -169,6 +169,7 @@ fn Learner.review(edit self, current: Calibration?) {
 }
 
 fn Learner.continue_trial(edit self, sample: Sample, current: Calibration?) -> Calibration? {
+  was_waiting = @has_waiting_winner()
   edit running = try @trial
   adopted: Calibration? = match running.observe(sample) {
     :undecided => return none
@@ -184,6 +185,13 @@ fn Learner.continue_trial(edit self, sample: Sample, current: Calibration?) -> C
 
   judged = copy running
   @trial = none
+
+  // A battery's fit that was waiting beside steel fails when the steel is left behind, though it's
+  // still right. Trying it again is quicker than replacing the table's readings for a new fit.
+  if adopted is none and was_waiting and not judged.is_refinement() and current is some(known) {
+    @trial = judged.restarted(known.field)
+  }
+
   var calibration = try adopted
 
   // The field that's adopted is that of the held-back readings. The hiker may have reached steel

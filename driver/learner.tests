@@ -80,6 +80,18 @@ test "a trial that's waiting for a walk gives way once the steel is left behind"
   expect adopted.field.is_near(outdated.field, 1.0)
 }
 
+test "a battery's fit that was waiting is tried again once the steel is left behind" (seed: u8) {
+  var rng = random.new(seed), learner = Learner()
+  expect next_adopted(edit learner, edit rng, earth * 1.1) is none
+  waiting = learner.trial?.candidate else panic("no trial")
+
+  // It wins if the field is the local one again, and has to wait again if that's other steel.
+  (world, is_adopted) = each((earth, true), (earth * 0.96, false))
+  adopted = next_adopted(edit learner, edit rng, world)
+  expect adopted?.correction == if is_adopted { some(waiting) } else { none }
+  expect learner.has_waiting_winner() == not is_adopted
+}
+
 fn field_off_by(strength: F64, vertical: F64) -> Vector {
   (total, down) = (50.0 + strength, earth.z + vertical)
   vec3((total * total - down * down).sqrt(), 0.0, down)

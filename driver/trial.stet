@@ -33,7 +33,7 @@ pub type Trial {
   pub readonly candidate: Correction,
   pub readonly rival: Correction,
 
-  // The field that the candidate found in the table.
+  // The field that the candidate found in the table, or the local one after a restart.
   pub readonly field: Field,
 
   // Whether the rival was nearly right in the table.
@@ -123,6 +123,18 @@ pub fn Trial.start(
   was_rival_close = is_nearly_right(scatter_of(readings, rival))
   needs_walk = is_unfamiliar(field, local, anchor, is_refinement: was_rival_close)
   Trial { candidate, rival, field, was_rival_close, needs_walk, fitted_directions: seen.size() }
+}
+
+// A new trial of the same candidate, which now has to find the local field.
+pub fn Trial.restarted(self, local: Field) -> Trial {
+  Trial {
+    candidate: @candidate,
+    rival: @rival,
+    field: local,
+    was_rival_close: @was_rival_close,
+    needs_walk: false,
+    fitted_directions: @fitted_directions,
+  }
 }
 
 // Whether any of the table's first few slots has a reading from this direction, once it's

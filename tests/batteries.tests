@@ -36,3 +36,14 @@ test "refining a new battery's fit doesn't take the local field on to the steel'
   expect after.vertical.is_near(before.vertical, 1.2)
   expect outing.sight().confidence == :low
 }
+
+test "in 196 of 200 outings, a battery changed beside weak steel is learned on the hike away" {
+  set_time_limit(120s)
+  expect count_of_200(seed => {
+    var outing = with_new_battery_in_car_park(seed)
+    _ = outing.try_sight()
+    outing.device.nearby = vec3(0.0, 0.0, 0.0)
+    outing.hike(5)
+    outing.is_fit_to_steer_by()
+  }) >= 196
+}
