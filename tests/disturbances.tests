@@ -1,7 +1,7 @@
 import vectors { vec3 }
 
 import ../compass { Confidence, Disturbance }
-import ../simulation { Activity, Attitude }
+import ../simulation { Activity, Attitude, earth_field }
 import ./outing { Outing, Region, any_direction, any_iron, count_of_200 }
 
 test "confidence starts as uncalibrated, and is high for a steady sighting" (seed: u16) {
@@ -129,6 +129,20 @@ test "a weak railing isn't trusted when a fit happens to be refined beside it" {
   outing.spend(120, :handling)
   heading = outing.sight()
   expect outing.error_of(heading) > 10.0 and heading.confidence == :low
+}
+
+// Spends three minutes beside steel that leaves this field, and then looks around away from it.
+fn is_trusted_after_steel(seed: Int, strength: F64, dip: F64) -> Bool {
+  var outing = Outing.calibrated(seed)
+  outing.device.nearby = earth_field(strength, dip) - outing.device.earth
+  outing.spend(180, :handling)
+  outing.device.nearby = vec3(0.0, 0.0, 0.0)
+  outing.spend(30, :sighting)
+  outing.is_fit_to_steer_by()
+}
+
+test "a refinement that was waiting beside steel doesn't keep the confidence low further on" {
+  expect is_trusted_after_steel(each(2, 36, 40), strength: 48.0, dip: 46.0)
 }
 
 // The heading is 30° out, and only the vertical part shows it, which footsteps blur.
