@@ -145,6 +145,12 @@ test "a refinement that was waiting beside steel doesn't keep the confidence low
   expect is_trusted_after_steel(each(2, 36, 40), strength: 48.0, dip: 46.0)
 }
 
+test "in 196 of 200 outings, a look around is all that it takes after any steel" {
+  set_time_limit(120s)
+  (strength, dip) = (each(40.0, 48.0, 50.0), each(46.0, 54.0, 80.0))
+  expect count_of_200(seed => is_trusted_after_steel(seed, strength, dip)) >= 196
+}
+
 // The heading is 30° out, and only the vertical part shows it, which footsteps blur.
 fn expect_low_on_a_walk_by_steel(seed: Int, seconds_to_notice: Int) {
   var outing = Outing.calibrated(seed)
