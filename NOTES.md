@@ -25,7 +25,7 @@
 - A new battery's fit waits for a minute's walk if it finds the strength or the vertical part over 1.2 µT from the local field's, and a refinement if it's over 3 µT. If only its held-back readings find that, it's dropped, and the table is fitted again.
 - From a new battery until a minute's walk, rule 7 holds for all fits together: a refinement also waits if it finds a field over 1.2 µT from the one before the battery. That field isn't saved, so `resume` forgets it.
 - If the field changes while a new battery's fit is waiting, that fit gets a new trial, in which it has to find the local field.
-- While a fit that has won its trial waits for a walk, the confidence is low. The disturbance may still be `absent`.
+- While a fit that has won its trial waits for a walk, the confidence is low. The disturbance may still be `absent`. If the correction in use was nearly right, and found a field over 2.4 µT off in that trial, the wait ends once the field is right again and any doubt has ended.
 - If the correction in use is nearly right, and both it and a better fit find a steady field that's over 1.2 µT from the local one, the fit is adopted, but the local field stays until a walk.
 - `resume` refuses an offset of over 1,500 µT, a shape that could flatten or mirror the field, and a field that the Earth couldn't have.
 - A fit is refused if its readings lie in a ring or a narrow patch, or if its field isn't between 20 and 70 µT.

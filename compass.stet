@@ -198,6 +198,7 @@ pub fn Compass.read(edit self) -> Heading fails NoHeading | sensors.BusError
   var is_explained = false
   if @calibration is some(known) {
     finding = @watch.observe(field, sample.tilt, known.field)
+    if finding is some(:clear) { @learner.observe_local_field(known.field) }
     is_explained = @learner.has_explanation(known.field)
   }
 

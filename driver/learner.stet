@@ -159,6 +159,14 @@ pub fn Learner.has_explanation(self, local: Field) -> Bool {
 // running.
 pub fn Learner.has_waiting_winner(self) -> Bool { @trial is some(running) and running.has_winner() }
 
+// Call this when the field is known to be the local one. A winner that was waiting beside steel has
+// then been carried away from it, and would only keep the confidence low.
+pub fn Learner.observe_local_field(edit self, local: Field) {
+  if @trial is some(running) and running.has_winner() and running.is_clearly_beside_steel(local) {
+    @trial = none
+  }
+}
+
 // A trial that's waiting for a walk gives way to one that needn't.
 fn Learner.review(edit self, current: Calibration?) {
   claim identical(@trial, old @trial) or @trial is some(started) and started.is_fresh()

@@ -169,6 +169,11 @@ pub fn Trial.is_beside_steel(self, local: Field) -> Bool {
     and not @candidate_scatter.mean().is_near(local, watch.tolerance)
 }
 
+// Whether that field is so far off that the rival's own error can't be why.
+pub fn Trial.is_clearly_beside_steel(self, local: Field) -> Bool {
+  @is_beside_steel(local) and not @rival_scatter.mean().is_near(local, 2.0 * watch.tolerance)
+}
+
 // Only the first reading from each direction is scored, so holding still counts for nothing.
 pub fn Trial.observe(edit self, sample: Sample) -> Verdict {
   spec direction = direction_of((old @candidate).apply(sample.field))
