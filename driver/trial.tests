@@ -109,3 +109,22 @@ test "a candidate that finds an unfamiliar field waits for a minute's walk" {
   for _ in 1..600 { expect trial.observe(shaken) == :undecided }
   expect trial.observe(shaken) == :adopt
 }
+
+test "a rival that was far out in the table isn't being refined, however well it does later" {
+  (microtesla, is_refinement) = each((1.0, true), (5.0, false))
+  var rng = random.new(2)
+  var trial = trial_of(no_correction, off_by(microtesla)) else panic("no trial")
+
+  // On a single reading, any correction has no error at all.
+  _ = trial.observe(any_sample(edit rng))
+  expect trial.is_refinement() == is_refinement
+}
+
+test "steel is only clear from a trial if the rival finds the field over 2.4 µT off" {
+  var rng = random.new(2), trial = trial_of(no_correction, off_by(0.1)) else panic("no trial")
+  while trial.held_back.size() < 16 { _ = trial.observe(any_sample(edit rng)) }
+
+  (microtesla, is_clear) = each((2.3, false), (2.5, true))
+  local = Field { strength: 50.0, vertical: earth.z + microtesla }
+  expect trial.is_beside_steel(local) and trial.is_clearly_beside_steel(local) == is_clear
+}

@@ -46,8 +46,8 @@ test "a magnet that comes near while the compass is learning only delays it" (se
   var outing = Outing(seed)
   learn_through_a_magnet(edit outing)
 
-  // Rarely, it has skewed the local field so far that a better fit waits for a walk, as in the next
-  // test. That takes 3 µT, and two good calibrations can differ by about 1.
+  // Rarely, it has skewed the local field so far that a better fit waits for a walk, as with seed
+  // 416 below. Two good calibrations can differ by about 1 µT.
   found = outing.compass.calibration?.field else panic("uncalibrated")
   usual = Outing.calibrated(seed).compass.calibration?.field else panic("uncalibrated")
   if not (found.strength.is_near(usual.strength, 2.0)
@@ -76,6 +76,16 @@ test "a first calibration that a magnet left rough is low, until it's refined af
     outing.device.attitude.heading = F64(heading)
     expect outing.sight().confidence == :low
   }
+
+  outing.hike(2)
+  expect outing.worst_sighting() < 3.0 and outing.sight().confidence == :high
+}
+
+// Its field is under 2 µT from the true one, but it isn't nearly right.
+test "a first calibration that a magnet left far out waits for a walk, as a new battery does" {
+  var outing = Outing(2835)
+  learn_through_a_magnet(edit outing)
+  expect outing.worst_sighting() > 10.0 and outing.sight().confidence == :low
 
   outing.hike(2)
   expect outing.worst_sighting() < 3.0 and outing.sight().confidence == :high
