@@ -71,7 +71,7 @@ These hold for any sensor output, and any calls that came before.
 | A read never panics, and always ends if the sensors answer. Its heading is from 0 to 359 | That the heading is the right one is only tested |
 | With the simulated sensors, a read allocates nothing | Your own providers might |
 | A heading is flagged exactly when the corrected field's strength is outside `expected_band()`. That's 20 to 70 µT until it's calibrated, and then ±5% around a local field that's from 20 to 70 µT | The local field could be steel's (see below) |
-| The confidence is `uncalibrated` exactly when there's no calibration. Otherwise it's `low` if a fit that has won its trial is still waiting, or the heading is flagged, has a disturbance, or has an estimated noise of over 25°. It's `medium` if that's over 4°, and `high` if not | Estimating the noise from the shake and the sway, and noticing a disturbance, are only tested |
+| The confidence is `uncalibrated` exactly when there's no calibration. Otherwise it's `low` if a fit that has won its trial is still waiting, or the heading is flagged, has a disturbance, or has an estimated noise of over 25°. It's `medium` if that's over 4°, and `high` if not | Estimating the noise from the shake and the sway, noticing a disturbance, and how long a winner keeps waiting, are only tested |
 | A read in which the magnetometer overflows gives no heading, and changes neither the table nor the calibration. The sensor is reset before it's read again | |
 | A field is only used if it was measured just after a reset, or the sensor's offset is within 1 µT, on every axis, of what it was then. The sensor is only reset at first, when its offset has moved further, or after it has overflowed or failed to answer | That a magnet moves the offset, and working out the field and the offset from two reads, are only tested |
 | Within a read, set and reset pulses alternate, with one before each measurement | |
@@ -79,21 +79,33 @@ These hold for any sensor output, and any calls that came before.
 | The correction only changes to a candidate that has won that trial: on 16 or more directions, its error is at most 0.45 µT, and at least 0.12 µT better | |
 | A first calibration is such a winner, or else leaves the raw readings alone, if they had an error of at most 0.45 µT in such a trial. A compass never goes back to having none | That one is ever reached is only tested |
 | The local field only changes with a winner, to the one that it found in the held-back readings, or after a minute's walk. A winner needs that walk too, if it moves the strength or the vertical part by over 3 µT. A minute's walk takes at least 600 reads with a shake of over 0.08 g | Within those 3 µT, the winner's field could be steel's (see below). That only footsteps give such a shake, and that the field stayed the same through the walk's turns and tilts, are only tested |
+| If the correction in use has an error of over 1.2 µT in the trial, as it does with a new battery, a winner that has had no walk moves the local field by 1.2 µT at most. Until a minute's walk, later winners don't take it over 1.2 µT from where it was before, either | A very small battery can give a smaller error, and `resume` forgets the earlier field (see below) |
 | `resume` accepts any calibration that a compass has learned | What it's given is checked at run time, and only for being plausible. That handling and a walk put any plausible one right is only tested |
 
 ## What's only tested
 Everything about accuracy is tested against the simulation, and none of it on real hardware. Besides the right-hand column above, that covers telling a battery from a railing, that a railing costs no calibration, that a battery or a journey is learned, and when a doubt begins and ends.
 
-The simulated hiker tilts the device at random on both axes, and is shaken as much up and down as sideways, and the accelerometer has only noise. Only a few tests depart from that. The outings are random, so a long `stet test --for` can find a rare one that misses a test's limit.
+The simulated hiker tilts the device at random on both axes, and is shaken as much up and down as sideways, and the accelerometer has only noise. Only a few tests depart from that. The outings are random, so a long `stet test --for` can find a rare one that misses a test's limit. Four tests allow a rare outing an extra minute or a walk, and also ask that 196 of 200 outings need none.
 
 ## What it can't do
 - It can't see a disturbance that changes neither the field's strength nor its vertical part by 1.2 µT. A sideways one of some 10 µT can turn the heading by 25° unnoticed, and by more near the poles. Footsteps hide some 5 to 8 µT more of the vertical part, and can delay noticing 12 µT by a few seconds.
 - A changed battery can hide in the same way until the device turns, and a small one until it's tilted widely. At a dip of 77°, with only level sightings, 7 in 100 batteries of 8 µT got medium or high confidence while 15° to 56° out.
-- A battery that's learned beside steel makes the steel's field the local one, if the two are within 3 µT in strength and vertical part. **Wrong headings then get high confidence** there, and the right ones further on are low until a walk. Beside an added 12 µT, 12 in 100 were trusted, and up to 34° out. It can go the other way too: up to 2 in 100 batteries that differ by only 2 to 4 µT are learned, but stay low until a walk.
+- A battery that's changed beside steel usually stays `low` until the steel is left behind, or a walk. But its fit can be 1 µT or so out, and so pass weak steel as the local field. **Wrong headings then get high confidence** there. After two minutes' handling with a battery of 30 µT:
+
+  | The steel | Trusted |
+  |-|-|
+  | Changes the strength or the vertical part by 1.5 µT | 40 to 50 in 100 |
+  | By 2 µT | 6 to 12 in 100 |
+  | By 2.4 µT, and turns the heading by 25° | 1.5 in 100 |
+  | By 4 µT | None of 3,000 |
+  | Adds 12 µT in any direction | 2 in 100, up to 34° out |
+
+- A battery that differs by only a few µT can leave the calibration nearly right, so that its fit passes for a refinement, and moves the local field by up to 3 µT. Beside that steel of 2.4 µT, 11 to 13 in 100 batteries of 2 or 3 µT were trusted at 25° out, and the right headings further on were low until a walk. It was rare from 5 µT. A larger battery's rough fit can be refined in the same way, if the power is cycled before a walk.
+- In open country, up to 3 in 1,000 batteries aren't learned until a walk, and are `low` until then. Up to 2 in 100 that differ by only 2 to 4 µT are learned, but stay low until a walk.
 - A walk of over a minute beside steel whose field stays the same, as a long bridge's or a pipeline's might, passes for a journey. That field is then taken for the Earth's, and **wrong headings get high confidence**. After three minutes in an added 15 µT, 87% of simulated sightings had it, and were up to 45° out. Away from the steel the headings are right at once, but low until another such walk. It's the same if the first calibration is made beside steel. Only a position or the hiker's word could tell the two apart, and the driver takes neither. Anything that shakes the device as footsteps do counts as walking.
 - A refined calibration has to win the same trial as a new one, so a small error can stay until the device has been turned and tilted widely.
 - It only calibrates once it has been tilted widely, and where the field is steep, that has to be from side to side as well as nose up and down. Walking with it level isn't usually enough. Carried nose down, always the same way up, and taken out level once a minute, it typically took 3 to 9 looks at a dip of up to 60°. At 66°, 95% of outings were still `uncalibrated` after 40 looks, and at 77° all were. A minute or two of turning it about in the hand is then needed.
-- A magnet that passes while it's first learning left about 1 in 100 first calibrations over 5° out. More handling refines most of them, but about 1 in 1,000 stayed 5° to 11° out until the hiker had walked.
+- A magnet that passes while it's first learning left about 1 in 100 first calibrations over 5° out. More handling refines most of them, but about 2 in 1,000 stayed 5° to 15° out until the hiker had walked. They're `low` while a better fit that has won its trial waits, but can be `high` before it has won, or between two trials. One in 47 was, after three minutes.
 - Swinging it at arm's length beside a post gives a field that really does vary with the heading. In about 2 of 100 simulated five-minute stays that was learned as the device's own. Handling it elsewhere undoes that.
 - It assumes that the two sensors' axes are aligned, and that the magnetometer's noise is at most about 0.3 µT.
 - It doesn't calibrate the accelerometer. A gain that's 10% out does no harm. A bias of 0.09 g along z can put headings 5° out, and the strength by a tenth. A bias across the device looks like a tilt, and has to be under 0.02 g: at a dip of 63°, 0.04 g gave headings of high confidence that were 5° out, and 0.09 g gave 11°.

@@ -37,7 +37,7 @@ const band_share = 0.05
 
 pub type Confidence =
   | uncalibrated  // The device's own field hasn't been removed, so the heading may be anything.
-  | low           // The field or the calibration is in doubt, or it's too shaky or steep to steer.
+  | low           // Don't steer. The field or calibration is in doubt, or it's too shaky or steep.
   | medium        // It's fit for a glance. The field is the local one, but the hand is unsteady.
   | high          // The field is the local one, and the hand is steady.
 
