@@ -79,7 +79,7 @@ These hold for any sensor output, and any calls that came before.
 | The correction only changes to a candidate that has won that trial: on 16 or more directions, its error is at most 0.45 µT, and at least 0.12 µT better | |
 | A first calibration is such a winner, or else leaves the raw readings alone, if they had an error of at most 0.45 µT in such a trial. A compass never goes back to having none | That one is ever reached is only tested |
 | The local field only changes with a winner, to the one that it found in the held-back readings, or after a minute's walk. A winner needs that walk too, if it moves the strength or the vertical part by over 3 µT. A minute's walk takes at least 600 reads with a shake of over 0.08 g | Within those 3 µT, the winner's field could be steel's (see below). That only footsteps give such a shake, and that the field stayed the same through the walk's turns and tilts, are only tested |
-| If the correction in use has an error of over 1.2 µT in the trial, as it does with a new battery, a winner that has had no walk moves the local field by 1.2 µT at most. Until a minute's walk, later winners don't take it over 1.2 µT from where it was before, either | A very small battery can give a smaller error, and `resume` forgets the earlier field (see below) |
+| If the correction in use has an error of over 1.2 µT in the trial, as it does with a new battery, a winner that has had no walk moves the local field by 1.2 µT at most. Until a minute's walk, later winners don't take it over 1.2 µT from where it was before, either | A very small battery can give a smaller error, and `resume` forgets the earlier field (see below). The second sentence is proved of each call to the learner, and only tested from one read to the next |
 | `resume` accepts any calibration that a compass has learned | What it's given is checked at run time, and only for being plausible. That handling and a walk put any plausible one right is only tested |
 
 ## What's only tested
@@ -94,7 +94,7 @@ The simulated hiker tilts the device at random on both axes, and is shaken as mu
 
   | The steel | Trusted |
   |-|-|
-  | Changes the strength or the vertical part by 1.5 µT | 40 to 50 in 100 |
+  | Changes the strength or the vertical part by 1.5 µT | About 40 to 50 in 100 |
   | By 2 µT | 6 to 12 in 100 |
   | By 2.4 µT, and turns the heading by 25° | 1.5 in 100 |
   | By 4 µT | None of 3,000 |

@@ -162,6 +162,8 @@ pub fn Learner.has_waiting_winner(self) -> Bool { @trial is some(running) and ru
 // Call this when the field is known to be the local one. A winner that was waiting beside steel has
 // then been carried away from it, and would only keep the confidence low.
 pub fn Learner.observe_local_field(edit self, local: Field) {
+  claim identical(self, old self) or identical(self, Learner { ..old self, trial: none })
+
   if @trial is some(running) and running.has_winner() and running.is_clearly_beside_steel(local) {
     @trial = none
   }
