@@ -1,7 +1,7 @@
 # Notes
 
 ## Open questions about the spec
-- **Is a very small battery a new battery, or a refinement?** One that differs by only 2 to 5 µT can leave the calibration nearly right, and nothing tells that from a rough calibration. Refining stays as it was, so such a battery can still move the local field by up to 3 µT, against rule 7. README.md says how often. Holding refinements to 1.2 µT too would close that gap, but more rough calibrations would wait for a walk.
+None.
 
 ## Rules that must always hold
 1. A heading is a whole number of degrees from 0 to 359.
@@ -10,7 +10,10 @@
 4. After a magnet has overflowed or upset the sensor, the sensor is reset before it's believed again.
 5. A calibration is only replaced by one that was fitted to enough distinct directions, and that does better on readings that it wasn't fitted to.
 6. A field that stays put as I turn never costs me my calibration, and a changed battery is learned without my asking.
-7. Without a walk, a new battery never moves the local field by more than 1.2 µT.
+7. Without a walk, a new battery that gives the correction in use an error of over 1.2 µT never moves the local field by more than 1.2 µT, even with the refinements that follow while the power stays on. That leaves out a very small battery, which counts as a refinement, and a refinement after a power cycle.
+8. The advice is `steer` exactly when the read has just given a heading of `high` confidence.
+9. Doing as the advice says leads to `steer` or `best_here`. It never leaves me waving the compass or walking for ever, outside the limits that README.md gives.
+10. Advice changes nothing else. The same readings give the same headings, confidences and calibrations with it as without it.
 
 ## Other rules
 - Once the compass is calibrated, the expected band is the local field ±5%. The Earth's whole range would let most railings through.
@@ -34,4 +37,8 @@
 - There's no heading within 5° of vertical, for the nose or the field, or when the force felt is more than 0.5 g from 1 g.
 - The shake is measured from the force that was usual over the last five seconds or so, and not from 1 g. A walk is any shake of over 0.08 g, and standing counts it back down.
 - A sideways sway lowers the confidence as a shake does, but never counts as a walk. It's however much more down has swung than the field has.
+- Every read leaves an advice, even one that fails. It's the first that applies of `steer`, `move_away` (it overflowed), `walk` (the disturbance is `nearby`, a winner is waiting, or movements haven't helped), a movement (it's uncalibrated, or the field is wrong, in doubt or vertical), `best_here` (a heading, level and steady, in too steep a field) and `hold_still`. Before the first read it's `turn`.
+- The movement is `turn` if only the quarter turn is missing, and otherwise the one that the handling lacks most. It stands for 30 reads before another movement replaces it. Any other advice takes over at once.
+- After 90 seconds of handling with only movements asked for, the advice is `walk`, until ten seconds of walking or until no movement is needed. Lying still and walking don't count toward the 90, and a read with no heading doesn't restart them.
+- The progress is 100 exactly with `steer`, `best_here` and `hold_still`, and 0 with `move_away`. It's the share that's done of a walk or a quarter turn. With other movements it's under 50 until a fit is on trial, and then from 50 to 99.
 - Times are counted in reads, and assume ten a second.
