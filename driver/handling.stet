@@ -1,0 +1,97 @@
+// Tells turning, tipping and rolling apart, and keeps count of which the device has had least of.
+//
+// It needs no calibration, since it only looks at how the readings change, and the device's own
+// field is the same in all of them.
+
+import ./correction { strongest_earth_field }
+import ./directions { Sample }
+import ./magnetic { Vector }
+
+pub type Movement = turn | tip | roll
+
+// The share of each read in the smoothed pose. It takes most of the sway out of `down`.
+const smoothing = 0.25
+
+// Movement is counted in steps, so that noise and a wobble don't add up. A step is a tilt of this
+// many radians, which is about as wide as one of the table's directions.
+const tilt_step = 0.35
+
+// In µT. A turn of that size moves a typical field this far.
+const turn_step = 6.0
+
+// Each step leaves this share of the earlier ones, so the last ten seconds or so count the most.
+const fading = 0.97
+
+// A hand pauses between movements, so it's only still after this many reads without a step.
+const longest_pause = 25
+
+type Pose { down: Vector, field: Vector }
+
+// The pose now, and as it was at the last step.
+type Poses { now: Pose, mark: Pose }
+
+pub type Handling {
+  poses: Poses? = none,
+  turns: F64 = 0.0,
+  tips: F64 = 0.0,
+  rolls: F64 = 0.0,
+  pause: Int where 0 <= it <= longest_pause = longest_pause,
+}
+
+pub fn Handling.new() -> Handling { Handling {} }
+
+// Returns whether this sample completes a step.
+pub fn Handling.observe(edit self, sample: Sample) -> Bool {
+  latest = Pose { down: sample.tilt.down, field: sample.field }
+  var poses = @poses else Poses { now: latest, mark: latest }
+  poses.now = Pose {
+    down: poses.now.down.mix(latest.down, smoothing),
+    field: poses.now.field.mix(latest.field, smoothing),
+  }
+
+  is_step = @count_step(poses.mark, poses.now)
+  if is_step { poses.mark = poses.now }
+  @poses = poses
+  @pause = if is_step { 0 } else { min(@pause + 1, longest_pause) }
+  is_step
+}
+
+pub fn Handling.is_still(self) -> Bool { @pause == longest_pause }
+
+// The movement that there has been least of. A tie goes to the one that's preferred.
+pub fn Handling.most_lacking(self, preferred: Movement) -> Movement {
+  var least = preferred
+  for movement in Movement.all {
+    if @amount_of(movement) < @amount_of(least) { least = movement }
+  }
+
+  least
+}
+
+fn Handling.amount_of(self, movement: Movement) -> F64 {
+  match movement {
+    :turn => @turns
+    :tip => @tips
+    :roll => @rolls
+  }
+}
+
+// Counts the way from one pose to another, if it's far enough to be a step.
+fn Handling.count_step(edit self, from: Pose, to: Pose) -> Bool {
+  (tilt, shift) = ((to.down - from.down).length(), to.field - from.field)
+  beyond_tilt = shift.length() - tilt * strongest_earth_field
+  if tilt < tilt_step and beyond_tilt < turn_step { return false }
+
+  // Only tipping moves `down` along the nose, and only rolling moves it around the nose.
+  swing = from.down.cross(to.down)
+  @tips = @tips * fading + (to.down.x - from.down.x).abs() / tilt_step
+  @rolls = @rolls * fading + swing.x.abs() / tilt_step
+
+  // Those two add up to a rotation about this axis, which can't move the field along the axis, or
+  // by more than its angle allows. What they can't have done, a turn did.
+  down = from.down.mix(to.down, 0.5)
+  axis = (swing * (1.0 - down.x * down.x) + down * (down.x * swing.x)).normalize_or_zero()
+  turn = max(shift.dot(axis).abs(), beyond_tilt)
+  @turns = @turns * fading + min(turn / turn_step, 1.0)
+  true
+}
