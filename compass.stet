@@ -6,10 +6,11 @@ must not panic
 
 import ./driver/correction
 import ./driver/directions { Sample }
+import ./driver/guide { Guide, Need, Outcome }
 import ./driver/learner { Learner, correction_of }
-import ./driver/magnetic { Sampler }
+import ./driver/magnetic { Sampler, Vector }
 import ./driver/sway { SwayMeter }
-import ./driver/tilt { TiltMeter }
+import ./driver/tilt { Tilt, TiltMeter }
 import ./driver/trial { Trial }
 import ./driver/watch { Finding, Watch }
 import ./sensors
@@ -23,6 +24,9 @@ pub type Correction = correction.Correction
 pub type Shape = correction.Shape
 pub type Field = correction.Field
 
+// What the hiker should do next.
+pub type Advice = guide.Advice
+
 // A range of field strengths, in µT.
 pub data Band { low: F64, high: F64 }
 
@@ -34,6 +38,9 @@ pub const earth_band: Band = Band {
 
 // Once it's calibrated, the compass expects the local field's strength, give or take this share.
 const band_share = 0.05
+
+// In degrees. A heading that noise may have put further out than this isn't fit to steer by.
+const max_steering_noise = 4.0
 
 pub type Confidence =
   | uncalibrated  // The device's own field hasn't been removed, so the heading may be anything.
@@ -90,6 +97,10 @@ pub type Compass {
   sway_meter: SwayMeter = SwayMeter(),
   learner: Learner = Learner(),
   watch: Watch = Watch(),
+  guide: Guide = Guide(),
+
+  // Whether the last field that was measured was flagged or vertical. The watch can miss either.
+  is_field_useless: Bool = false,
 }
   // A candidate is always tried against the correction that's in use.
   claim @learner.has_rival(correction_of(@calibration))
@@ -123,6 +134,9 @@ pub fn Compass.expected_band(self) -> Band {
   local = (@calibration else return earth_band).field.strength
   Band { low: local * (1.0 - band_share), high: local * (1.0 + band_share) }
 }
+
+// What to do after the latest read, even if that failed.
+pub fn Compass.advice(self) -> Advice { @guide.advice }
 
 // Reads the sensors once, and learns from what they say. Call it about ten times a second.
 pub fn Compass.read(edit self) -> Heading fails NoHeading | sensors.BusError
@@ -185,12 +199,28 @@ pub fn Compass.read(edit self) -> Heading fails NoHeading | sensors.BusError
     or last TiltMeter.measure returned some(felt)
       and @watch.walk().follows((old @watch).walk(), felt)
 
+  var seen = Seen {}
+  heading = @find_heading(edit seen) catch e {
+    @advise(seen)
+    fail e
+  }
+
+  @advise(seen)
+  heading
+}
+
+// What a read has to tell the guide, as far as it got.
+type Seen { outcome: Outcome = :no_heading, sample: Sample? = none }
+
+fn Compass.find_heading(edit self, edit seen: Seen) -> Heading {
   raw = @sampler.measure() else {
     @watch.observe_overflow()
+    seen.outcome = :overflow
     fail NoHeading.overflow
   }
 
   sample = Sample { field: raw, tilt: @tilt_meter.measure() else fail NoHeading.jolted }
+  seen.sample = sample
   @learn(sample)
 
   field = correction_of(@calibration).apply(raw)
@@ -205,14 +235,38 @@ pub fn Compass.read(edit self) -> Heading fails NoHeading | sensors.BusError
   strength = field.length()
   band = @expected_band()
   is_flagged = not (band.low <= strength <= band.high)
-  noise = tilt.heading_noise(field, sample.tilt, @sway_meter.measure(field, sample.tilt.down))
+  @is_field_useless = is_flagged or tilt.is_vertical(field, sample.tilt.down)
+  sway = @sway_meter.measure(field, sample.tilt.down)
+  noise = tilt.heading_noise(field, sample.tilt, sway)
+  degrees = tilt.heading(field, sample.tilt.down) else fail NoHeading.vertical
+  confidence = confidence_of(finding, is_flagged, @learner.has_waiting_winner(), noise)
+  seen.outcome = outcome_of(confidence, field, sample.tilt, sway)
   Heading {
-    degrees: tilt.heading(field, sample.tilt.down) else fail NoHeading.vertical,
-    confidence: confidence_of(finding, is_flagged, @learner.has_waiting_winner(), noise),
+    degrees,
+    confidence,
     disturbance: disturbance_of(finding, is_explained),
     strength,
     is_flagged,
   }
+}
+
+fn outcome_of(confidence: Confidence, field: Vector, felt: Tilt, sway: F64) -> Outcome {
+  if confidence is :high { return :high_heading }
+  is_too_steep =
+    felt.is_level_and_steady(sway) and tilt.still_hand_noise(field, felt.down) > max_steering_noise
+  if is_too_steep { :steep_heading } else { :other_heading }
+}
+
+fn Compass.advise(edit self, seen: Seen) { @guide.observe(seen.outcome, @need(), seen.sample) }
+
+// A read that measures no field leaves this as it was, unless it overflows.
+fn Compass.need(self) -> Need {
+  known = @calibration else return :readings
+  finding = @watch.finding(known.field)
+  if finding is :stays_put or @learner.has_waiting_winner() { return :walk }
+  if @is_field_useless { return :readings }
+  if @watch.awaits_turn() { return :quarter_turn }
+  if finding is :clear { :nothing } else { :readings }
 }
 
 // Whether a heading has the right confidence, when noise may have put it this many degrees out.
@@ -257,7 +311,7 @@ fn confidence_of(finding: Finding?, is_flagged: Bool, is_beaten: Bool, noise: F6
   if is_flagged or is_beaten or not (noise <= 25.0) { return :low }
   match found {
     :unsettled | :stays_put => :low
-    :clear => if noise <= 4.0 { :high } else { :medium }
+    :clear => if noise <= max_steering_noise { :high } else { :medium }
   }
 }
 

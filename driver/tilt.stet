@@ -12,6 +12,7 @@ const max_jolt = 0.5
 
 // Within 5 degrees of the vertical, this being the sine, a vector has no useful direction on a map.
 const min_horizontal_share = 0.087
+const min_horizontal_square = min_horizontal_share * min_horizontal_share
 
 // `down` has a length of 1. The shake is the hand's recent acceleration up and down, in g. If it
 // moves as much sideways, that's roughly how many radians `down` may be out.
@@ -75,13 +76,15 @@ pub fn heading(field: Vector, down: Vector) -> Degrees? {
   east = down.cross(field)
   north = east.cross(down)
 
-  min_square = min_horizontal_share * min_horizontal_share
-  if 1.0 - down.x * down.x <= min_square { return none }
-  if east.length_squared() <= field.length_squared() * min_square { return none }
+  if 1.0 - down.x * down.x <= min_horizontal_square or is_vertical(field, down) { return none }
 
   // Rounding comes before wrapping, so that 359.6 is 0 and not 360.
   rounded = try east.x.atan2(north.x).to_degrees().round().to_int(-180, 180)
   rounded.floor_mod(360)
+}
+
+pub fn is_vertical(field: Vector, down: Vector) -> Bool {
+  down.cross(field).length_squared() <= field.length_squared() * min_horizontal_square
 }
 
 // Estimates how many degrees noise and the hand's shake or sway put into a heading. An error in the
@@ -92,4 +95,22 @@ pub fn heading_noise(field: Vector, tilt: Tilt, sway: F64) -> F64 {
   tilt_error = max(tilt.shake, sway) + 0.005
   field_error = tilt_error * field.dot(tilt.down).abs() + 0.3
   (field_error / horizontal + tilt_error * nose_slope).to_degrees()
+}
+
+// The cosine of 15 degrees, within which the device is level.
+const level_cosine = 0.966
+
+// In g. A hand that's held still mostly shakes and sways by less than the first, and hardly ever by
+// more than the second.
+const usual_tremor = 0.015
+const max_tremor = 0.02
+
+pub fn Tilt.is_level_and_steady(self, sway: F64) -> Bool {
+  @down.z >= level_cosine and max(@shake, sway) <= max_tremor
+}
+
+// The noise that this field leaves in a heading when the nose is level and the hand is held still.
+pub fn still_hand_noise(field: Vector, down: Vector) -> F64 {
+  leveled = vec3(down.cross(field).length(), 0.0, field.dot(down))
+  heading_noise(leveled, Tilt { down: vec3(0.0, 0.0, 1.0), shake: usual_tremor }, 0.0)
 }

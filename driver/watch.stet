@@ -97,17 +97,25 @@ pub fn Watch.observe(edit self, corrected: Vector, tilt: Tilt, local: Field) -> 
   if not @run.goes_on_with(view.field, local, slack) { @run = Run {} }
   @run.add(view.field, corrected, tilt)
 
-  mean = @run.fields.mean()
-  is_right = @misses == 0 and mean.is_near(local, tolerance)
+  is_right = @misses == 0 and @run.fields.mean().is_near(local, tolerance)
   @first_east = if is_right { some(@first_east else view.east) } else { none }
 
   // The device has turned once east has swung through a right angle.
   if @first_east is some(first) and view.east.dot(first) < 0.0 { @is_in_doubt = false }
+  @finding(local)
+}
 
+pub fn Watch.finding(self, local: Field) -> Finding {
   // A run may vary by the tolerance, so a smaller error than twice that could be the device's.
-  if @run.has_spread and not mean.is_near(local, 2.0 * tolerance) { return :stays_put }
+  if @run.has_spread and not @run.fields.mean().is_near(local, 2.0 * tolerance) {
+    return :stays_put
+  }
+
   if @is_in_doubt or @misses > 0 { :unsettled } else { :clear }
 }
+
+// Whether the field looks right, and only has to stay so through a quarter turn.
+pub fn Watch.awaits_turn(self) -> Bool { @is_in_doubt and @misses == 0 and @first_east is not none }
 
 // A field that's too strong to measure is wrong too, and may have magnetized the device.
 pub fn Watch.observe_overflow(edit self) {

@@ -13,7 +13,7 @@ fn step_nose_down(edit outing: Outing, activity: Activity, degrees: F64) {
 }
 
 // Walks a winding trail, and looks at the compass once a minute, until it's calibrated.
-fn carry(edit outing: Outing, max_looks: Int) {
+pub fn carry(edit outing: Outing, max_looks: Int) {
   for _ in 0..max_looks {
     for tick in 0..540 {
       outing.device.attitude.heading += outing.rng.normal() * 4.0
@@ -28,7 +28,7 @@ fn carry(edit outing: Outing, max_looks: Int) {
   }
 }
 
-fn outing_in(strength: F64, dip: F64, seed: Int) -> Outing {
+pub fn outing_in(strength: F64, dip: F64, seed: Int) -> Outing {
   var outing = Outing(seed)
   outing.device.earth = earth_field(strength, dip)
   outing
