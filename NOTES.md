@@ -39,7 +39,7 @@ None.
 - A sideways sway lowers the confidence as a shake does, but never counts as a walk. It's however much more down has swung than the field has.
 - Every read leaves an advice, even one that fails. It's the first that applies of `steer`, `move_away` (it overflowed), `walk` (the disturbance is `nearby`, a winner is waiting, or movements haven't helped), a movement (it's uncalibrated, or the field is wrong, in doubt or vertical), `best_here` (a heading, level and steady, in too steep a field) and `hold_still`. Before the first read it's `turn`.
 - The movement is `turn` if only the quarter turn is missing, and otherwise the one that the handling lacks most. It stands for 30 reads before another movement replaces it. Any other advice takes over at once.
-- A movement is counted in steps of about 20°, and each step makes the earlier ones count for a little less. So the handling "so far" is mostly the last ten seconds or so of it, however long ago that was.
+- A movement is counted in steps of about 20°, and each step makes the earlier ones count for a little less. So the one that's lacking is one that was never made, or else the one with least in the last few seconds of handling, however long ago that was.
 - For `best_here`, level is within 15°, and steady is a shake and a sway of at most 0.02 g. The field is too steep if it would keep a hand that moves by 0.015 g from `high`.
 - A read that measures no field goes by the last field that was measured, so a knock or a bus error doesn't interrupt a walk or a movement. A flagged field counts as wrong.
 - After 90 seconds of handling with only movements asked for, the advice is `walk`, until ten seconds of walking or until no movement is needed. Lying still and walking don't count toward the 90, and a read with no heading doesn't restart them.

@@ -19,15 +19,16 @@ const tilt_step = 0.35
 // In µT. A turn of that size moves a typical field this far.
 const turn_step = 6.0
 
-// Each step leaves this share of the earlier ones, so the last ten seconds or so count the most.
-const fading = 0.97
+// Each step leaves this share of the earlier ones, so the last few seconds of movement count the
+// most.
+const fading = 0.9
 
 // A hand pauses between movements, so it's only still after this many reads without a step.
 const longest_pause = 25
 
 type Pose { down: Vector, field: Vector }
 
-// The pose now, and as it was at the last step.
+// The pose now, and the one that the next step is measured from.
 type Poses { now: Pose, mark: Pose }
 
 pub type Handling {
@@ -50,7 +51,9 @@ pub fn Handling.observe(edit self, sample: Sample) -> Bool {
   }
 
   is_step = @count_step(poses.mark, poses.now)
-  if is_step { poses.mark = poses.now }
+
+  // What's left of a tilt could hide a turn, so it's dropped as the device comes to rest.
+  if is_step or @pause == longest_pause - 1 { poses.mark = poses.now }
   @poses = poses
   @pause = if is_step { 0 } else { min(@pause + 1, longest_pause) }
   is_step
@@ -78,20 +81,25 @@ fn Handling.amount_of(self, movement: Movement) -> F64 {
 
 // Counts the way from one pose to another, if it's far enough to be a step.
 fn Handling.count_step(edit self, from: Pose, to: Pose) -> Bool {
-  (tilt, shift) = ((to.down - from.down).length(), to.field - from.field)
-  beyond_tilt = shift.length() - tilt * strongest_earth_field
-  if tilt < tilt_step and beyond_tilt < turn_step { return false }
+  (tilt, swing) = ((to.down - from.down).length(), from.down.cross(to.down))
 
-  // Only tipping moves `down` along the nose, and only rolling moves it around the nose.
-  swing = from.down.cross(to.down)
-  @tips = @tips * fading + (to.down.x - from.down.x).abs() / tilt_step
-  @rolls = @rolls * fading + swing.x.abs() / tilt_step
-
-  // Those two add up to a rotation about this axis, which can't move the field along the axis, or
-  // by more than its angle allows. What they can't have done, a turn did.
+  // A tip and a roll add up to a rotation about this axis. That can't move the field along the
+  // axis, or by more than its angle allows. What it can't have done, a turn did.
   down = from.down.mix(to.down, 0.5)
   axis = (swing * (1.0 - down.x * down.x) + down * (down.x * swing.x)).normalize_or_zero()
-  turn = max(shift.dot(axis).abs(), beyond_tilt)
-  @turns = @turns * fading + min(turn / turn_step, 1.0)
+  shift = to.field - from.field
+  turn = max(shift.dot(axis).abs(), shift.length() - tilt * strongest_earth_field)
+  if tilt < tilt_step and turn < turn_step { return false }
+
+  // Only tipping moves `down` along the nose, and only rolling moves it around the nose.
+  is_tip = (to.down.x - from.down.x).abs() > swing.x.abs()
+  @turns = tallied(@turns, turn / turn_step)
+  @tips = tallied(@tips, if is_tip { tilt / tilt_step } else { 0.0 })
+  @rolls = tallied(@rolls, if is_tip { 0.0 } else { tilt / tilt_step })
   true
+}
+
+// Under half a step may just be soft iron or sway, and would hide that a movement was never made.
+fn tallied(amount: F64, steps: F64) -> F64 {
+  amount * fading + if steps >= 0.5 { min(steps, 1.0) } else { 0.0 }
 }

@@ -69,3 +69,29 @@ test "standing still forgets nothing, but other movements do" {
   swing(edit handling, 63.0, turn: 120.0, roll: 45.0)
   expect handling.most_lacking(:roll) == :tip
 }
+
+test "a movement that was never made is lacking, however long ago the others were" {
+  var handling = Handling()
+  dip = each(20.0, 63.0, 77.0)
+  swing(edit handling, dip, tip: 60.0)
+  for _ in 0..10 { swing(edit handling, dip, turn: 120.0) }
+  expect handling.most_lacking(each(Movement.all)) == :roll
+}
+
+test "a turn in a steep field is noticed, at whatever tilt the device was left" {
+  var handling = Handling(), attitude = Attitude {}
+  (pitch, roll) = (each(0.0, -30.0, 60.0), 6 * each(0..=10))
+  for tick in 0..200 {
+    attitude.pitch += (pitch - attitude.pitch).clamp(-6.0, 6.0)
+    if tick >= 20 {
+      attitude.roll += (F64(roll) - attitude.roll).clamp(-6.0, 6.0)
+    }
+
+    if tick >= 30 { attitude.heading += 6.0 }
+    field = iron.distort(attitude.to_device(earth_field(54.0, 77.0)))
+    down = attitude.to_device(vec3(0.0, 0.0, 1.0))
+    _ = handling.observe(Sample { field, tilt: Tilt { down, shake: 0.0 } })
+  }
+
+  expect not handling.is_still() and handling.most_lacking(:turn) != :turn
+}

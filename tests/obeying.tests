@@ -1,0 +1,82 @@
+// Where doing as the compass says leads.
+
+import vectors { vec3 }
+
+import ../compass { Compass }
+import ../simulation { earth_field }
+import ./carrying { carry, outing_in }
+import ./obedient { Obedient, is_movement }
+import ./outing { Outing, Region, count_of_200 }
+
+test "in 196 of 200 outings, obeying calibrates it within 90 s, anywhere on Earth" {
+  set_time_limit(120s)
+  region = each(Region.all)
+  expect count_of_200(seed => {
+    var hiker = Obedient(Outing(seed, region))
+    is_done = hiker.reaches([:steer, :best_here], 90)
+    expect region is :lapland | :tasmania or not hiker.told.has(:best_here)
+    is_done and (region is not :alps or hiker.outing.worst_sighting() < 5.0)
+  }) >= 196
+}
+
+test "in 196 of 200 outings, obeying calibrates it within 60 s after it was carried nose down" {
+  set_time_limit(120s)
+  expect count_of_200(seed => {
+    var outing = outing_in(51.0, 66.0, seed)
+    carry(edit outing, max_looks: 5)
+    var hiker = Obedient(outing)
+    hiker.reaches([:steer, :best_here], 60)
+  }) >= 196
+}
+
+test "in 196 of 200 outings, a railing is walked away from within 60 s" {
+  set_time_limit(120s)
+  expect count_of_200(seed => {
+    var hiker = Obedient(Outing.calibrated(seed))
+    hiker.outing.device.nearby = vec3(4.0, 16.0, 9.0)
+    hiker.reaches([:walk], 20) and hiker.reaches([:steer], 60)
+  }) >= 196
+}
+
+test "in 196 of 200 outings, obeying learns a new battery within 90 s" {
+  set_time_limit(120s)
+  expect count_of_200(seed => {
+    var hiker = Obedient(Outing.calibrated(seed))
+    hiker.outing.change_battery(30.0)
+    hiker.steers_true(90)
+  }) >= 196
+}
+
+test "in 196 of 200 outings, obeying learns a battery that leaves the field vertical" {
+  set_time_limit(120s)
+  expect count_of_200(seed => {
+    var outing = Outing(seed)
+    outing.remove_distortion() catch _ { panic("implausible") }
+    for heading in [0.0, 45.0, 100.0, 0.0] {
+      outing.device.attitude.heading = heading
+      _ = outing.sight()
+    }
+
+    outing.device.iron.hard += vec3(-21.8, 0.0, 0.0)
+    expect outing.read() is none and is_movement(outing.compass.advice())
+    var hiker = Obedient(outing)
+    hiker.steers_true(90)
+  }) >= 196
+}
+
+// Calibrates it in the Alps, and starts from that calibration in another field.
+fn after_journey(seed: Int, strength: F64, dip: F64) -> Obedient {
+  var outing = Outing.calibrated(seed)
+  saved = outing.compass.calibration else panic("uncalibrated")
+  outing.compass = Compass.resume(saved) catch _ { panic("implausible") }
+  outing.device.earth = earth_field(strength, dip)
+  Obedient(outing)
+}
+
+test "in 196 of 200 outings, obeying learns Ecuador's field within 150 s" {
+  set_time_limit(120s)
+  expect count_of_200(seed => {
+    var hiker = after_journey(seed, 29.0, 20.0)
+    hiker.reaches([:walk], 30) and hiker.reaches([:steer], 150)
+  }) >= 196
+}
