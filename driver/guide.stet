@@ -27,6 +27,11 @@ pub type Need = walk | readings | quarter_turn | nothing
 // A movement stands for this many reads, so that the hiker has time to read it.
 const reading_time = 30
 
+// Some steel is too weak to be recognized, and some too strong to calibrate beside. So when this
+// many reads of handling haven't helped, it's time to walk for this many.
+const patience = 900
+const short_walk = 100
+
 pub type Guide {
   pub readonly advice: Advice = :turn,
 
@@ -34,6 +39,10 @@ pub type Guide {
   age: Int where 0 <= it <= reading_time = 0,
 
   handling: Handling = Handling(),
+
+  // The reads of handling with only movements asked for, and of walking once they've run out.
+  handled: Int where 0 <= it <= patience = 0,
+  walked: Int where 0 <= it < short_walk = 0,
 }
 
 pub fn Guide.new() -> Guide { Guide {} }
@@ -42,9 +51,34 @@ pub fn Guide.new() -> Guide { Guide {} }
 pub fn Guide.observe(edit self, outcome: Outcome, need: Need, sample: Sample?) {
   if sample is some(taken) { _ = @handling.observe(taken) }
 
+  if @is_stuck() { @count_walking(need, sample) }
   next = @choose(outcome, need)
+  if not @is_stuck() { @count_handling(next, outcome, sample) }
+
   @age = if next == @advice { min(@age + 1, reading_time) } else { 1 }
   @advice = next
+}
+
+fn Guide.is_stuck(self) -> Bool { @handled == patience }
+
+// A stop doesn't count this walk back down, since the steel stays as far behind.
+fn Guide.count_walking(edit self, need: Need, sample: Sample?) {
+  walked = @walked + Int(sample is some(taken) and taken.tilt.is_walking())
+  if walked == short_walk or need is :nothing {
+    (@handled, @walked) = (0, 0)
+  } else {
+    @walked = walked
+  }
+}
+
+fn Guide.count_handling(edit self, advice: Advice, outcome: Outcome, sample: Sample?) {
+  require not @is_stuck()
+
+  if movement_in(advice) is none {
+    if outcome is not :overflow | :no_heading { @handled = 0 }
+  } else if sample is some(taken) and not taken.tilt.is_walking() and not @handling.is_still() {
+    @handled += 1
+  }
 }
 
 fn Guide.choose(self, outcome: Outcome, need: Need) -> Advice {
@@ -52,7 +86,7 @@ fn Guide.choose(self, outcome: Outcome, need: Need) -> Advice {
   if outcome is :overflow { return :move_away }
   match need {
     :walk => :walk
-    :readings | :quarter_turn => advice_to(@choose_movement(need))
+    :readings | :quarter_turn => if @is_stuck() { :walk } else { advice_to(@choose_movement(need)) }
     :nothing => if outcome is :steep_heading { :best_here } else { :hold_still }
   }
 }

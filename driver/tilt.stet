@@ -21,6 +21,8 @@ pub data Tilt { down: Vector, shake: F64 }
 // Footsteps shake the device by more than this, in g, and a hand alone by less.
 const walking_shake = 0.08
 
+pub fn Tilt.is_walking(self) -> Bool { @shake > walking_shake }
+
 // A minute, at ten reads a second.
 pub const long_walk = 600
 
@@ -31,7 +33,7 @@ pub type Walk { pub readonly reads: Int where 0 <= it <= long_walk = 0 }
 pub fn Walk.new() -> Walk { Walk {} }
 
 pub fn Walk.add(edit self, tilt: Tilt) {
-  @reads = if tilt.shake > walking_shake { min(@reads + 1, long_walk) } else { max(@reads - 1, 0) }
+  @reads = if tilt.is_walking() { min(@reads + 1, long_walk) } else { max(@reads - 1, 0) }
 }
 
 // Whether this walk claims no more than an earlier one and one more read allow. Only a shaken read

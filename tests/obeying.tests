@@ -80,3 +80,21 @@ test "in 196 of 200 outings, obeying learns Ecuador's field within 150 s" {
     hiker.reaches([:walk], 30) and hiker.reaches([:steer], 150)
   }) >= 196
 }
+
+test "in 196 of 200 outings, steel that's too weak to recognize is left behind within 240 s" {
+  set_time_limit(120s)
+  expect count_of_200(seed => {
+    var hiker = Obedient(Outing.calibrated(seed))
+    hiker.outing.device.nearby = vec3(0.0, 0.0, 2.0)
+    hiker.steers_true(240)
+  }) >= 196
+}
+
+test "in 196 of 200 outings, steel that's too strong to calibrate beside is left within 240 s" {
+  set_time_limit(120s)
+  expect count_of_200(seed => {
+    var hiker = Obedient(Outing(seed))
+    hiker.outing.device.nearby = vec3(0.0, 0.0, 40.0)
+    hiker.steers_true(240)
+  }) >= 196
+}

@@ -1,0 +1,107 @@
+import vectors { vec3 }
+import ../simulation { Attitude, earth_field }
+import ./tilt { Tilt }
+
+type Doing = lying | handling | walking
+
+// A guide, and a device that keeps swinging while it isn't lying still.
+type Rig { guide: Guide = Guide(), swing: F64 = 0.0 }
+
+// Returns the advice after each of some reads.
+fn Rig.run(
+  edit self,
+  reads: Int,
+  doing: Doing,
+  need: Need = :readings,
+  outcome: Outcome = :other_heading,
+) -> List<Advice> {
+  var given = List<Advice>()
+  for _ in 0..reads {
+    if doing is not :lying { @swing += 0.2 }
+    attitude = Attitude { heading: @swing * 30.0, pitch: 50.0 * @swing.sin() }
+    tilt = Tilt {
+      down: attitude.to_device(vec3(0.0, 0.0, 1.0)),
+      shake: if doing is :walking { 0.15 } else { 0.03 },
+    }
+
+    sample = Sample { field: attitude.to_device(earth_field(48.0, 63.0)), tilt }
+    @guide.observe(outcome, need, if outcome is :overflow { none } else { sample })
+    given.push(@guide.advice)
+  }
+
+  given
+}
+
+fn are_movements(given: [Advice]) -> Bool { given.all(advice => advice is :turn | :tip | :roll) }
+
+// How many more reads of handling it takes to be told to walk. The first few show no movement yet.
+fn Rig.reads_until_walk(edit self) -> Int {
+  var reads = 1
+  while @run(1, :handling) != [Advice.walk] { reads += 1 }
+  reads
+}
+
+test "after 90 s of handling it says to walk, for 10 s in all, and then starts again" {
+  var rig = Rig {}
+  for _ in 0..2 {
+    expect 900 <= rig.reads_until_walk() <= 910
+    given =
+      rig.run(60, :walking) + rig.run(2000, each(Doing.lying, :handling)) + rig.run(39, :walking)
+    expect given.all(advice => advice == :walk)
+    expect are_movements(rig.run(1, :walking))
+  }
+}
+
+test "lying still and walking neither count toward the 90 s, nor restart them" {
+  var rig = Rig {}
+  expect are_movements(rig.run(500, :handling) + rig.run(3000, each(Doing.lying, :walking)))
+  expect 370 <= rig.reads_until_walk() <= 410
+}
+
+test "a read with no heading doesn't restart the 90 s, whatever it advises" {
+  var rig = Rig {}
+  _ = rig.run(500, :handling)
+  (need, outcome) = each(
+    (Need.readings, Outcome.overflow),
+    (Need.nothing, Outcome.no_heading),
+    (Need.walk, Outcome.no_heading),
+  )
+  expect not are_movements(rig.run(1, :handling, need, outcome))
+  expect 400 <= rig.reads_until_walk() <= 410
+}
+
+test "handling counts toward the 90 s even while the field is vertical" {
+  var rig = Rig {}
+  expect rig.run(910, :handling, outcome: :no_heading).last() == :walk
+}
+
+test "a heading with any advice but a movement restarts the 90 s" {
+  var rig = Rig {}
+  _ = rig.run(800, :handling)
+  (need, outcome) = each(
+    (Need.nothing, Outcome.high_heading),
+    (Need.nothing, Outcome.steep_heading),
+    (Need.nothing, Outcome.other_heading),
+    (Need.walk, Outcome.other_heading),
+  )
+  _ = rig.run(1, :handling, need, outcome)
+  expect rig.reads_until_walk() == 901
+}
+
+test "the walk goes on through an overflow, and ends once no movement is needed" {
+  var rig = Rig {}
+  _ = rig.reads_until_walk()
+  expect rig.run(1, :walking, outcome: :overflow) == [Advice.move_away]
+  expect rig.run(1, :walking, :quarter_turn) == [Advice.walk]
+  expect rig.run(1, :walking, :nothing) == [Advice.hold_still]
+  expect rig.reads_until_walk() == 901
+}
+
+test "a movement stands for 30 reads before a quarter turn replaces it, and other advice doesn't wait" {
+  var rig = Rig {}
+  _ = rig.run(100, :handling)
+  expect rig.run(1, :handling, :walk) == [Advice.walk]
+  expect rig.run(1, :handling) == [Advice.roll]
+  expect rig.run(30, :handling, :quarter_turn) == List.filled(29, Advice.roll) + [Advice.turn]
+  expect rig.run(1, :handling, :nothing) == [Advice.hold_still]
+}
