@@ -88,6 +88,8 @@ pub ImplausibleCalibration is Shown {
   }
 }
 
+const max_useless_fields = 10
+
 pub type Compass {
   // This is none until the compass has been handled enough.
   pub readonly calibration: Calibration? = none,
@@ -99,8 +101,9 @@ pub type Compass {
   watch: Watch = Watch(),
   guide: Guide = Guide(),
 
-  // Whether the last field that was measured was flagged or vertical. The watch can miss either.
-  is_field_useless: Bool = false,
+  // This goes up with each field that's flagged or vertical, which the watch can miss, and down with
+  // each that isn't. A sway that gets one heading out of a vertical field then changes no advice.
+  useless_fields: Int where 0 <= it <= max_useless_fields = 0,
 }
   // A candidate is always tried against the correction that's in use.
   claim @learner.has_rival(correction_of(@calibration))
@@ -235,7 +238,8 @@ fn Compass.find_heading(edit self, edit seen: Seen) -> Heading {
   strength = field.length()
   band = @expected_band()
   is_flagged = not (band.low <= strength <= band.high)
-  @is_field_useless = is_flagged or tilt.is_vertical(field, sample.tilt.down)
+  is_useless = is_flagged or tilt.is_vertical(field, sample.tilt.down)
+  @useless_fields = (@useless_fields + if is_useless { 1 } else { -1 }).clamp(0, max_useless_fields)
   sway = @sway_meter.measure(field, sample.tilt.down)
   noise = tilt.heading_noise(field, sample.tilt, sway)
   degrees = tilt.heading(field, sample.tilt.down) else fail NoHeading.vertical
@@ -264,7 +268,7 @@ fn Compass.need(self) -> Need {
   known = @calibration else return :readings
   finding = @watch.finding(known.field)
   if finding is :stays_put or @learner.has_waiting_winner() { return :walk }
-  if @is_field_useless { return :readings }
+  if @useless_fields > 0 { return :readings }
   if @watch.awaits_turn() { return :quarter_turn }
   if finding is :clear { :nothing } else { :readings }
 }

@@ -27,6 +27,10 @@ pub type Need = walk | readings | quarter_turn | nothing
 // A movement stands for this many reads, so that the hiker has time to read it.
 const reading_time = 30
 
+// In a vertical field, neither sensor can tell a turn from lying still. So a turn that shows no
+// movement gives way to a tilt after this many reads, or the hiker could be left turning for ever.
+const longest_unseen_turn = 100
+
 // Some steel is too weak to be recognized, and some too strong to calibrate beside. So when this
 // many reads of handling haven't helped, it's time to walk for this many.
 const patience = 900
@@ -36,7 +40,7 @@ pub type Guide {
   pub readonly advice: Advice = :turn,
 
   // How many reads have given that advice, up to the most that matter.
-  age: Int where 0 <= it <= reading_time = 0,
+  age: Int where 0 <= it <= longest_unseen_turn = 0,
 
   handling: Handling = Handling(),
 
@@ -51,20 +55,20 @@ pub fn Guide.new() -> Guide { Guide {} }
 pub fn Guide.observe(edit self, outcome: Outcome, need: Need, sample: Sample?) {
   if sample is some(taken) { _ = @handling.observe(taken) }
 
-  if @is_stuck() { @count_walking(need, sample) }
+  if @is_stuck() { @count_walking(outcome, need, sample) }
   next = @choose(outcome, need)
   if not @is_stuck() { @count_handling(next, outcome, sample) }
 
-  @age = if next == @advice { min(@age + 1, reading_time) } else { 1 }
+  @age = if next == @advice { min(@age + 1, longest_unseen_turn) } else { 1 }
   @advice = next
 }
 
 fn Guide.is_stuck(self) -> Bool { @handled == patience }
 
 // A stop doesn't count this walk back down, since the steel stays as far behind.
-fn Guide.count_walking(edit self, need: Need, sample: Sample?) {
+fn Guide.count_walking(edit self, outcome: Outcome, need: Need, sample: Sample?) {
   walked = @walked + Int(sample is some(taken) and taken.tilt.is_walking())
-  if walked == short_walk or need is :nothing {
+  if walked == short_walk or need is :nothing or outcome is :high_heading {
     (@handled, @walked) = (0, 0)
   } else {
     @walked = walked
@@ -95,6 +99,10 @@ fn Guide.choose_movement(self, need: Need) -> Movement {
   standing = movement_in(@advice)
   if standing is some(movement) and @age < reading_time { return movement }
   if need is :quarter_turn { return :turn }
+  if standing is some(:turn) and @age == longest_unseen_turn and @handling.is_still() {
+    return @handling.most_lacking_tilt()
+  }
+
   @handling.most_lacking(preferred: standing else :turn)
 }
 

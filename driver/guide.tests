@@ -105,3 +105,11 @@ test "a movement stands for 30 reads before a quarter turn replaces it, and othe
   expect rig.run(30, :handling, :quarter_turn) == List.filled(29, Advice.roll) + [Advice.turn]
   expect rig.run(1, :handling, :nothing) == [Advice.hold_still]
 }
+
+test "a turn that shows nothing gives way to a tilt, unless it's the quarter turn" {
+  var rig = Rig {}
+  expect rig.run(200, :lying, :quarter_turn).all(advice => advice == :turn)
+
+  rig = Rig {}
+  expect rig.run(300, :lying) == List.filled(100, Advice.turn) + List.filled(200, Advice.tip)
+}

@@ -71,6 +71,8 @@ pub fn Handling.most_lacking(self, preferred: Movement) -> Movement {
   least
 }
 
+pub fn Handling.most_lacking_tilt(self) -> Movement { if @rolls < @tips { :roll } else { :tip } }
+
 fn Handling.amount_of(self, movement: Movement) -> F64 {
   match movement {
     :turn => @turns

@@ -98,3 +98,10 @@ test "in 196 of 200 outings, steel that's too strong to calibrate beside is left
     hiker.steers_true(240)
   }) >= 196
 }
+
+test "steel that leaves the field vertical hides a turn, but doesn't keep the hiker turning" {
+  seed = each(1..=20)
+  var hiker = Obedient(if each(false, true) { Outing.calibrated(seed) } else { Outing(seed) })
+  hiker.outing.device.nearby = vec3(-hiker.outing.device.earth.x, 0.0, each(0.0, 80.0))
+  expect hiker.steers_true(900)
+}
