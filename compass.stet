@@ -24,8 +24,9 @@ pub type Correction = correction.Correction
 pub type Shape = correction.Shape
 pub type Field = correction.Field
 
-// What the hiker should do next.
+// What the hiker should do next, and how much of that is done, from 0 to 100.
 pub type Advice = guide.Advice
+pub type Progress = guide.Progress
 
 // A range of field strengths, in µT.
 pub data Band { low: F64, high: F64 }
@@ -101,8 +102,9 @@ pub type Compass {
   watch: Watch = Watch(),
   guide: Guide = Guide(),
 
-  // This goes up with each field that's flagged or vertical, which the watch can miss, and down with
-  // each that isn't. A sway that gets one heading out of a vertical field then changes no advice.
+  // This goes up with each field that's flagged or vertical, which the watch can miss, and down
+  // with each that isn't. A sway that gets one heading out of a vertical field then changes no
+  // advice.
   useless_fields: Int where 0 <= it <= max_useless_fields = 0,
 }
   // A candidate is always tried against the correction that's in use.
@@ -140,6 +142,9 @@ pub fn Compass.expected_band(self) -> Band {
 
 // What to do after the latest read, even if that failed.
 pub fn Compass.advice(self) -> Advice { @guide.advice }
+
+// It may fall back when work is lost.
+pub fn Compass.progress(self) -> Progress { @guide.progress(@need(), @learner, @watch) }
 
 // Reads the sensors once, and learns from what they say. Call it about ten times a second.
 pub fn Compass.read(edit self) -> Heading fails NoHeading | sensors.BusError
@@ -261,7 +266,9 @@ fn outcome_of(confidence: Confidence, field: Vector, felt: Tilt, sway: F64) -> O
   if is_too_steep { :steep_heading } else { :other_heading }
 }
 
-fn Compass.advise(edit self, seen: Seen) { @guide.observe(seen.outcome, @need(), seen.sample) }
+fn Compass.advise(edit self, seen: Seen) {
+  @guide.observe(seen.outcome, @need(), seen.sample, @learner.readings.center)
+}
 
 // A read that measures no field leaves this as it was, unless it overflows.
 fn Compass.need(self) -> Need {

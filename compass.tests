@@ -85,3 +85,24 @@ test "nonsense from the sensors is never learned" (first: Counts, rest: List<Cou
     expect heading.is_flagged == (heading.strength < 20.0 or heading.strength > 70.0)
   }
 }
+
+test "the progress grows below 50 until a fit is on trial, and then with the trial" (seed: u8) {
+  var compass = Compass(), device = Device(seed), hiker = simulation.Hiker(seed), highest = 0
+  device.iron.hard = vec3(35.0, 48.0, -20.0)
+  while compass.calibration is none {
+    progress = compass.progress()
+    if compass.advice() is :turn | :tip | :roll {
+      if compass.learner.trial is some(running) and running.field.could_be_earths() {
+        expect progress == 50 + 49 * running.held_back.size() / 16
+      } else {
+        expect progress < 50
+        highest = max(highest, progress)
+      }
+    }
+
+    hiker.move(edit device, :handling)
+    _ = read_once(edit compass, edit device) catch NoHeading(_) { continue }
+  }
+
+  expect highest > 10  // This is the most that lying still may show.
+}

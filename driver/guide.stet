@@ -1,7 +1,12 @@
 // Tells the hiker what to do next. It only looks at the rest of the driver, and changes none of it.
 
-import ./directions { Sample }
+import ./directions { DirectionSet, Sample, direction_of }
 import ./handling { Handling, Movement }
+import ./learner { Learner }
+import ./magnetic { Vector }
+import ./tilt
+import ./trial
+import ./watch { Watch }
 
 pub type Advice =
   | steer       // The heading that was just given has high confidence.
@@ -12,6 +17,8 @@ pub type Advice =
   | roll        // Swing it from side to side.
   | best_here   // The field is too steep for high confidence, and nothing else is lacking.
   | hold_still  // Hold it level and steady.
+
+pub type Progress = Int where 0 <= it <= 100
 
 // What one read gave.
 pub type Outcome =
@@ -36,6 +43,9 @@ const longest_unseen_turn = 100
 const patience = 900
 const short_walk = 100
 
+// A fit has usually gone on trial once the device has moved through this many directions.
+const usual_directions = 24
+
 pub type Guide {
   pub readonly advice: Advice = :turn,
 
@@ -44,6 +54,10 @@ pub type Guide {
 
   handling: Handling = Handling(),
 
+  // The directions that the device has moved through since it began to need readings. The table
+  // can't say that, since it may be full of old readings, or of noise from lying still.
+  gathered: DirectionSet = DirectionSet(),
+
   // The reads of handling with only movements asked for, and of walking once they've run out.
   handled: Int where 0 <= it <= patience = 0,
   walked: Int where 0 <= it < short_walk = 0,
@@ -51,9 +65,13 @@ pub type Guide {
 
 pub fn Guide.new() -> Guide { Guide {} }
 
-// Call this after every read, with its sample if it got one.
-pub fn Guide.observe(edit self, outcome: Outcome, need: Need, sample: Sample?) {
-  if sample is some(taken) { _ = @handling.observe(taken) }
+// Call this after every read, with its sample if it got one. Directions are seen from `center`.
+pub fn Guide.observe(edit self, outcome: Outcome, need: Need, sample: Sample?, center: Vector) {
+  if sample is some(taken) and @handling.observe(taken) {
+    _ = @gathered.add(direction_of(taken.field - center))
+  }
+
+  if need is :nothing | :walk { @gathered = DirectionSet() }
 
   if @is_stuck() { @count_walking(outcome, need, sample) }
   next = @choose(outcome, need)
@@ -61,6 +79,41 @@ pub fn Guide.observe(edit self, outcome: Outcome, need: Need, sample: Sample?) {
 
   @age = if next == @advice { min(@age + 1, longest_unseen_turn) } else { 1 }
   @advice = next
+}
+
+pub fn Guide.progress(self, need: Need, learner: Learner, watch: Watch) -> Progress {
+  match @advice {
+    :steer | :best_here | :hold_still => 100
+    :move_away => 0
+    :walk => @walk_progress(need, learner, watch)
+    :turn if need is :quarter_turn => (100.0 * watch.share_turned()).to_int_clamped(0, 99)
+    :turn | :tip | :roll => @learning_progress(learner)
+  }
+}
+
+// A winner's walk comes first, since the advice can't change until that's over, and adopting the
+// winner makes the watch start again.
+fn Guide.walk_progress(self, need: Need, learner: Learner, watch: Watch) -> Progress {
+  if need is not :walk { return @walked * 100 / short_walk }
+  walk = if learner.trial is some(running) and running.has_winner() {
+    running.walk
+  } else {
+    watch.walk()
+  }
+
+  min(walk.reads * 100 / tilt.long_walk, 99)
+}
+
+fn Guide.learning_progress(self, learner: Learner) -> Progress {
+  // Even the noise of lying still gets a fit now and then, but that could never be adopted.
+  if learner.trial is some(running) and running.field.could_be_earths() {
+    needed = trial.min_held_back_directions
+    return 50 + 49 * min(running.held_back.size(), needed) / needed
+  }
+
+  // Readings that the table has dropped are work lost.
+  useful = min(@gathered.size(), learner.readings.size())
+  49 * min(useful, usual_directions) / usual_directions
 }
 
 fn Guide.is_stuck(self) -> Bool { @handled == patience }

@@ -25,7 +25,8 @@ fn Rig.run(
     }
 
     sample = Sample { field: attitude.to_device(earth_field(48.0, 63.0)), tilt }
-    @guide.observe(outcome, need, if outcome is :overflow { none } else { sample })
+    taken = if outcome is :overflow { none } else { some(sample) }
+    @guide.observe(outcome, need, taken, center: vec3(0.0, 0.0, 0.0))
     given.push(@guide.advice)
   }
 

@@ -71,7 +71,9 @@ pub fn Handling.most_lacking(self, preferred: Movement) -> Movement {
   least
 }
 
-pub fn Handling.most_lacking_tilt(self) -> Movement { if @rolls < @tips { :roll } else { :tip } }
+pub fn Handling.most_lacking_tilt(self) -> Movement {
+  if @rolls < @tips { :roll } else { :tip }
+}
 
 fn Handling.amount_of(self, movement: Movement) -> F64 {
   match movement {

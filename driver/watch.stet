@@ -117,6 +117,12 @@ pub fn Watch.finding(self, local: Field) -> Finding {
 // Whether the field looks right, and only has to stay so through a quarter turn.
 pub fn Watch.awaits_turn(self) -> Bool { @is_in_doubt and @misses == 0 and @first_east is not none }
 
+// How much of that quarter turn is done, where 1 is all of it.
+pub fn Watch.share_turned(self) -> F64 {
+  (first, view) = (@first_east else return 0.0, @smoothed else return 0.0)
+  first.cross(view.east).length().atan2(first.dot(view.east)).to_degrees() / 90.0
+}
+
 // A field that's too strong to measure is wrong too, and may have magnetized the device.
 pub fn Watch.observe_overflow(edit self) {
   @tally(false)
@@ -137,7 +143,7 @@ pub fn Watch.new_local_field(self, local: Field) -> Field? {
 }
 
 // The walk since the field last changed.
-pub spec fn Watch.walk(self) -> Walk { @run.walk }
+pub fn Watch.walk(self) -> Walk { @run.walk }
 
 // Whether this was the field through a minute's walk, and through some turns and tilts.
 pub spec fn Watch.has_walked_in(self, field: Field) -> Bool {

@@ -1,10 +1,10 @@
-// What the compass advises in each state.
+// The advice and the progress in each state.
 
 import vectors { vec3 }
 
 import ../compass { Advice }
 import ../sensors { Accelerometer, BusError, Magnetometer }
-import ../simulation { Attitude }
+import ../simulation { Attitude, earth_field }
 import ./carrying { carry, outing_in }
 import ./outing { Outing, Region, count_of_200 }
 
@@ -14,11 +14,13 @@ fn resumed(seed: Int, region: Region = :alps) -> Outing {
   outing
 }
 
-// Returns the advice after a sighting.
-fn face(edit outing: Outing, heading: F64) -> Advice {
+fn shown(outing: Outing) -> (Advice, Int) { (outing.compass.advice(), outing.compass.progress()) }
+
+// Returns the advice and the progress after a sighting.
+fn face(edit outing: Outing, heading: F64) -> (Advice, Int) {
   outing.device.attitude.heading = heading
   _ = outing.try_sight()
-  outing.compass.advice()
+  shown(outing)
 }
 
 fn read_disconnected(edit outing: Outing) {
@@ -32,14 +34,14 @@ fn read_disconnected(edit outing: Outing) {
 
 test "before the first read, the advice is to turn" {
   outing = if each(false, true) { resumed(1) } else { Outing(1) }
-  expect outing.compass.advice() == :turn
+  expect shown(outing) == (:turn, 0)
 }
 
 test "a saved calibration asks for a quarter turn, and then says to steer" (seed: u8) {
   var outing = resumed(seed)
-  expect face(edit outing, 0.0) == :turn
-  expect face(edit outing, 45.0) == :turn
-  expect face(edit outing, 100.0) == :steer
+  expect face(edit outing, 0.0) is (:turn, 0..=9)
+  expect face(edit outing, 45.0) is (:turn, 40..=60)
+  expect face(edit outing, 100.0) == (:steer, 100)
 }
 
 test "a read that gives no heading still gives advice" (seed: u8) {
@@ -47,14 +49,14 @@ test "a read that gives no heading still gives advice" (seed: u8) {
   for heading in [0.0, 45.0, 100.0] { _ = face(edit outing, heading) }
 
   outing.device.attitude.pitch = 90.0
-  expect outing.read() is none and outing.compass.advice() == :hold_still
-  expect face(edit outing, 100.0) == :steer
+  expect outing.read() is none and shown(outing) == (:hold_still, 100)
+  expect face(edit outing, 100.0) == (:steer, 100)
 
   read_disconnected(edit outing)
-  expect outing.compass.advice() == :hold_still
+  expect shown(outing) == (:hold_still, 100)
 
   outing.device.nearby = vec3(0.0, 0.0, 3000.0)
-  expect outing.read() is none and outing.compass.advice() == :move_away
+  expect outing.read() is none and shown(outing) == (:move_away, 0)
 }
 
 test "a knock or a lost read leaves a movement or a walk standing" (seed: u8) {
@@ -115,12 +117,13 @@ test "a hiker who has only turned is told to tip or roll" {
   var outing = Outing(each(1..=20), each(Region.all))
   for _ in 0..6000 {
     _ = outing.read()
-    expect outing.compass.advice() is :turn | :tip | :roll
+    expect shown(outing) is (:turn | :tip | :roll, 0..=10)
   }
 
   for tick in 0..600 {
     outing.device.attitude = Attitude { heading: F64(tick) * 6.0 }
     _ = outing.read()
+    expect outing.compass.progress() < 50
     expect tick < 300 or outing.compass.advice() is :tip | :roll
   }
 }
@@ -132,4 +135,45 @@ test "in 190 of 200 outings, a compass that was carried nose down asks for a rol
     carry(edit outing, max_looks: 5)
     outing.compass.advice() == :roll or outing.compass.calibration is not none
   }) >= 190
+}
+
+test "a walk's progress is its share of a minute, and standing counts it back down" {
+  var outing = Outing.calibrated(1)
+  if each(false, true) { outing.change_battery(30.0) }
+  outing.device.earth = earth_field(29.0, 20.0)
+  outing.spend(120, :handling)
+  expect shown(outing) == (:walk, 0)
+  outing.spend(30, :walking)
+  expect shown(outing) is (:walk, 49..=50)
+  outing.spend(15, :holding_still)
+  expect shown(outing) is (:walk, 25..=29)
+}
+
+test "after 90 s of ordinary handling, the progress is the share of a ten-second walk" (seed: u8) {
+  var outing = Outing(seed)
+  outing.device.nearby = vec3(0.0, 0.0, 40.0)
+  outing.spend(90, :handling)
+  expect outing.compass.advice() is :turn | :tip | :roll
+  outing.spend(10, :handling)
+  expect shown(outing) == (:walk, 0)
+  outing.spend(5, :walking)
+  expect shown(outing) is (:walk, 40..=50)  // The shake takes some reads to build up.
+  outing.spend(6, :walking)
+  expect outing.compass.advice() is :turn | :tip | :roll
+}
+
+test "the progress with a new battery starts low, and only grows with new directions" (seed: u8) {
+  var outing = Outing.calibrated(seed)
+  _ = outing.sight()
+  outing.device.iron.hard += vec3(0.0, 0.0, 15.0)
+  _ = outing.sight()
+  expect outing.compass.progress() <= 5
+
+  for tick in 0..300 {
+    outing.device.attitude.heading += if tick % 20 < 10 { 6.0 } else { -6.0 }
+    _ = outing.read()
+  }
+
+  // Counting every step, or the readings that were already in the table, would give 49.
+  expect outing.compass.progress() < 25
 }

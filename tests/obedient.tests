@@ -19,6 +19,10 @@ pub data Obedient {
   // How many reads in a row have given the latest advice, and every advice that was given.
   age: Int = 0,
   told: Set<Advice> = Set(),
+
+  // The highest progress that came with a movement, and with a walk.
+  best_moving: Int = 0,
+  best_walking: Int = 0,
 }
 
 pub fn Obedient.new(take outing: Outing) -> Obedient {
@@ -35,11 +39,15 @@ pub fn Obedient.step(edit self) {
   heading = @outing.read()
   advice = @outing.compass.advice()
   expect (advice == :steer) == (heading?.confidence == :high)
+  progress = @outing.compass.progress()
+  expect (progress == 100) == (advice is :steer | :best_here | :hold_still)
   if is_movement(before) and is_movement(advice) and advice != before { expect @age >= 30 }
 
   @reads += 1
   @age = if advice == before { @age + 1 } else { 1 }
   @told.add(advice)
+  if is_movement(advice) { @best_moving = max(@best_moving, progress) }
+  if advice is :walk { @best_walking = max(@best_walking, progress) }
 }
 
 // Obeys until one of these is advised, and returns whether that was within so many seconds of the

@@ -15,7 +15,9 @@ test "in 196 of 200 outings, obeying calibrates it within 90 s, anywhere on Eart
     var hiker = Obedient(Outing(seed, region))
     is_done = hiker.reaches([:steer, :best_here], 90)
     expect region is :lapland | :tasmania or not hiker.told.has(:best_here)
-    is_done and (region is not :alps or hiker.outing.worst_sighting() < 5.0)
+    is_done
+      and hiker.best_moving >= 75
+      and (region is not :alps or hiker.outing.worst_sighting() < 5.0)
   }) >= 196
 }
 
@@ -77,7 +79,7 @@ test "in 196 of 200 outings, obeying learns Ecuador's field within 150 s" {
   set_time_limit(120s)
   expect count_of_200(seed => {
     var hiker = after_journey(seed, 29.0, 20.0)
-    hiker.reaches([:walk], 30) and hiker.reaches([:steer], 150)
+    hiker.reaches([:walk], 30) and hiker.reaches([:steer], 150) and hiker.best_walking >= 90
   }) >= 196
 }
 
