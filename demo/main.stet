@@ -24,6 +24,11 @@ fn Hike.spend(edit self, seconds: Int, activity: Activity) -> Bool {
   was_on_device
 }
 
+fn Hike.advice(self) -> Text {
+  progress = "{@compass.progress()}%".pad_start(4)
+  "{@compass.advice().name.pad_end(11)}{progress}  "
+}
+
 // The hiker faces a peak that's at 70 degrees, holds still, and looks at the compass.
 fn Hike.sight(edit self, event: Str) {
   @device.attitude = Attitude { heading: 70.0, pitch: 10.0, roll: -8.0 }
@@ -34,7 +39,7 @@ fn Hike.sight(edit self, event: Str) {
 
   label = event.pad_end(26)
   heading = @read() catch compass.NoHeading(why) {
-    Console.print("{label}no heading: {why}")
+    Console.print("{label}{@advice()}no heading: {why}")
     return
   }
 
@@ -43,7 +48,7 @@ fn Hike.sight(edit self, event: Str) {
   disturbance = heading.disturbance.name.pad_end(13)
   flag = if heading.is_flagged { " flagged" } else { "" }
   Console.print(
-    "{label}{degrees}°  {confidence}{disturbance}{heading.strength.to_fixed(0)} µT{flag}"
+    "{label}{@advice()}{degrees}°  {confidence}{disturbance}{heading.strength.to_fixed(0)} µT{flag}"
   )
 }
 
@@ -52,7 +57,7 @@ fn main() {
   hike.device.iron.hard = vec3(35.0, 48.0, -20.0)
   hike.device.iron.soft = [vec3(1.08, 0.04, 0.0), vec3(0.04, 0.93, 0.02), vec3(0.0, 0.02, 0.99)]
 
-  Console.print("The peak is at 70°.             confidence    disturbance")
+  Console.print("The peak is at 70°.       advice                 confidence    disturbance")
   hike.sight("Out of the box")
   _ = hike.spend(60, :handling)
   hike.sight("A minute of handling")
