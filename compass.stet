@@ -144,7 +144,17 @@ pub fn Compass.expected_band(self) -> Band {
 pub fn Compass.advice(self) -> Advice { @guide.advice }
 
 // It may fall back when work is lost.
-pub fn Compass.progress(self) -> Progress { @guide.progress(@need(), @learner, @watch) }
+pub fn Compass.progress(self) -> Progress {
+  claim (result == 100) == (@advice() is :steer | :best_here | :hold_still)
+  claim if @advice() is :move_away { result == 0 }
+
+  // The quarter turn aside, a movement only gets halfway with a fit on trial.
+  claim if @advice() is :turn | :tip | :roll and result >= 50 {
+    @learner.trial is not none or @advice() is :turn and @watch.awaits_turn()
+  }
+
+  @guide.progress(@need(), @learner, @watch)
+}
 
 // Reads the sensors once, and learns from what they say. Call it about ten times a second.
 pub fn Compass.read(edit self) -> Heading fails NoHeading | sensors.BusError
@@ -207,6 +217,28 @@ pub fn Compass.read(edit self) -> Heading fails NoHeading | sensors.BusError
     or last TiltMeter.measure returned some(felt)
       and @watch.walk().follows((old @watch).walk(), felt)
 
+  // The hiker is told to steer, or to move away, exactly when this read calls for it.
+  claim (@advice() is :steer) == (succeeds and result.confidence is :high)
+  claim (@advice() is :move_away) == magnetic.has_seen_overflow()
+
+  // A walk comes next. Otherwise a heading gets one only when movements haven't helped.
+  claim if @is_beaten() { @advice() is :walk | :move_away }
+  claim if succeeds {
+    (@advice() is :walk) == (result.disturbance is :nearby or @is_beaten())
+      or @advice() is :walk and (old @guide).is_stuck()
+  }
+
+  // Holding still can't mend a calibration or a field, so the hiker is never left waiting for that.
+  claim if @advice() is :best_here | :hold_still {
+    @calibration is not none
+      and if succeeds { not result.is_flagged and result.disturbance is :absent }
+  }
+
+  claim if @advice() is :best_here { succeeds }
+
+  // The guide hears of every read just once, so its times are in reads.
+  claim Guide.observe.calls.size == 1
+
   var seen = Seen {}
   heading = @find_heading(edit seen) catch e {
     @advise(seen)
@@ -267,14 +299,17 @@ fn outcome_of(confidence: Confidence, field: Vector, felt: Tilt, sway: F64) -> O
 }
 
 fn Compass.advise(edit self, seen: Seen) {
+  claim identical(self, Compass { ..old self, guide: @guide })
+
   @guide.observe(seen.outcome, @need(), seen.sample, @learner.readings.center)
 }
 
 // A read that measures no field leaves this as it was, unless it overflows.
 fn Compass.need(self) -> Need {
+  if @learner.has_waiting_winner() { return :walk }
   known = @calibration else return :readings
   finding = @watch.finding(known.field)
-  if finding is :stays_put or @learner.has_waiting_winner() { return :walk }
+  if finding is :stays_put { return :walk }
   if @useless_fields > 0 { return :readings }
   if @watch.awaits_turn() { return :quarter_turn }
   if finding is :clear { :nothing } else { :readings }
@@ -291,6 +326,8 @@ spec fn is_fair(heading: Heading, calibration: Calibration?, on_trial: Trial?, n
     :high => calibration is not none and is_field_right and noise <= 4.0
   }
 }
+
+spec fn Compass.is_beaten(self) -> Bool { @learner.trial is some(running) and running.is_won() }
 
 // A trial may bring a new correction and its field. A walk may only bring a new field.
 spec fn Compass.may_change_to(self, calibration: Calibration?, sample: Sample) -> Bool {

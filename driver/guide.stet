@@ -67,6 +67,39 @@ pub fn Guide.new() -> Guide { Guide {} }
 
 // Call this after every read, with its sample if it got one. Directions are seen from `center`.
 pub fn Guide.observe(edit self, outcome: Outcome, need: Need, sample: Sample?, center: Vector) {
+  // It's the first advice that applies.
+  claim match (outcome, need) {
+    (:high_heading, _) => @advice is :steer
+    (:overflow, _) => @advice is :move_away
+    (_, :walk) => @advice is :walk
+    (_, :readings | :quarter_turn) =>
+      @advice is :turn | :tip | :roll or @advice is :walk and (old self).is_stuck()
+    (:steep_heading, :nothing) => @advice is :best_here
+    (_, :nothing) => @advice is :hold_still
+  }
+
+  // A movement stands for 30 reads before another replaces it.
+  claim if @advice == old @advice { @age <= old @age + 1 } else { @age == 1 }
+  claim if old @advice is :turn | :tip | :roll and @advice is :turn | :tip | :roll {
+    @advice == old @advice or old @age >= 30
+  }
+
+  // The 90 seconds only go by in handling, and a read with no heading doesn't restart them.
+  claim @handled <= old @handled
+    or @handled == old @handled + 1
+      and @advice is :turn | :tip | :roll
+      and sample is some(taken)
+      and not (taken.tilt.shake > 0.08)
+
+  claim if outcome is :overflow | :no_heading and old @handled < 900 { @handled >= old @handled }
+
+  // The walk that follows takes no more than 100 reads with footsteps.
+  claim if old @handled == 900 and sample is some(taken) and taken.tilt.shake > 0.08 {
+    @handled <= 1 or @walked == old @walked + 1 and @walked < 100
+  }
+
+  claim if old @handled == 900 and @handled == 900 { @walked >= old @walked }
+
   if sample is some(taken) and @handling.observe(taken) {
     _ = @gathered.add(direction_of(taken.field - center))
   }
@@ -116,7 +149,7 @@ fn Guide.learning_progress(self, learner: Learner) -> Progress {
   49 * min(useful, usual_directions) / usual_directions
 }
 
-fn Guide.is_stuck(self) -> Bool { @handled == patience }
+pub fn Guide.is_stuck(self) -> Bool { @handled == patience }
 
 // A stop doesn't count this walk back down, since the steel stays as far behind.
 fn Guide.count_walking(edit self, outcome: Outcome, need: Need, sample: Sample?) {
