@@ -42,7 +42,7 @@ None.
 - A movement is counted in steps of about 20°, and each step makes the earlier ones count for a little less. So the one that's lacking is one that was never made, or else the one with least in the last few seconds of handling, however long ago that was.
 - A `turn` that has stood for ten seconds with the device seeming to lie still gives way to `tip` or `roll`, since a turn can't be seen in a vertical field. The quarter turn never gives way.
 - For `best_here`, level is within 15°, and steady is a shake and a sway of at most 0.02 g. The field is too steep if it would keep a hand that moves by 0.015 g from `high`.
-- A read that measures no field goes by the last field that was measured, so a knock or a bus error doesn't interrupt a walk or a movement. A flagged field counts as wrong. A field that has been flagged or vertical for a while still counts so for up to a second after.
+- A read that measures no field goes by the last field that was measured, so a knock or a bus error doesn't interrupt a walk or a movement. A flagged field counts as wrong. A field that has been vertical for a while still counts as vertical for up to a second after.
 - After 90 seconds of handling with only movements asked for, the advice is `walk`, until ten seconds of walking or until no movement is needed. Lying still and walking don't count toward the 90, and a read with no heading doesn't restart them. The ten seconds add up, and a stop doesn't count them back down. The device is lying still once it has gone 2.5 s without a step of movement.
 - The progress is 100 exactly with `steer`, `best_here` and `hold_still`, and 0 with `move_away`. It's the share that's done of a walk or a quarter turn. With other movements it's under 50 until a fit is on trial, and then from 50 to 99.
 - The walk that's needed is a minute's for `nearby` or a waiting winner, though leaving the steel ends it sooner. The useful readings are the distinct directions that the device has moved through since it began to need them, as far as the table still holds that many. A fit whose field couldn't be the Earth's doesn't count as being on trial.

@@ -89,8 +89,6 @@ pub ImplausibleCalibration is Shown {
   }
 }
 
-const max_useless_fields = 10
-
 pub type Compass {
   // This is none until the compass has been handled enough.
   pub readonly calibration: Calibration? = none,
@@ -102,10 +100,8 @@ pub type Compass {
   watch: Watch = Watch(),
   guide: Guide = Guide(),
 
-  // This goes up with each field that's flagged or vertical, which the watch can miss, and down
-  // with each that isn't. A sway that gets one heading out of a vertical field then changes no
-  // advice.
-  useless_fields: Int where 0 <= it <= max_useless_fields = 0,
+  // Whether the last field that was measured was flagged. In a weak field, the watch can miss that.
+  was_flagged: Bool = false,
 }
   // A candidate is always tried against the correction that's in use.
   claim @learner.has_rival(correction_of(@calibration))
@@ -236,6 +232,14 @@ pub fn Compass.read(edit self) -> Heading fails NoHeading | sensors.BusError
 
   claim if @advice() is :best_here { succeeds }
 
+  // Nor is the hiker kept moving once there's nothing to mend.
+  claim if succeeds and @advice() is :turn | :tip | :roll {
+    @calibration is none
+      or result.is_flagged
+      or result.disturbance is not :absent
+      or @watch.is_field_vertical()
+  }
+
   // The guide hears of every read just once, so its times are in reads.
   claim Guide.observe.calls.size == 1
 
@@ -275,8 +279,7 @@ fn Compass.find_heading(edit self, edit seen: Seen) -> Heading {
   strength = field.length()
   band = @expected_band()
   is_flagged = not (band.low <= strength <= band.high)
-  is_useless = is_flagged or tilt.is_vertical(field, sample.tilt.down)
-  @useless_fields = (@useless_fields + if is_useless { 1 } else { -1 }).clamp(0, max_useless_fields)
+  @was_flagged = is_flagged
   sway = @sway_meter.measure(field, sample.tilt.down)
   noise = tilt.heading_noise(field, sample.tilt, sway)
   degrees = tilt.heading(field, sample.tilt.down) else fail NoHeading.vertical
@@ -310,7 +313,7 @@ fn Compass.need(self) -> Need {
   known = @calibration else return :readings
   finding = @watch.finding(known.field)
   if finding is :stays_put { return :walk }
-  if @useless_fields > 0 { return :readings }
+  if @was_flagged or @watch.is_field_vertical() { return :readings }
   if @watch.awaits_turn() { return :quarter_turn }
   if finding is :clear { :nothing } else { :readings }
 }

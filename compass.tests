@@ -106,3 +106,27 @@ test "the progress grows below 50 until a fit is on trial, and then with the tri
 
   expect highest > 10  // This is the most that lying still may show.
 }
+
+test "the advice has no part in a heading or a calibration" (seed: u8) {
+  var compass = Compass(), device = Device(seed), hiker = simulation.Hiker(seed)
+  var other = Compass()
+  device.iron.hard = vec3(35.0, 48.0, -20.0)
+  for tick in 0..2400 {
+    if tick == 600 { device.nearby = vec3(0.0, 0.0, 2.0) }
+    if tick == 1800 { device.iron.hard.x += 20.0 }
+    hiker.move(
+      edit device,
+      if tick / 100 % 8 == 7 { simulation.Activity.walking } else { :handling },
+    )
+
+    // The other compass gets the same readings, but forgets all that it has advised.
+    var same_device = copy device
+    other.guide = Guide()
+    expect try_read(edit compass, edit device) == try_read(edit other, edit same_device)
+    expect compass.calibration == other.calibration
+  }
+}
+
+fn try_read(edit compass: Compass, edit device: Device) -> Heading? {
+  read_once(edit compass, edit device) catch _ { return none }
+}

@@ -9,7 +9,7 @@ import ./correction { Field, Scatter }
 import ./directions { DirectionSet, direction_of }
 import ./equations { Equations }
 import ./magnetic { Vector }
-import ./tilt { Tilt, Walk }
+import ./tilt { Tilt, Walk, is_vertical }
 
 // In µT. This is several times the noise and the error of a good calibration.
 pub const tolerance = 1.2
@@ -22,6 +22,10 @@ const settling_reads = 8
 
 // A jerk of the hand can spoil a few reads. It takes this many to raise a doubt that lasts.
 const misses_to_doubt = 5
+
+// A field that has long been vertical is still taken to be so for this many reads. A sway gets a
+// heading out of one now and then.
+const max_verticals = 10
 
 // A field only stays put if its directions have spread this far along every axis, as a standard
 // deviation. A battery of over 5 µT would then have shown. Turning alone isn't enough, since while
@@ -47,6 +51,9 @@ pub type Watch {
 
   // This goes up with each read that doesn't match the local field, and down with each that does.
   misses: Int where 0 <= it <= misses_to_doubt = 0,
+
+  // This does the same with reads that find the field vertical. It has no part in a finding.
+  verticals: Int where 0 <= it <= max_verticals = 0,
 
   // Every movement of the hand shows in the tilt, so what depends on that is smoothed.
   smoothed: View? = none,
@@ -87,6 +94,9 @@ pub fn Watch.observe(edit self, corrected: Vector, tilt: Tilt, local: Field) -> 
   view = (@smoothed else latest).moved_toward(latest)
   @smoothed = view
 
+  change = if is_vertical(corrected, tilt.down) { 1 } else { -1 }
+  @verticals = (@verticals + change).clamp(0, max_verticals)
+
   // This much of the vertical part may be the hand's doing.
   slack = 1.5 * tilt.shake * latest.east.length()
   @tally(
@@ -113,6 +123,8 @@ pub fn Watch.finding(self, local: Field) -> Finding {
 
   if @is_in_doubt or @misses > 0 { :unsettled } else { :clear }
 }
+
+pub fn Watch.is_field_vertical(self) -> Bool { @verticals > 0 }
 
 // Whether the field looks right, and only has to stay so through a quarter turn.
 pub fn Watch.awaits_turn(self) -> Bool { @is_in_doubt and @misses == 0 and @first_east is not none }

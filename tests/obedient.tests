@@ -39,6 +39,13 @@ pub fn Obedient.step(edit self) {
   heading = @outing.read()
   advice = @outing.compass.advice()
   expect (advice == :steer) == (heading?.confidence == :high)
+
+  // A medium heading has a field that's right, unless a sway got it out of one that's vertical.
+  field = @outing.device.earth + @outing.device.nearby
+  if heading?.confidence == :medium and field.xy().length() > 0.087 * field.length() {
+    expect advice is :best_here | :hold_still
+  }
+
   progress = @outing.compass.progress()
   expect (progress == 100) == (advice is :steer | :best_here | :hold_still)
   if is_movement(before) and is_movement(advice) and advice != before { expect @age >= 30 }
