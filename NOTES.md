@@ -1,7 +1,7 @@
 # Notes
 
 ## Open questions about the spec
-None.
+- **Should the second walk in a row be a minute long?** A local field that's 1.2 to 2.4 µT out, after a short journey or a first calibration beside weak steel, is never `nearby`, and only a minute's walk mends it. The walk after 90 seconds of movements is ten seconds, so a hiker who does just as they're told repeats both for ever. That stays as the ticket gave it, and README.md lists it as a limit of rule 9. Asking for a minute the second time would end it.
 
 ## Rules that must always hold
 1. A heading is a whole number of degrees from 0 to 359.

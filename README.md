@@ -1,5 +1,5 @@
 # compass
-A driver for a handheld compass that calibrates itself from ordinary handling. It resets a sensor that a magnet has upset, tells a changed battery from a steel railing, and gives a tilt-corrected heading with a confidence level. It uses no heap and no clock.
+A driver for a handheld compass that calibrates itself from ordinary handling. It resets a sensor that a magnet has upset, tells a changed battery from a steel railing, and gives a tilt-corrected heading with a confidence level. When you can't steer by it, it says what to do. It uses no heap and no clock.
 
 ## Using it
 Add the package with `stet add DIR trail/compass`, where DIR is this folder, and call `read` about ten times a second.
@@ -13,11 +13,13 @@ fn main() {
   var driver = Compass(), device = Device(1), hiker = Hiker(1)
   for tick in 0..900 {
     hiker.move(edit device, :handling)
-    heading = (with Magnetometer, Accelerometer = edit device { driver.read() })
-      catch compass.NoHeading(_) { continue }
+    heading = (with Magnetometer, Accelerometer = edit device { some(driver.read()) })
+      catch compass.NoHeading(_) { none }
 
-    if tick % 30 == 0 and heading.confidence is :medium | :high {
-      Console.print("{heading.degrees}°")
+    if tick % 30 != 0 { continue }
+    Console.print("{driver.advice()} {driver.progress()}%")
+    if heading is some(found) and found.confidence is :medium | :high {
+      Console.print("{found.degrees}°")
     }
   }
 }
@@ -50,6 +52,54 @@ A new battery             roll         2%  103°  low           unexplained  56 
 Another minute            steer      100%   71°  high          absent       49 µT
 ```
 
+## Following the advice
+After every read, even one that fails, `advice()` says what to do, and `progress()` says how much of that is done, from 0 to 100. The progress falls back when work is lost.
+
+| Advice | What to do | Progress |
+|-|-|-|
+| `steer` | Steer by the heading. Its confidence is `high` | 100 |
+| `move_away` | Take it away from the magnet | 0 |
+| `walk` | Walk on, away from any steel, with the compass in your hand | The share of a minute's walk, though leaving the steel ends that sooner. If movements haven't helped in 90 s, the share of ten seconds |
+| `turn` | Keep turning, to face another way | If only a quarter turn is missing, the share of that. Otherwise as for `tip` |
+| `tip` | Swing the nose up and down, by some 60° each way | Under 50 while it gathers readings, and from 50 while it tries a fit |
+| `roll` | Swing it from side to side, as widely | As for `tip` |
+| `best_here` | The field is too steep for `high`, as it is from a dip of about 70°. Use the heading as far as its confidence allows, or rest the compass on something | 100 |
+| `hold_still` | Hold it level and steady | 100 |
+
+A movement stands for at least three seconds before another replaces it. This is how long 1,000 simulated hikers took to reach `steer` or `best_here`, moving it by 60° a second. They were in the Alps (48 µT, dip 63°) unless it says otherwise, and ten seconds' walk left any steel behind.
+
+| Starting from | Typically | 98 in 100 |
+|-|-|-|
+| A saved calibration | 3 s | 5 s |
+| No calibration, at a dip of 20° to 35° | 25 s | 35 s |
+| No calibration | 35 s | 50 s |
+| No calibration, at a dip of 72° to 77° | 40 to 50 s | 60 to 75 s |
+| No calibration, after five minutes nose down in a pocket, at a dip of 66° | 20 s | 35 s |
+| A new battery of 30 µT | 30 s | 45 s |
+| A railing | 20 s | 30 s |
+| Steel that's too weak to be called `nearby` | 105 s | 110 s |
+| No calibration, beside steel that's too strong to calibrate by | 130 s | 145 s |
+| A journey to Ecuador | 65 s | 70 s |
+
+### Where following it doesn't help
+- **If it keeps going back to movements after a short walk, walk for over a minute without stopping.** A local field that's out by 1.2 to 2.4 µT needs that walk, but it only asks for ten seconds, and then for 90 s of movements again, for ever. That happened to 95 in 100 after a journey that added 2 µT, to 88 in 100 that had first calibrated beside steel of 2 µT, and to up to 6 in 100 with a small new battery at a dip of 77°. Walking for 70 s put all but a few right.
+- Within 5° of a vertical field, as near a magnetic pole, it asks for movements and walks for ever. If steel made the field vertical during the first calibration, getting out takes five minutes or more, and can take over fifteen.
+- It can't tell you which way to walk. If the steel comes along, as in a vehicle or a rucksack, it can go on asking for walks, or for walks and movements.
+- It only knows a walk by a shake of over 0.08 g. Gliding on skis may never finish one. Movements that shake as much, or that are slower than about 10° a second, put off the walk that follows 90 s of them.
+- A hand that can't keep within about 0.02 g may be told to `hold_still` for as long as it shakes.
+
+### Where following it ends in a wrong heading
+`steer` is only as good as high confidence, so all of "What it can't do" applies to it and to `best_here`. Of 1,000 hikers in the Alps who stopped at the first of those two, these had some sighting over 5° out:
+
+| Starting from | Wrong | By up to |
+|-|-|-|
+| No calibration, in open country | None | |
+| **No calibration, beside steel of 2, 5 or 12 µT.** It learns that field as the Earth's, and never asks for a walk, so calibrate in the open | 21, 68 or 87 in 100 | 8°, 26° or 36°, and any amount beside stronger steel |
+| A calibration, and then steel of 2, 5 or 12 µT | 17, 12 or 3 in 100 | 7°, 14° or 34° |
+| A battery of 2, 4 or 8 µT, changed with the power on. It's more at a steeper dip | 38, 24 or 7 in 100 | 7°, 13° or 25° |
+| A battery of 30 µT, changed with the power on, which can look right until the device turns | 7 in 1,000 | 175° |
+| A battery of 4, 8 or 30 µT, and then `resume` | 6 in 100, none, or none | 12° |
+
 ## How it works
 | In driver/ | |
 |-|-|
@@ -60,8 +110,10 @@ Another minute            steer      100%   71°  high          absent       49 
 | ellipsoid, equations | Fit the correction that makes the field's strength and vertical part the same in all of those |
 | learner, trial | Try a fit against the correction in use, on readings that arrive afterward |
 | watch | Compares the field with the local one, and sees whether a difference stays put |
+| handling | Tells turning, tipping and rolling apart, and counts which there has been least of |
+| guide | Chooses the advice, and works out its progress |
 
-In simulation, calibrating typically takes 20 to 55 seconds of handling (turning it, and tilting it by up to 70° both ways), the longest near the poles, and leaves the worst heading about 1° out. A read takes about 0.1 µs on a desktop processor, or 0.35 µs on average beside steel (bench/main.stet).
+In simulation, calibrating typically takes 20 to 55 seconds of handling (turning it, and tilting it by up to 70° both ways), the longest near the poles, and leaves the worst heading about 1° out. A read takes about 0.15 µs on a desktop processor, or 0.4 µs on average beside steel (bench/main.stet).
 
 ## What's proved
 These hold for any sensor output, and any calls that came before.
@@ -81,9 +133,15 @@ These hold for any sensor output, and any calls that came before.
 | The local field only changes with a winner, to the one that it found in the held-back readings, or after a minute's walk. A winner needs that walk too, if it moves the strength or the vertical part by over 3 µT. A minute's walk takes at least 600 reads with a shake of over 0.08 g | Within those 3 µT, the winner's field could be steel's (see below). That only footsteps give such a shake, and that the field stayed the same through the walk's turns and tilts, are only tested |
 | If the correction in use has an error of over 1.2 µT in the trial, as it does with a new battery, a winner that has had no walk moves the local field by 1.2 µT at most. Until a minute's walk, later winners don't take it over 1.2 µT from where it was before, either | A very small battery can give a smaller error, and `resume` forgets the earlier field (see below). The second sentence is proved of each call to the learner, and only tested from one read to the next |
 | `resume` accepts any calibration that a compass has learned | What it's given is checked at run time, and only for being plausible. That handling and a walk put any plausible one right is only tested |
+| The advice is `steer` exactly when the read has just given a heading of high confidence, and `move_away` exactly when it overflowed | |
+| Otherwise it's `walk` while a winner is waiting. With a heading, it's `walk` if the disturbance is `nearby`, and else only for a winner, or when movements haven't helped | That this takes 90 s of handling, and ends after ten seconds' walk, is only tested |
+| It's never `best_here` or `hold_still` without a calibration, or with a heading that's flagged or has a disturbance, and never `best_here` without a heading. A heading only comes with a movement in those three cases, or if the field has just been vertical | Which movement is lacking, whether the field is vertical, and choosing between `best_here` and `hold_still`, are only tested |
+| A movement stands for 30 reads before another replaces it. A read with no heading doesn't restart the 90 s, and a read with footsteps doesn't count toward them | This is proved of each call to the guide, which is called once a read. Telling handling from lying still is only tested |
+| The progress is from 0 to 100. It's 100 exactly with `steer`, `best_here` and `hold_still`, and 0 with `move_away`. Except in a quarter turn, a movement's is under 50 unless a fit is on trial | The shares of a walk, a turn and a trial are only tested |
+| Choosing the advice changes nothing else in the compass | That the next read's heading doesn't depend on it is only tested |
 
 ## What's only tested
-Everything about accuracy is tested against the simulation, and none of it on real hardware. Besides the right-hand column above, that covers telling a battery from a railing, that a railing costs no calibration, that a battery or a journey is learned, and when a doubt begins and ends.
+Everything about accuracy is tested against the simulation, and none of it on real hardware. Besides the right-hand column above, that covers telling a battery from a railing, that a railing costs no calibration, that a battery or a journey is learned, when a doubt begins and ends, and that following the advice leads to `steer` or `best_here`.
 
 The simulated hiker tilts the device at random on both axes, and is shaken as much up and down as sideways, and the accelerometer has only noise. Only a few tests depart from that. The outings are random, so a long `stet test --for` can find a rare one that misses a test's limit. Four tests allow a rare outing an extra minute or a walk, and also ask that 196 of 200 outings need none.
 

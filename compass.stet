@@ -139,7 +139,7 @@ pub fn Compass.expected_band(self) -> Band {
 // What to do after the latest read, even if that failed.
 pub fn Compass.advice(self) -> Advice { @guide.advice }
 
-// It may fall back when work is lost.
+// How much of what the advice asks for is done. It may fall back when work is lost.
 pub fn Compass.progress(self) -> Progress {
   claim (result == 100) == (@advice() is :steer | :best_here | :hold_still)
   claim if @advice() is :move_away { result == 0 }

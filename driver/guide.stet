@@ -23,7 +23,7 @@ pub type Progress = Int where 0 <= it <= 100
 // What one read gave.
 pub type Outcome =
   | high_heading
-  | steep_heading  // Only the field's steepness kept it from being high.
+  | steep_heading  // The device was level and steady, but the field is too steep for high.
   | other_heading
   | overflow
   | no_heading

@@ -107,3 +107,13 @@ test "steel that leaves the field vertical hides a turn, but doesn't keep the hi
   hiker.outing.device.nearby = vec3(-hiker.outing.device.earth.x, 0.0, each(0.0, 80.0))
   expect hiker.steers_true(900)
 }
+
+// README.md gives this limit, and the way out of it.
+test "a journey that's too small to be called nearby needs a longer walk than it asks for" {
+  var hiker = after_journey(each(1..=4), 50.0, 63.0)
+  expect not hiker.reaches([:steer], 300) and hiker.told.has(:walk)
+
+  hiker.outing.spend(70, :walking)
+  hiker = Obedient(hiker.outing)
+  expect hiker.steers_true(60)
+}
