@@ -1,7 +1,7 @@
 # Notes
 
 ## Open questions about the spec
-- **Should the second walk in a row be a minute long?** A local field that's 1.2 to 2.4 µT out, after a short journey or a first calibration beside weak steel, is never `nearby`, and only a minute's walk mends it. The walk after 90 seconds of movements is ten seconds, so a hiker who does just as they're told repeats both for ever. That stays as the ticket gave it, and README.md lists it as a limit of rule 9. Asking for a minute the second time would end it.
+None.
 
 ## Rules that must always hold
 1. A heading is a whole number of degrees from 0 to 359.
@@ -14,6 +14,8 @@
 8. The advice is `steer` exactly when the read has just given a heading of `high` confidence.
 9. Doing as the advice says leads to `steer` or `best_here`. It never leaves me waving the compass or walking for ever, outside the limits that README.md gives.
 10. Advice changes nothing else. The same readings give the same headings, confidences and calibrations with it as without it.
+11. While the power stays on, full resets are never under 20 reads apart. Every read counts, even one that fails, and a reset that the sensor didn't answer doesn't count as one.
+12. Rationing changes nothing else. Where full resets would have been 20 reads apart anyway, the same readings give the same headings, confidences and calibrations with it as without it.
 
 ## Other rules
 - Once the compass is calibrated, the expected band is the local field ±5%. The Earth's whole range would let most railings through.
@@ -33,7 +35,9 @@
 - `resume` refuses an offset of over 1,500 µT, a shape that could flatten or mirror the field, and a field that the Earth couldn't have.
 - A fit is refused if its readings lie in a ring or a narrow patch, or if its field isn't between 20 and 70 µT.
 - If the raw readings are already as good as a fit, the first calibration is to leave them alone.
-- The sensor is reset at the first read, and whenever its offset has moved by 1 µT on any axis since the last reset.
+- A full reset falls due at the first read of a new or resumed compass, after the magnetometer has overflowed or failed to answer, and whenever its offset has moved by 1 µT on any axis since the last reset. One that falls due too soon is put off to the first read that rule 11 allows. The ordinary pulses aren't rationed.
+- While a reset is put off, the sensors are still read, and an overflow still says `move_away`. By rule 4, any other field gives no heading (`awaiting_reset`) and teaches nothing. If only a bus error made the reset due, the sensor is still believed for as long as its offset is the one that was measured at the last reset.
+- If the field was wrong or too strong when the sensor stopped being believed, the wait for the reset counts toward the half second that raises a doubt.
 - There's no heading within 5° of vertical, for the nose or the field, or when the force felt is more than 0.5 g from 1 g.
 - The shake is measured from the force that was usual over the last five seconds or so, and not from 1 g. A walk is any shake of over 0.08 g, and standing counts it back down.
 - A sideways sway lowers the confidence as a shake does, but never counts as a walk. It's however much more down has swung than the field has.
@@ -43,7 +47,8 @@
 - A `turn` that has stood for ten seconds with the device seeming to lie still gives way to `tip` or `roll`, since a turn can't be seen in a vertical field. The quarter turn never gives way.
 - For `best_here`, level is within 15°, and steady is a shake and a sway of at most 0.02 g. The field is too steep if it would keep a hand that moves by 0.015 g from `high`.
 - A read that measures no field goes by the last field that was measured, so a knock or a bus error doesn't interrupt a walk or a movement. A flagged field counts as wrong. A field that has been vertical for a while still counts as vertical for up to a second after.
-- After 90 seconds of handling with only movements asked for, the advice is `walk`, until ten seconds of walking or until no movement is needed. Lying still and walking don't count toward the 90, and a read with no heading doesn't restart them. The ten seconds add up, and a stop doesn't count them back down. The device is lying still once it has gone 2.5 s without a step of movement.
+- After 90 seconds of handling with only movements asked for, the advice is `walk`, until the walk is done or no movement is needed. Lying still and walking don't count toward the 90, and a read with no heading doesn't restart them. The device is lying still once it has gone 2.5 s without a step of movement.
+- The first such walk is ten seconds, which add up, and a stop doesn't count them back down. Once it's done, each later one is 70 seconds, and standing counts those back down. After any `steer`, `best_here` or `hold_still`, the next is ten seconds again.
 - The progress is 100 exactly with `steer`, `best_here` and `hold_still`, and 0 with `move_away`. It's the share that's done of a walk or a quarter turn. With other movements it's under 50 until a fit is on trial, and then from 50 to 99.
 - The walk that's needed is a minute's for `nearby` or a waiting winner, though leaving the steel ends it sooner. The useful readings are the distinct directions that the device has moved through since it began to need them, as far as the table still holds that many. A fit whose field couldn't be the Earth's doesn't count as being on trial.
 - Times are counted in reads, and assume ten a second.
