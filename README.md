@@ -49,7 +49,7 @@ Away from the clasp       turn         0%   70°  low           unexplained  49 
 After a look around       steer      100%   70°  high          absent       49 µT
 A new battery             roll         2%  103°  low           unexplained  56 µT flagged
   (It turns with the device, so it's relearned.)
-Another minute            steer      100%   71°  high          absent       49 µT
+Another minute            steer      100%   70°  high          absent       50 µT
 ```
 
 ## Following the advice

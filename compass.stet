@@ -68,7 +68,7 @@ pub data Heading {
 }
 
 // Why a read gave no heading. None of these lasts, so just read again.
-pub type NoHeading = overflow | jolted | vertical
+pub type NoHeading = overflow | jolted | vertical | awaiting_reset
 
 pub NoHeading is Shown {
   fn text(self) -> Text {
@@ -76,6 +76,7 @@ pub NoHeading is Shown {
       :overflow => "the field is too strong to measure"
       :jolted => "the device is moving too sharply to tell which way is down"
       :vertical => "the device or the field points straight up or down"
+      :awaiting_reset => "the sensor needs a reset, and it's too soon after the last one"
     }
   }
 }
@@ -159,7 +160,7 @@ pub fn Compass.read(edit self) -> Heading fails NoHeading | sensors.BusError
 
   // The flag is about the field that was just measured, and a flagged heading is never trusted.
   claim if succeeds {
-    last Sampler.measure returned some(measured)
+    last Sampler.measure returned :field(measured)
       and identical(result.strength, correction_of(@calibration).apply(measured).length())
   }
 
@@ -178,7 +179,7 @@ pub fn Compass.read(edit self) -> Heading fails NoHeading | sensors.BusError
 
   // The confidence is as high as the field and this read's tilt allow, and no higher.
   claim if succeeds {
-    last Sampler.measure returned some(measured)
+    last Sampler.measure returned :field(measured)
       and last TiltMeter.measure returned some(felt)
       and last SwayMeter.measure returned swayed
       and is_fair(
@@ -189,7 +190,7 @@ pub fn Compass.read(edit self) -> Heading fails NoHeading | sensors.BusError
       )
   }
 
-  // An overflow gives no heading and teaches nothing, and the sensor is reset before it's read
+  // An overflow gives no heading and teaches nothing, and the sensor is reset before it's believed
   // again.
   claim if magnetic.has_seen_overflow() {
     fails
@@ -198,13 +199,23 @@ pub fn Compass.read(edit self) -> Heading fails NoHeading | sensors.BusError
       and @sampler.offset is none
   }
 
+  claim if old @sampler.offset is none and not (sensors.Magnetometer.restore returned _) {
+    fails
+      and identical(@learner, old @learner)
+      and identical(@calibration, old @calibration)
+      and @sampler.offset is none
+  }
+
+  // A reset that's due comes before the sensor is read, unless it has to be put off.
   claim before sensors.Magnetometer.read_field {
-    old @sampler.offset is not none or sensors.Magnetometer.restore returned _
+    old @sampler.offset is not none
+      or old @sampler.rest > 0
+      or sensors.Magnetometer.restore returned _
   }
 
   // The calibration only changes by a trial that began before this read, or by a walk.
   claim identical(@calibration, old @calibration)
-    or last Sampler.measure returned some(measured)
+    or last Sampler.measure returned :field(measured)
       and last TiltMeter.measure returned some(felt)
       and (old self).may_change_to(@calibration, Sample { field: measured, tilt: felt })
 
@@ -257,13 +268,17 @@ pub fn Compass.read(edit self) -> Heading fails NoHeading | sensors.BusError
 type Seen { outcome: Outcome = :no_heading, sample: Sample? = none }
 
 fn Compass.find_heading(edit self, edit seen: Seen) -> Heading {
-  raw = @sampler.measure() else {
+  measurement = @sampler.measure()
+  if measurement is :overflow {
     @watch.observe_overflow()
     seen.outcome = :overflow
     fail NoHeading.overflow
   }
 
-  sample = Sample { field: raw, tilt: @tilt_meter.measure() else fail NoHeading.jolted }
+  // The shake is followed even while a reset is put off, so that it's up to date afterward.
+  felt = @tilt_meter.measure() else fail NoHeading.jolted
+  :field(raw) = measurement else fail NoHeading.awaiting_reset
+  sample = Sample { field: raw, tilt: felt }
   seen.sample = sample
   @learn(sample)
 

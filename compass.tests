@@ -21,7 +21,7 @@ test "a field that the Earth can't have made is flagged" {
   expect read_once(edit compass, edit device).is_flagged
 }
 
-test "a read says why it has no heading, and the next one works" {
+test "a read says why it has no heading, and a later one works" {
   var compass = Compass(), device = Device(1)
   device.nearby = vec3(0.0, 2000.0, 0.0)
   expect read_once(edit compass, edit device) fails NoHeading.overflow
@@ -31,8 +31,14 @@ test "a read says why it has no heading, and the next one works" {
   expect read_once(edit compass, edit device) fails NoHeading.jolted
 
   device.acceleration = vec3(0.0, 0.0, 0.0)
+  for _ in 3..=20 {
+    expect read_once(edit compass, edit device) fails NoHeading.awaiting_reset
+  }
+
   device.attitude.pitch = 90.0
-  expect read_once(edit compass, edit device) fails NoHeading.vertical
+  for _ in 21..=40 {
+    expect read_once(edit compass, edit device) fails NoHeading.vertical
+  }
 
   device.attitude = Attitude { heading: 90.0 }
   device.is_connected = false
@@ -51,6 +57,20 @@ test "an overflow leaves the table as it was" {
   device.nearby = vec3(0.0, each(-900.0, 900.0, 50_000.0), 0.0)
   for _ in 0..100 {
     expect read_once(edit compass, edit device) fails NoHeading.overflow
+  }
+
+  expect compass.learner.readings.slots == before
+}
+
+test "a sensor that's waiting for its reset leaves the table as it was" {
+  var compass = Compass(), device = Device(1)
+  _ = read_once(edit compass, edit device)
+  before = compass.learner.readings.slots
+
+  device.brush_magnet()
+  for _ in 2..=20 {
+    device.attitude.heading += 18.0
+    expect read_once(edit compass, edit device) fails NoHeading.awaiting_reset
   }
 
   expect compass.learner.readings.slots == before

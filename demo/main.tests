@@ -15,6 +15,6 @@ test "the demo tells the story that the README shows" {
     After a look around       steer      100%   70°  high          absent       49 µT
     A new battery             roll         2%  103°  low           unexplained  56 µT flagged
       (It turns with the device, so it's relearned.)
-    Another minute            steer      100%   71°  high          absent       49 µT
+    Another minute            steer      100%   70°  high          absent       50 µT
     """
 }

@@ -11,26 +11,41 @@ pub type Vector = Vec3<F64>
 // domains move it by as much as they take from the field, so this also limits that error.
 const offset_tolerance = 1.0
 
-// The offset is the one that was measured just after the last restore. It's none when a restore is
-// due, as it is at first, since a magnet may have passed while the power was off.
-pub type Sampler { pub readonly offset: Vector? = none }
+// Restores are at least this many reads apart, since they take more power than the pulses.
+const restore_spacing = 20
+
+pub type Measurement =
+  | field(Vector)  // In µT.
+  | overflow
+  | upset  // It didn't overflow, but the sensor can't be believed until it's restored.
+
+pub type Sampler {
+  // This was measured just after the last restore. It's none when a restore is due, as it is at
+  // first, since a magnet may have passed while the power was off.
+  pub readonly offset: Vector? = none,
+
+  // How many more reads have to go by without a restore.
+  pub readonly rest: Int where 0 <= it < restore_spacing = 0,
+}
 
 pub fn Sampler.new() -> Sampler { Sampler {} }
 
-// Returns the field in µT, or none if the sensor overflowed.
-pub fn Sampler.measure(edit self) -> Vector? {
-  // An overflow, and nothing else, loses the measurement and leaves a restore due.
-  claim if succeeds { (result is none) == has_seen_overflow() }
-  claim if succeeds { (@offset is none) == has_seen_overflow() }
+// Call this once in every read.
+pub fn Sampler.measure(edit self) -> Measurement {
+  // An overflow loses the measurement. Nothing else does, unless a restore has to be put off, and
+  // a lost measurement leaves a restore due.
+  claim if succeeds { (result is :overflow) == has_seen_overflow() }
+  claim if succeeds and result is :upset { old @rest > 0 }
+  claim if succeeds { (@offset is none) == (result is not :field(_)) }
 
-  // Nothing is read while a restore is due.
+  // A restore that's due comes before anything is read, unless it has to be put off.
   claim before Magnetometer.read_field {
-    old @offset is not none or Magnetometer.restore returned _
+    old @offset is not none or old @rest > 0 or Magnetometer.restore returned _
   }
 
   // The field is from the latest pair of reads. Either that came just after a restore, or its
   // offset is within 1 µT of the one that did. That offset is kept, so that small moves add up.
-  claim if succeeds and result is some(field) {
+  claim if succeeds and result is :field(field) {
     last read_pair returned some(pair)
       and identical(field, pair.field)
       and if Magnetometer.restore called {
@@ -59,19 +74,34 @@ pub fn Sampler.measure(edit self) -> Vector? {
     Magnetometer.pulse.calls.size == Magnetometer.read_field.calls.size + 1
   }
 
-  // The offset is taken out first, so that an overflow or a bus error leaves a restore due.
-  if @offset.take() is some(trusted) {
-    pair = try read_pair()
-    if (pair.offset - trusted).max_abs_component() <= offset_tolerance {
-      @offset = trusted
-      return pair.field
-    }
+  if @rest > 0 {
+    @rest -= 1
+    return @measure_as_is()
+  }
+
+  if @offset is not none {
+    measured = @measure_as_is()
+    if measured is not :upset { return measured }
   }
 
   Magnetometer.restore()
-  fresh = try read_pair()
+  @rest = restore_spacing - 1
+  fresh = read_pair() else return :overflow
   @offset = fresh.offset
-  fresh.field
+  :field(fresh.field)
+}
+
+// This reads even a sensor that can't be believed, since that still shows an overflow.
+fn Sampler.measure_as_is(edit self) -> Measurement {
+  // The offset is taken out first, so that an overflow or a bus error leaves a restore due.
+  known = @offset.take()
+  pair = read_pair() else return :overflow
+  if known is some(trusted) and (pair.offset - trusted).max_abs_component() <= offset_tolerance {
+    @offset = trusted
+    return :field(pair.field)
+  }
+
+  :upset
 }
 
 spec fn is_unmoved(offset: Vector, trusted: Vector) -> Bool {

@@ -36,12 +36,23 @@ test "an overflow in either read spoils the pair" with Magnetometer = Device(1) 
 // Returns how far the measured field is from the true one.
 fn measuring_error(edit sampler: Sampler, edit device: Device) -> F64? {
   measured = with Magnetometer = edit device { sampler.measure() }
-  ((try measured) - device.field()).length()
+  :field(field) = measured else return none
+  (field - device.field()).length()
+}
+
+// Returns a sampler that has measured this device for long enough to restore it again at once.
+fn rested_sampler(edit device: Device) -> Sampler {
+  var sampler = Sampler()
+  for _ in 0..20 {
+    expect measuring_error(edit sampler, edit device) is not none
+  }
+
+  sampler
 }
 
 test "a healthy sensor is only restored at the start" with Magnetometer = Device(1) {
   var sampler = Sampler()
-  for _ in 0..500 { expect sampler.measure() is not none }
+  for _ in 0..500 { expect sampler.measure() is :field(_) }
   expect Magnetometer.restore.calls.size == 1
 }
 
@@ -69,40 +80,55 @@ test "the sensor is restored once its offset has moved 1 µT on any axis, howeve
 }
 
 test "however weak a magnet is, it leaves the field no more than 1 µT out on any axis" {
-  var sampler = Sampler(), device = quiet_device()
+  var device = quiet_device()
   device.attitude.heading = each(0.0, 120.0)
-  _ = measuring_error(edit sampler, edit device)
+  var sampler = rested_sampler(edit device)
   device.brush_magnet(F64(each(0..60)) * 0.001)
   measured = with Magnetometer = edit device { sampler.measure() }
 
   // A count is 0.025 µT.
-  expect measured is some(field) and (field - device.field()).max_abs_component() <= 1.025
+  expect measured is :field(field) and (field - device.field()).max_abs_component() <= 1.025
 }
 
 test "a magnet that passes unseen doesn't spoil the next measurement" {
   var sampler = Sampler(), device = Device(1)
-  if each(false, true) { _ = measuring_error(edit sampler, edit device) }
+  if each(false, true) { sampler = rested_sampler(edit device) }
   device.brush_magnet(each(0.04, 0.3, 1.0))
   expect measuring_error(edit sampler, edit device) is some(error) and error < 0.7
   expect device.pinned == 0.0
 }
 
-test "the sensor recovers as soon as a magnet is taken away" {
-  var sampler = Sampler(), device = Device(1)
-  _ = measuring_error(edit sampler, edit device)
+test "the sensor recovers at the first restore after a magnet is taken away" {
+  var device = Device(1), sampler = rested_sampler(edit device)
+
+  // The first overflow makes a restore due, so there's one in the second read, and the 22nd.
+  (beside, waiting) = each((1, 0), (2, 19), (3, 18), (20, 1), (21, 0), (22, 19))
   device.nearby = vec3(5000.0, 0.0, 0.0)
-  for _ in 0..3 { expect measuring_error(edit sampler, edit device) is none }
+  for _ in 0..beside { expect measuring_error(edit sampler, edit device) is none }
   expect device.pinned > 0.0
 
   device.nearby = vec3(0.0, 0.0, 0.0)
+  for _ in 0..waiting { expect measuring_error(edit sampler, edit device) is none }
   expect measuring_error(edit sampler, edit device) is some(error) and error < 0.7
 }
 
 test "an offset that drifts with the temperature loses no measurement" {
   var sampler = Sampler(), device = Device(1)
+  for _ in 0..1500 {
+    device.sensor_offset.x += 0.01
+    expect measuring_error(edit sampler, edit device) is some(error) and error < 0.7
+  }
+}
+
+test "an offset that drifts by 1 µT in 20 reads only loses those in which a restore is put off" {
+  var sampler = Sampler(), device = Device(1)
   for _ in 0..300 {
     device.sensor_offset.x += 0.05
-    expect measuring_error(edit sampler, edit device) is some(error) and error < 0.7
+    may_restore = sampler.rest == 0
+    match measuring_error(edit sampler, edit device) {
+      some(error) => expect error < 0.7
+      none => expect not may_restore
+    }
   }
 }
 

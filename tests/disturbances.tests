@@ -202,7 +202,18 @@ test "half a second of any magnet leaves the confidence low until a turn" (
   for _ in 0..5 + Int(more_reads) { _ = outing.read() }
 
   outing.device.nearby = vec3(0.0, 0.0, 0.0)
-  for _ in 0..100 { expect outing.read()?.confidence == :low }
+  var waited = 0
+  for read in 0..119 {
+    // There's no heading until a reset that was put off has come.
+    heading = outing.read()
+    if heading is none and waited == read {
+      waited += 1
+    } else {
+      expect heading?.confidence == :low
+    }
+  }
+
+  expect waited <= 19
   outing.device.attitude.heading += 120.0
   expect outing.sight().confidence == :high
 }

@@ -47,7 +47,7 @@ test "a magnet that comes near while the compass is learning only delays it" (se
   learn_through_a_magnet(edit outing)
 
   // Rarely, it has skewed the local field so far that a better fit waits for a walk, as with seed
-  // 416 below. Two good calibrations can differ by about 1 µT.
+  // 1920 below. Two good calibrations can differ by about 1 µT.
   found = outing.compass.calibration?.field else panic("uncalibrated")
   usual = Outing.calibrated(seed).compass.calibration?.field else panic("uncalibrated")
   if not (found.strength.is_near(usual.strength, 2.0)
@@ -69,7 +69,7 @@ test "in 196 of 200 outings, a magnet that comes near while it's learning costs 
 
 // The rough calibration's field is over 3 µT from the true one, so a better fit is unfamiliar.
 test "a first calibration that a magnet left rough is low, until it's refined after a walk" {
-  var outing = Outing(416)
+  var outing = Outing(1920)
   learn_through_a_magnet(edit outing)
   expect 5.0 < outing.worst_sighting() < 7.0
   for heading in 0..360 by 30 {
@@ -83,7 +83,7 @@ test "a first calibration that a magnet left rough is low, until it's refined af
 
 // Its field is under 2 µT from the true one, but it isn't nearly right.
 test "a first calibration that a magnet left far out waits for a walk, as a new battery does" {
-  var outing = Outing(2835)
+  var outing = Outing(16322)
   learn_through_a_magnet(edit outing)
   expect outing.worst_sighting() > 10.0 and outing.sight().confidence == :low
 

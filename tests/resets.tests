@@ -1,0 +1,209 @@
+// When the sensor gets a full reset, and what the compass says while one is put off.
+
+import vectors { vec3 }
+
+import ../compass { Advice, Compass, Heading, NoHeading }
+import ../sensors { Accelerometer, BusError, Counts, FieldOutput, Magnetometer, Polarity }
+import ../simulation { Device }
+import ./outing { Outing, count_of_200 }
+
+const clasp = vec3(0.0, 0.0, 3000.0)
+const no_steel = vec3(0.0, 0.0, 0.0)
+
+type Answer = heading(Heading) | no_heading(NoHeading) | bus_error
+
+// Passes each call on to a device, and counts the full resets that it answers.
+type Probe { device: Device, resets: Int = 0 }
+
+Probe is Magnetometer {
+  fn pulse(edit self, polarity: Polarity) {
+    with Magnetometer = edit @device { Magnetometer.pulse(polarity) }
+  }
+
+  fn read_field(edit self) -> FieldOutput {
+    with Magnetometer = edit @device { Magnetometer.read_field() }
+  }
+
+  fn restore(edit self) {
+    with Magnetometer = edit @device { Magnetometer.restore() }
+    @resets += 1
+  }
+}
+
+Probe is Accelerometer {
+  fn read_force(edit self) -> Counts {
+    with Accelerometer = edit @device { Accelerometer.read_force() }
+  }
+}
+
+// Counts an outing's reads from 1, and notes those that had a full reset.
+type Meter { outing: Outing, reads: Int = 0, resets: List<Int> = [] }
+
+fn Meter.read(edit self) -> Answer {
+  var probe = Probe { device: @outing.device }
+  answer = with Magnetometer, Accelerometer = edit probe {
+    Answer.heading(@outing.compass.read())
+  } catch e {
+    match e {
+      NoHeading(why) => Answer.no_heading(why)
+      BusError(_) => Answer.bus_error
+    }
+  }
+
+  @outing.device = probe.device
+  @reads += 1
+  @resets.grow_by(probe.resets, @reads)
+  answer
+}
+
+fn Meter.is_rationed(self) -> Bool {
+  for i in 1..@resets.size {
+    if @resets[i] - @resets[i - 1] < 20 { return false }
+  }
+
+  true
+}
+
+fn Meter.shown(self) -> (Advice, Int) { (@outing.compass.advice(), @outing.compass.progress()) }
+
+fn Meter.is_true(self, answer: Answer) -> Bool {
+  answer is :heading(heading) and @outing.error_of(heading) < 5.0
+}
+
+fn resumed(seed: Int) -> Meter {
+  var outing = Outing(seed)
+  outing.remove_distortion()
+  Meter { outing }
+}
+
+test "an hour against a clasp takes no more than 1,800 resets" {
+  var meter = Meter { outing: Outing(1) }
+  meter.outing.device.nearby = clasp
+  for _ in 0..36_000 {
+    expect meter.read() == :no_heading(:overflow) and meter.shown() == (:move_away, 0)
+  }
+
+  expect meter.resets.first() == 1 and meter.resets.size <= 1800 and meter.is_rationed()
+  expect meter.outing.compass.calibration is none
+}
+
+test "a minute against a clasp takes no more than 30 resets, and costs no calibration" (seed: u8) {
+  var meter = Meter { outing: Outing.calibrated(seed) }
+  calibration = meter.outing.compass.calibration
+  meter.outing.device.nearby = clasp
+  for _ in 0..600 {
+    _ = meter.read()
+    expect meter.outing.compass.advice() == :move_away
+  }
+
+  expect meter.resets.size <= 30 and meter.is_rationed()
+  expect meter.outing.compass.calibration == calibration
+}
+
+test "in 196 of 200 outings, a minute's handling takes only the first reset" {
+  set_time_limit(120s)
+  expect count_of_200(seed => {
+    var meter = Meter { outing: Outing(seed) }
+    for _ in 0..600 {
+      meter.outing.hiker.move(edit meter.outing.device, :handling)
+      _ = meter.read()
+    }
+
+    meter.resets == [1]
+  }) >= 196
+}
+
+test "magnets that are 20 reads apart cost no heading, and resuming resets at once" {
+  var meter = resumed(each(1..=20))
+  for read in 1..=60 {
+    if read is 21 | 41 { meter.outing.device.brush_magnet() }
+    answer = meter.read()
+    expect meter.is_true(answer)
+  }
+
+  expect meter.resets == [1, 21, 41]
+
+  meter.outing.compass = Compass.resume(meter.outing.compass.calibration else panic("it's lost"))
+  _ = meter.read()
+  expect meter.resets == [1, 21, 41, 61]
+}
+
+test "a reset that the sensor didn't answer doesn't count" {
+  var meter = Meter { outing: Outing(1) }
+  meter.outing.device.is_connected = false
+  for _ in 0..3 { expect meter.read() == :bus_error }
+
+  meter.outing.device.is_connected = true
+  expect meter.read() is :heading(_) and meter.resets == [4]
+}
+
+test "a magnet that comes too soon after a reset costs the headings until the next" {
+  var meter = resumed(1)
+  (brushed, share) = (each(2..=20), each(0.04, 0.3, 1.0))
+  for read in 1..=40 {
+    if read == brushed { meter.outing.device.brush_magnet(share) }
+    answer = meter.read()
+    if brushed <= read < 21 {
+      expect answer == :no_heading(:awaiting_reset) and meter.shown() is (:turn, _)
+    } else {
+      expect meter.is_true(answer)
+    }
+  }
+
+  expect meter.resets == [1, 21]
+}
+
+// The weaker steel overflows the sensor without upsetting it, so its offset looks as it did.
+test "while a reset is put off, it says to move away only while the field is too strong" {
+  var meter = resumed(1)
+  steel = each(clasp, vec3(0.0, 0.0, 850.0))
+  for read in 1..=20 {
+    is_beside = read is 3..=6 | 12..=13
+    meter.outing.device.nearby = if is_beside { steel } else { no_steel }
+    answer = meter.read()
+    expect (meter.outing.compass.advice() == :move_away) == is_beside
+    expect read < 3 or answer == :no_heading(if is_beside { :overflow } else { :awaiting_reset })
+  }
+
+  answer = meter.read()
+  expect meter.is_true(answer) and meter.resets == [1, 21]
+}
+
+test "reads that fail count toward the 20" {
+  var meter = resumed(1)
+  _ = meter.read()
+  meter.outing.device.brush_magnet()
+  match each(0..3) {
+    0 => meter.outing.device.is_connected = false
+    1 => meter.outing.device.acceleration = vec3(0.0, 0.0, 1.0)
+    else => meter.outing.device.nearby = clasp
+  }
+
+  for _ in 2..=20 { expect meter.read() is not :heading(_) }
+  meter.outing.device.is_connected = true
+  _ = meter.read()
+  expect meter.resets == [1, 21]
+}
+
+type Mishap = calm | brush | clasp | knock | disconnection
+type Reads = Int where 1 <= it <= 25
+
+test "whatever happens, resets are rationed, and an upset sensor gives no heading" (
+  mishaps: List<(Mishap, Reads)>,
+) {
+  var meter = resumed(1)
+  for (mishap, reads) in mishaps {
+    meter.outing.device.nearby = if mishap is :clasp { clasp } else { no_steel }
+    meter.outing.device.acceleration = vec3(0.0, 0.0, if mishap is :knock { 1.0 } else { 0.0 })
+    meter.outing.device.is_connected = mishap is not :disconnection
+    if mishap is :brush { meter.outing.device.brush_magnet() }
+    for read in 1..=reads {
+      answer = meter.read()
+      expect (meter.outing.compass.advice() == :move_away) == (mishap is :clasp)
+      if answer is :heading(_) { expect meter.outing.device.pinned == 0.0 }
+      if mishap is :calm | :brush and read >= 20 { expect meter.is_true(answer) }
+    }
+  }
+
+  expect meter.is_rationed()
+}
