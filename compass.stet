@@ -208,7 +208,7 @@ pub fn Compass.read(edit self) -> Heading fails NoHeading | sensors.BusError
 
   // A reset that's due comes before the sensor is read, unless it has to be put off.
   claim before sensors.Magnetometer.read_field {
-    old @sampler.offset is not none
+    not (old @sampler).is_restore_due()
       or old @sampler.rest > 0
       or sensors.Magnetometer.restore returned _
   }

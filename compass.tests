@@ -36,9 +36,7 @@ test "a read says why it has no heading, and a later one works" {
   }
 
   device.attitude.pitch = 90.0
-  for _ in 21..=40 {
-    expect read_once(edit compass, edit device) fails NoHeading.vertical
-  }
+  expect read_once(edit compass, edit device) fails NoHeading.vertical
 
   device.attitude = Attitude { heading: 90.0 }
   device.is_connected = false

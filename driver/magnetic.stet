@@ -20,15 +20,20 @@ pub type Measurement =
   | upset  // It didn't overflow, but the sensor can't be believed until it's restored.
 
 pub type Sampler {
-  // This was measured just after the last restore. It's none when a restore is due, as it is at
-  // first, since a magnet may have passed while the power was off.
+  // This was measured just after the last restore. It's none when the sensor can't be believed
+  // until another, as it is at first, since a magnet may have passed while the power was off.
   pub readonly offset: Vector? = none,
+
+  // A bus error makes a restore due too. But it's no sign of a magnet, so the offset is kept.
+  has_lost_read: Bool = false,
 
   // How many more reads have to go by without a restore.
   pub readonly rest: Int where 0 <= it < restore_spacing = 0,
 }
 
 pub fn Sampler.new() -> Sampler { Sampler {} }
+
+pub fn Sampler.is_restore_due(self) -> Bool { @offset is none or @has_lost_read }
 
 // Call this once in every read.
 pub fn Sampler.measure(edit self) -> Measurement {
@@ -40,7 +45,7 @@ pub fn Sampler.measure(edit self) -> Measurement {
 
   // A restore that's due comes before anything is read, unless it has to be put off.
   claim before Magnetometer.read_field {
-    old @offset is not none or old @rest > 0 or Magnetometer.restore returned _
+    not (old self).is_restore_due() or old @rest > 0 or Magnetometer.restore returned _
   }
 
   // The field is from the latest pair of reads. Either that came just after a restore, or its
@@ -60,9 +65,16 @@ pub fn Sampler.measure(edit self) -> Measurement {
 
   // A restore takes power, so a healthy sensor doesn't get one.
   claim before Magnetometer.restore {
-    if old @offset is some(trusted) {
+    if old @offset is some(trusted) and not old @has_lost_read {
       last read_pair returned some(pair) and not is_unmoved(pair.offset, trusted)
     }
+  }
+
+  // A bus error leaves a restore due, and nothing but a restore ends that.
+  claim if fails { @is_restore_due() }
+  claim if (old self).is_restore_due() { @is_restore_due() or Magnetometer.restore returned _ }
+  claim if @has_lost_read {
+    fails or old @has_lost_read and not (Magnetometer.restore returned _)
   }
 
   // Pulses alternate, and each read has its own.
@@ -79,13 +91,13 @@ pub fn Sampler.measure(edit self) -> Measurement {
     return @measure_as_is()
   }
 
-  if @offset is not none {
+  if not @is_restore_due() {
     measured = @measure_as_is()
     if measured is not :upset { return measured }
   }
 
   Magnetometer.restore()
-  @rest = restore_spacing - 1
+  self = Sampler { rest: restore_spacing - 1 }
   fresh = read_pair() else return :overflow
   @offset = fresh.offset
   :field(fresh.field)
@@ -93,9 +105,14 @@ pub fn Sampler.measure(edit self) -> Measurement {
 
 // This reads even a sensor that can't be believed, since that still shows an overflow.
 fn Sampler.measure_as_is(edit self) -> Measurement {
-  // The offset is taken out first, so that an overflow or a bus error leaves a restore due.
+  latest = read_pair() catch e {
+    @has_lost_read = true
+    fail e
+  }
+
+  // The offset is taken out first, so that an overflow leaves a restore due.
   known = @offset.take()
-  pair = read_pair() else return :overflow
+  pair = latest else return :overflow
   if known is some(trusted) and (pair.offset - trusted).max_abs_component() <= offset_tolerance {
     @offset = trusted
     return :field(pair.field)

@@ -141,3 +141,13 @@ test "a restore that the bus loses is tried again" {
   device.is_connected = true
   expect measuring_error(edit sampler, edit device) is some(error) and error < 0.7
 }
+
+test "a restore counts even if the read after it is lost, and leaves no offset to go by"
+    with Magnetometer = Device(1) {
+  var sampler = Sampler()
+  Magnetometer.read_field.answer_next(sensors.BusError {})
+  expect sampler.measure() fails sensors.BusError {}
+  for _ in 2..=20 { expect sampler.measure() is :upset }
+  expect Magnetometer.restore.calls.size == 1
+  expect sampler.measure() is :field(_) and Magnetometer.restore.calls.size == 2
+}

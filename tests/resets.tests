@@ -185,6 +185,35 @@ test "reads that fail count toward the 20" {
   expect meter.resets == [1, 21]
 }
 
+test "a bus error puts a reset off, but costs no heading unless a magnet came with it" {
+  var meter = resumed(1)
+  (lost, is_brushed) = (each(2, 10, 19, 20), each(false, true))
+  for read in 1..=60 {
+    meter.outing.device.is_connected = read != lost
+    if is_brushed and read == lost { meter.outing.device.brush_magnet() }
+    answer = meter.read()
+    if read == lost {
+      expect answer == :bus_error
+    } else if is_brushed and lost < read < 21 {
+      expect answer == :no_heading(:awaiting_reset)
+    } else {
+      expect meter.is_true(answer)
+    }
+  }
+
+  expect meter.resets == [1, 21]
+}
+
+test "a bus error that's long after the last reset brings one in the next read" {
+  var meter = resumed(1)
+  for read in 1..=60 {
+    meter.outing.device.is_connected = read != 30
+    _ = meter.read()
+  }
+
+  expect meter.resets == [1, 31]
+}
+
 type Mishap = calm | brush | clasp | knock | disconnection
 type Reads = Int where 1 <= it <= 25
 
