@@ -277,7 +277,11 @@ fn Compass.find_heading(edit self, edit seen: Seen) -> Heading {
 
   // The shake is followed even while a reset is put off, so that it's up to date afterward.
   felt = @tilt_meter.measure() else fail NoHeading.jolted
-  :field(raw) = measurement else fail NoHeading.awaiting_reset
+  :field(raw) = measurement else {
+    @watch.observe_upset()
+    fail NoHeading.awaiting_reset
+  }
+
   sample = Sample { field: raw, tilt: felt }
   seen.sample = sample
   @learn(sample)

@@ -141,6 +141,12 @@ pub fn Watch.observe_overflow(edit self) {
   @run = Run {}
 }
 
+// A field that was wrong is taken to stay so while the sensor waits for a reset. Otherwise a magnet
+// could come and go in that time, and leave no doubt behind.
+pub fn Watch.observe_upset(edit self) {
+  if @misses > 0 { @tally(false) }
+}
+
 // Another region's field looks like a railing's, except that it can't be walked away from. Returns
 // such a field, if it differs from the local one by enough to matter.
 pub fn Watch.new_local_field(self, local: Field) -> Field? {

@@ -214,6 +214,41 @@ test "a bus error that's long after the last reset brings one in the next read" 
   expect meter.resets == [1, 31]
 }
 
+// Returns a compass that says to steer, and that may be reset again at once.
+fn steering() -> Meter {
+  var meter = resumed(1)
+  _ = meter.outing.sight()
+  meter.outing.device.attitude.heading = 100.0
+  expect meter.outing.sight().confidence == :high
+  meter
+}
+
+test "a magnet still raises a doubt when the wait for a reset hides most of its half second" {
+  var meter = steering()
+
+  // The second of these upsets the sensor, but doesn't overflow it.
+  steel = each(clasp, vec3(650.0, 650.0, 650.0))
+  meter.outing.device.attitude.heading = 0.0
+  for share in [1.0, 0.95, 0.3, 0.2, 0.1] {
+    meter.outing.device.nearby = steel * share
+    _ = meter.read()
+  }
+
+  meter.outing.device.nearby = no_steel
+  expect meter.outing.sight().confidence == :low
+  meter.outing.device.attitude.heading = 100.0
+  expect meter.outing.sight().confidence == :high
+}
+
+test "the wait for a reset raises no doubt if the field was right when it began" {
+  var meter = steering()
+  for read in 1..=21 {
+    if read <= 2 { meter.outing.device.brush_magnet() }
+    _ = meter.read()
+    expect meter.outing.compass.advice() == if read is 1 | 21 { Advice.steer } else { :hold_still }
+  }
+}
+
 type Mishap = calm | brush | clasp | knock | disconnection
 type Reads = Int where 1 <= it <= 25
 
