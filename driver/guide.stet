@@ -43,6 +43,10 @@ const longest_unseen_turn = 100
 const patience = 900
 const short_walk = 100
 
+// If that doesn't help either, the local field may be a little out. Learning it takes a minute's
+// walk, so later walks are a little longer than that.
+const longer_walk = 700
+
 // A fit has usually gone on trial once the device has moved through this many directions.
 const usual_directions = 24
 
@@ -60,8 +64,12 @@ pub type Guide {
 
   // The reads of handling with only movements asked for, and of walking once they've run out.
   handled: Int where 0 <= it <= patience = 0,
-  walked: Int where 0 <= it < short_walk = 0,
+  walked: Int where 0 <= it < longer_walk = 0,
+
+  // Whether the short walk has been done since the compass last lacked nothing.
+  has_tried_short_walk: Bool = false,
 }
+  claim @walked < @walk_length()
 
 pub fn Guide.new() -> Guide { Guide {} }
 
@@ -93,12 +101,15 @@ pub fn Guide.observe(edit self, outcome: Outcome, need: Need, sample: Sample?, c
 
   claim if outcome is :overflow | :no_heading and old @handled < 900 { @handled >= old @handled }
 
-  // The walk that follows takes no more than 100 reads with footsteps.
+  // The walk that follows takes no more than 100 reads with footsteps, or 700 if it's a later one.
   claim if old @handled == 900 and sample is some(taken) and taken.tilt.shake > 0.08 {
-    @handled <= 1 or @walked == old @walked + 1 and @walked < 100
+    @handled <= 1
+      or @walked == old @walked + 1 and @walked < if old @has_tried_short_walk { 700 } else { 100 }
   }
 
-  claim if old @handled == 900 and @handled == 900 { @walked >= old @walked }
+  claim if old @handled == 900 and @handled == 900 and not old @has_tried_short_walk {
+    @walked >= old @walked
+  }
 
   if sample is some(taken) and @handling.observe(taken) {
     _ = @gathered.add(direction_of(taken.field - center))
@@ -109,6 +120,7 @@ pub fn Guide.observe(edit self, outcome: Outcome, need: Need, sample: Sample?, c
   if @is_stuck() { @count_walking(outcome, need, sample) }
   next = @choose(outcome, need)
   if not @is_stuck() { @count_handling(next, outcome, sample) }
+  if next is :steer | :best_here | :hold_still { @has_tried_short_walk = false }
 
   @age = if next == @advice { min(@age + 1, longest_unseen_turn) } else { 1 }
   @advice = next
@@ -127,7 +139,7 @@ pub fn Guide.progress(self, need: Need, learner: Learner, watch: Watch) -> Progr
 // A winner's walk comes first, since the advice can't change until that's over, and adopting the
 // winner makes the watch start again.
 fn Guide.walk_progress(self, need: Need, learner: Learner, watch: Watch) -> Progress {
-  if need is not :walk { return @walked * 100 / short_walk }
+  if need is not :walk { return @walked * 100 / @walk_length() }
   walk = if learner.trial is some(running) and running.has_winner() {
     running.walk
   } else {
@@ -151,10 +163,25 @@ fn Guide.learning_progress(self, learner: Learner) -> Progress {
 
 pub fn Guide.is_stuck(self) -> Bool { @handled == patience }
 
-// A stop doesn't count this walk back down, since the steel stays as far behind.
+fn Guide.walk_length(self) -> Int {
+  if @has_tried_short_walk { longer_walk } else { short_walk }
+}
+
+// A stop doesn't count the short walk back down, since the steel stays as far behind. It does count
+// the longer one down, as it does the minute that the local field is learned from.
 fn Guide.count_walking(edit self, outcome: Outcome, need: Need, sample: Sample?) {
-  walked = @walked + Int(sample is some(taken) and taken.tilt.is_walking())
-  if walked == short_walk or need is :nothing or outcome is :high_heading {
+  var walked: Int = @walked
+  if sample is some(taken) {
+    if taken.tilt.is_walking() {
+      walked += 1
+    } else if @has_tried_short_walk {
+      walked = max(walked - 1, 0)
+    }
+  }
+
+  is_done = walked == @walk_length()
+  if is_done { @has_tried_short_walk = true }
+  if is_done or need is :nothing or outcome is :high_heading {
     (@handled, @walked) = (0, 0)
   } else {
     @walked = walked

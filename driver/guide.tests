@@ -42,6 +42,20 @@ fn Rig.reads_until_walk(edit self) -> Int {
   reads
 }
 
+// How many more reads of walking it takes to be asked for a movement.
+fn Rig.reads_until_movement(edit self) -> Int {
+  var reads = 1
+  while @run(1, :walking) == [Advice.walk] { reads += 1 }
+  expect are_movements([@guide.advice])
+  reads
+}
+
+// Handles the device until it says to walk, and returns how many reads that walk then takes.
+fn Rig.next_walk(edit self) -> Int {
+  _ = @reads_until_walk()
+  @reads_until_movement()
+}
+
 test "after 90 s of handling it says to walk, for 10 s in all, and then starts again" {
   var rig = Rig {}
   for _ in 0..2 {
@@ -50,7 +64,70 @@ test "after 90 s of handling it says to walk, for 10 s in all, and then starts a
       rig.run(60, :walking) + rig.run(2000, each(Doing.lying, :handling)) + rig.run(39, :walking)
     expect given.all(advice => advice == :walk)
     expect are_movements(rig.run(1, :walking))
+    expect rig.run(1, :lying, :nothing) == [Advice.hold_still]
   }
+}
+
+test "each time that 90 s of handling fail again, the walk is 70 s" {
+  var rig = Rig {}
+  expect rig.next_walk() == 100
+  for _ in 0..3 {
+    expect 900 <= rig.reads_until_walk() <= 910
+    expect rig.reads_until_movement() == 700
+  }
+}
+
+test "standing counts the longer walk back down, as far as its start" {
+  var rig = Rig {}
+  _ = rig.next_walk()
+  _ = rig.reads_until_walk()
+  (stop, left) = each((1, 301), (150, 450), (400, 700), (2000, 700))
+  given = rig.run(400, :walking) + rig.run(stop, each(Doing.lying, :handling))
+  expect given.all(advice => advice == :walk) and rig.reads_until_movement() == left
+}
+
+test "a read with no sample counts the longer walk neither up nor down" {
+  var rig = Rig {}
+  _ = rig.next_walk()
+  _ = rig.reads_until_walk()
+  _ = rig.run(400, :walking) + rig.run(50, :walking, outcome: :overflow)
+  expect rig.reads_until_movement() == 300
+}
+
+test "once nothing is lacking, the longer walk ends, and the next is 10 s again" {
+  var rig = Rig {}
+  _ = rig.next_walk()
+  if each(false, true) {
+    _ = rig.reads_until_walk()
+    _ = rig.run(400, :walking)
+  }
+
+  (outcome, advice) = each(
+    (Outcome.high_heading, Advice.steer),
+    (Outcome.steep_heading, Advice.best_here),
+    (Outcome.other_heading, Advice.hold_still),
+    (Outcome.no_heading, Advice.hold_still),
+  )
+  expect rig.run(1, :walking, :nothing, outcome) == [advice]
+  expect rig.next_walk() == 100 and rig.next_walk() == 700
+}
+
+test "no other advice makes the next walk short again" {
+  var rig = Rig {}
+  _ = rig.next_walk()
+  (need, outcome) = each(
+    (Need.readings, Outcome.overflow),
+    (Need.walk, Outcome.other_heading),
+    (Need.quarter_turn, Outcome.other_heading),
+  )
+  _ = rig.run(50, :handling, need, outcome)
+  expect rig.next_walk() == 700
+}
+
+test "a walk for nearby steel doesn't count as the short one" {
+  var rig = Rig {}
+  _ = rig.run(500, :handling) + rig.run(200, :walking, :walk)
+  expect rig.next_walk() == 100
 }
 
 test "lying still and walking neither count toward the 90 s, nor restart them" {

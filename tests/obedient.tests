@@ -13,6 +13,9 @@ pub data Obedient {
   pitch_rate: F64 = 6.0,
   roll_rate: F64 = 6.0,
 
+  // Otherwise, ten seconds' walk leaves it behind.
+  does_steel_come_along: Bool = false,
+
   reads: Int = 0,
   walked: Int = 0,
 
@@ -76,7 +79,7 @@ fn Obedient.act_on(edit self, advice: Advice) {
   if advice is :walk {
     @outing.hiker.move(edit @outing.device, :walking)
     @walked += 1
-    if @walked == 100 { @outing.device.nearby = vec3(0.0, 0.0, 0.0) }
+    if @walked == 100 and not @does_steel_come_along { @outing.device.nearby = vec3(0.0, 0.0, 0.0) }
     return
   }
 

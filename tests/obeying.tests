@@ -3,7 +3,7 @@
 import vectors { vec3 }
 
 import ../compass { Compass }
-import ../simulation { earth_field }
+import ../simulation { Attitude, earth_field }
 import ./carrying { carry, outing_in }
 import ./obedient { Obedient, is_movement }
 import ./outing { Outing, Region, count_of_200 }
@@ -108,12 +108,48 @@ test "steel that leaves the field vertical hides a turn, but doesn't keep the hi
   expect hiker.steers_true(900)
 }
 
-// README.md gives this limit, and the way out of it.
-test "a journey that's too small to be called nearby needs a longer walk than it asks for" {
-  var hiker = after_journey(each(1..=4), 50.0, 63.0)
-  expect not hiker.reaches([:steer], 300) and hiker.told.has(:walk)
+test "in 196 of 200 outings, a journey that's too small to be called nearby is learned in 360 s" {
+  set_time_limit(120s)
+  expect count_of_200(seed => {
+    var hiker = after_journey(seed, 50.0, 63.0)
+    hiker.steers_true(360)
+  }) >= 196
+}
 
-  hiker.outing.spend(70, :walking)
-  hiker = Obedient(hiker.outing)
-  expect hiker.steers_true(60)
+// The steel is too strong to calibrate beside.
+fn with_steel_in_the_pack(seed: Int) -> Obedient {
+  var hiker = Obedient(Outing(seed))
+  hiker.outing.device.nearby = vec3(0.0, 0.0, 40.0)
+  hiker.does_steel_come_along = true
+  hiker
+}
+
+// Obeys until the next walk is over, and returns how many reads it lasted.
+fn next_walk(edit hiker: Obedient) -> Int? {
+  if not hiker.reaches([:walk], 600) { return none }
+  start = hiker.reads
+  if hiker.reaches([:turn, :tip, :roll], 600) { hiker.reads - start } else { none }
+}
+
+test "in 196 of 200 outings, steel that comes along gets a walk of 10 s, and then walks of 70 s" {
+  set_time_limit(120s)
+  expect count_of_200(seed => {
+    var hiker = with_steel_in_the_pack(seed)
+    next_walk(edit hiker) is some(100..=120)
+      and next_walk(edit hiker) is some(700..=720)
+      and next_walk(edit hiker) is some(700..=720)
+  }) >= 196
+}
+
+test "the second walk's progress is its share of 70 s, and lying still counts it back down" {
+  var hiker = with_steel_in_the_pack(each(1..=20))
+  expect next_walk(edit hiker) is not none and hiker.reaches([:walk], 600)
+  for _ in 0..350 { hiker.step() }
+  edit outing = hiker.outing
+  expect outing.compass.advice() == :walk and 45 <= outing.compass.progress() <= 55
+
+  outing.device.attitude = Attitude { heading: outing.device.attitude.heading }
+  outing.device.acceleration = vec3(0.0, 0.0, 0.0)
+  for _ in 0..140 { _ = outing.read() }
+  expect outing.compass.advice() == :walk and 27 <= outing.compass.progress() <= 37
 }
