@@ -113,13 +113,19 @@ pub type Compass {
   // Whatever it has learned or been given, it only expects a field that the Earth could have.
   claim if @calibration is some(known) { 20.0 <= known.field.strength <= 70.0 }
 
-pub fn Compass.new() -> Compass { Compass {} }
+pub fn Compass.new() -> Compass {
+  claim result.resets_next()
+
+  Compass {}
+}
 
 // Starts from a calibration that was kept while the power was off. The battery may have been
 // changed since, so the confidence is low until the field has stayed right through a quarter turn.
 pub fn Compass.resume(saved: Calibration) -> Compass fails ImplausibleCalibration {
   claim fails == not saved.is_plausible()
-  claim if succeeds { identical(result.calibration, some(saved)) }
+  claim if succeeds {
+    identical(result.calibration, some(saved)) and result.resets_next()
+  }
 
   if not saved.is_plausible() { fail ImplausibleCalibration {} }
   Compass { calibration: saved, watch: Watch.in_doubt() }
@@ -212,6 +218,20 @@ pub fn Compass.read(edit self) -> Heading fails NoHeading | sensors.BusError
       or old @sampler.rest > 0
       or sensors.Magnetometer.restore returned _
   }
+
+  // Resets are rationed by reads, and one that's due isn't put off for longer than that takes.
+  claim before sensors.Magnetometer.restore {
+    (old self).reads_without_reset() == 0 and sensors.Magnetometer.restore never called
+  }
+
+  claim @reads_without_reset()
+    == if sensors.Magnetometer.restore returned _ {
+      19
+    } else {
+      max((old self).reads_without_reset() - 1, 0)
+    }
+
+  claim if (old self).resets_next() { sensors.Magnetometer.restore called }
 
   // The calibration only changes by a trial that began before this read, or by a walk.
   claim identical(@calibration, old @calibration)
@@ -348,6 +368,11 @@ spec fn is_fair(heading: Heading, calibration: Calibration?, on_trial: Trial?, n
     :high => calibration is not none and is_field_right and noise <= 4.0
   }
 }
+
+// How many more reads have to go by before there may be a full reset.
+internal spec fn Compass.reads_without_reset(self) -> Int { @sampler.rest }
+
+spec fn Compass.resets_next(self) -> Bool { @sampler.is_restore_due() and @sampler.rest == 0 }
 
 spec fn Compass.is_beaten(self) -> Bool { @learner.trial is some(running) and running.is_won() }
 

@@ -69,7 +69,7 @@ pub type Guide {
   // Whether the short walk has been done since the compass last lacked nothing.
   has_tried_short_walk: Bool = false,
 }
-  claim @walked < @walk_length()
+  claim @walked < @walk_length() and (@walked == 0 or @is_stuck())
 
 pub fn Guide.new() -> Guide { Guide {} }
 
@@ -110,6 +110,28 @@ pub fn Guide.observe(edit self, outcome: Outcome, need: Need, sample: Sample?, c
   claim if old @handled == 900 and @handled == 900 and not old @has_tried_short_walk {
     @walked >= old @walked
   }
+
+  // Standing counts a later walk back down, and a read with no sample leaves it as it was.
+  spec has_footsteps = sample is some(taken) and taken.tilt.shake > 0.08
+
+  claim if old @handled == 900 and @handled == 900 and not has_footsteps {
+    is_standing = old @has_tried_short_walk and sample is not none
+    @walked == max(old @walked - Int(is_standing), 0)
+  }
+
+  // A walk ends with its last footstep, or as soon as no movement is needed, and at no other time.
+  spec is_walk_done = old @handled == 900
+    and has_footsteps
+    and old @walked + 1 == if old @has_tried_short_walk { 700 } else { 100 }
+
+  claim if old @handled == 900 {
+    (@handled < 900) == (is_walk_done or need is :nothing or outcome is :high_heading)
+  }
+
+  // From then on walks are long, until the compass lacks nothing.
+  claim @has_tried_short_walk
+    == ((old @has_tried_short_walk or is_walk_done)
+      and @advice is not :steer | :best_here | :hold_still)
 
   if sample is some(taken) and @handling.observe(taken) {
     _ = @gathered.add(direction_of(taken.field - center))
@@ -170,6 +192,8 @@ fn Guide.walk_length(self) -> Int {
 // A stop doesn't count the short walk back down, since the steel stays as far behind. It does count
 // the longer one down, as it does the minute that the local field is learned from.
 fn Guide.count_walking(edit self, outcome: Outcome, need: Need, sample: Sample?) {
+  require @is_stuck()
+
   var walked: Int = @walked
   if sample is some(taken) {
     if taken.tilt.is_walking() {

@@ -70,6 +70,10 @@ pub fn Sampler.measure(edit self) -> Measurement {
     }
   }
 
+  // A restore that's answered is followed by 19 reads without one, whatever becomes of those.
+  claim before Magnetometer.restore { old @rest == 0 and Magnetometer.restore never called }
+  claim @rest == if Magnetometer.restore returned _ { 19 } else { max(old @rest - 1, 0) }
+
   // A bus error leaves a restore due, and nothing but a restore ends that.
   claim if fails { @is_restore_due() }
   claim if (old self).is_restore_due() { @is_restore_due() or Magnetometer.restore returned _ }
