@@ -151,3 +151,54 @@ test "a restore counts even if the read after it is lost, and leaves no offset t
   expect Magnetometer.restore.calls.size == 1
   expect sampler.measure() is :field(_) and Magnetometer.restore.calls.size == 2
 }
+
+// A sampler that restores the sensor whenever that's due. It notes the reads in which it did.
+type Unrationed { offset: Vector? = none, restores: List<Int> = [] }
+
+fn Unrationed.measure(edit self, read: Int) -> Measurement {
+  if @offset.take() is some(trusted) {
+    pair = read_pair() else return :overflow
+    if (pair.offset - trusted).max_abs_component() <= 1.0 {
+      @offset = trusted
+      return :field(pair.field)
+    }
+  }
+
+  Magnetometer.restore()
+  @restores.push(read)
+  fresh = read_pair() else return :overflow
+  @offset = fresh.offset
+  :field(fresh.field)
+}
+
+// Each of these comes for one read, after some calm ones.
+type Mishap = brush | clasp | disconnection | drift
+type CalmReads = Int where 17 <= it <= 40
+
+fn befall(edit device: Device, mishap: Mishap?) {
+  device.nearby = vec3(0.0, 0.0, if mishap == :clasp { 3000.0 } else { 0.0 })
+  device.is_connected = mishap != :disconnection
+  if mishap == :brush { device.brush_magnet() }
+  if mishap == :drift { device.sensor_offset.y += 0.7 }
+}
+
+test "rationing changes nothing for as long as restores are 20 reads apart anyway" (
+  seed: u8,
+  mishaps: List<(CalmReads, Mishap)>,
+) {
+  var sampler = Sampler(), device = Device(seed), model = Unrationed {}, twin = Device(seed)
+  var read = 0
+  for (calm_reads, mishap) in mishaps {
+    for at in 0..=calm_reads {
+      read += 1
+      now: Mishap? = if at == calm_reads { mishap } else { none }
+      befall(edit device, now)
+      befall(edit twin, now)
+      expected = with Magnetometer = edit twin { some(model.measure(read)) } catch _ { none }
+      if model.restores.last_items(2) is [earlier, later] and later - earlier < 20 { return }
+
+      measured = with Magnetometer = edit device { some(sampler.measure()) } catch _ { none }
+      expect measured == expected
+    }
+  }
+}
