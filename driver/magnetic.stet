@@ -40,7 +40,13 @@ pub fn Sampler.measure(edit self) -> Measurement {
   // An overflow loses the measurement. Nothing else does, unless a restore has to be put off, and
   // a lost measurement leaves a restore due.
   claim if succeeds { (result is :overflow) == has_seen_overflow() }
-  claim if succeeds and result is :upset { old @rest > 0 }
+  claim if succeeds and result is :upset {
+    old @rest > 0
+      and if old @offset is some(trusted) {
+        last read_pair returned some(pair) and not is_unmoved(pair.offset, trusted)
+      }
+  }
+
   claim if succeeds { (@offset is none) == (result is not :field(_)) }
 
   // A restore that's due comes before anything is read, unless it has to be put off.
