@@ -34,7 +34,9 @@ For real hardware, provide the two ports in sensors.stet, which gives their axes
 | `disturbance` | `absent`, `unexplained` so far, `nearby` (it stays put, like a railing) or `on_device` (it turns with the device, and is being learned) |
 | `strength`, `is_flagged` | The field in µT, and whether it's outside `expected_band()`. That's 20 to 70 µT at first, and the local field ±5% once calibrated |
 
-A read fails with `NoHeading` if the sensor overflows, the device is falling or knocked, or its nose or the field is vertical. It passes on a provider's `BusError`. After either, just read again.
+A read fails with `NoHeading` if the sensor overflows, the device is falling or knocked, its nose or the field is vertical, or the sensor is waiting for a full reset. It passes on a provider's `BusError`. After either, just read again.
+
+A full reset takes more power than the ordinary pulses, so they're at least 20 reads apart. At ten reads a second, **an hour takes at most 1,800 full resets**, even against a magnet. Each `Compass()` or `resume` starts a new count, and resets in its first read. While a reset is put off, an overflow still says `move_away`, but a sensor that a magnet has upset isn't believed. So once the magnet has gone, up to 19 reads may fail with `awaiting_reset`.
 
 demo/main.stet takes a short hike, and prints this:
 
@@ -59,12 +61,14 @@ After every read, even one that fails, `advice()` says what to do, and `progress
 |-|-|-|
 | `steer` | Steer by the heading. Its confidence is `high` | 100 |
 | `move_away` | Take it away from the magnet | 0 |
-| `walk` | Walk on, away from any steel, with the compass in your hand | The share of a minute's walk, though leaving the steel ends that sooner. If movements haven't helped in 90 s, the share of ten seconds |
+| `walk` | Walk on, away from any steel, with the compass in your hand | The share of a minute's walk, though leaving the steel ends that sooner. If movements haven't helped in 90 s, the share of ten seconds, or of 70 if they fail again |
 | `turn` | Keep turning, to face another way | If only a quarter turn is missing, the share of that. Otherwise as for `tip` |
 | `tip` | Swing the nose up and down, by some 60° each way | Under 50 while it gathers readings, and from 50 while it tries a fit |
 | `roll` | Swing it from side to side, as widely | As for `tip` |
 | `best_here` | The field is too steep for `high`, as it is from a dip of about 70°. Use the heading as far as its confidence allows, or rest the compass on something | 100 |
 | `hold_still` | Hold it level and steady | 100 |
+
+Standing counts a walk back down, unless it's the one of ten seconds. After that one, each walk for failed movements is 70 seconds, until the advice has been `steer`, `best_here` or `hold_still`. Either ends as soon as no movement is needed.
 
 A movement stands for at least three seconds before another replaces it. This is how long 1,000 simulated hikers took to reach `steer` or `best_here`, moving it by 60° a second. They were in the Alps (48 µT, dip 63°) unless it says otherwise, and ten seconds' walk left any steel behind.
 
@@ -76,15 +80,19 @@ A movement stands for at least three seconds before another replaces it. This is
 | No calibration, at a dip of 72° to 77° | 40 to 50 s | 60 to 75 s |
 | No calibration, after five minutes nose down in a pocket, at a dip of 66° | 20 s | 35 s |
 | A new battery of 30 µT | 30 s | 45 s |
+| A magnet that has just been taken away | 5 s | 10 s |
 | A railing | 20 s | 30 s |
 | Steel that's too weak to be called `nearby` | 105 s | 110 s |
 | No calibration, beside steel that's too strong to calibrate by | 130 s | 145 s |
 | A journey to Ecuador | 65 s | 70 s |
+| A journey that adds 2 µT, which is too little to be called `nearby` | 255 s | 260 s |
+| A first calibration that was made beside steel of 2 µT, which has since been left | 255 s | 270 s |
 
 ### Where following it doesn't help
-- **If it keeps going back to movements after a short walk, walk for over a minute without stopping.** A local field that's out by 1.2 to 2.4 µT needs that walk, but it only asks for ten seconds, and then for 90 s of movements again, for ever. That happened to 95 in 100 after a journey that added 2 µT, to 88 in 100 that had first calibrated beside steel of 2 µT, and to up to 6 in 100 with a small new battery at a dip of 77°. Walking for 70 s put all but a few right.
+- **If it keeps flicking between `hold_still` and a movement, turn and tilt it widely for a minute anyway.** Each `hold_still` restarts the 90 s, so no walk is asked for. At a dip of 77°, up to 5 in 100 hikers with a new battery of 2 to 8 µT were still at it after fifteen minutes. That minute put all 111 of them right.
+- A local field that's out by 1.2 to 2.4 µT is only mended by the second walk, so that takes over four minutes. Up to 1.5 in 100 took over six, and 1 in 5,000 over half an hour.
 - Within 5° of a vertical field, as near a magnetic pole, it asks for movements and walks for ever. If steel made the field vertical during the first calibration, getting out takes five minutes or more, and can take over fifteen.
-- It can't tell you which way to walk. If the steel comes along, as in a vehicle or a rucksack, it can go on asking for walks, or for walks and movements.
+- It can't tell you which way to walk. If the steel comes along, as in a vehicle or a rucksack, it can go on asking for walks, or for walks and movements, or else learn the steel's field (see below).
 - It only knows a walk by a shake of over 0.08 g. Gliding on skis may never finish one. Movements that shake as much, or that are slower than about 10° a second, put off the walk that follows 90 s of them.
 - A hand that can't keep within about 0.02 g may be told to `hold_still` for as long as it shakes.
 
@@ -96,6 +104,7 @@ A movement stands for at least three seconds before another replaces it. This is
 | No calibration, in open country | None | |
 | **No calibration, beside steel of 2, 5 or 12 µT.** It learns that field as the Earth's, and never asks for a walk, so calibrate in the open | 21, 68 or 87 in 100 | 8°, 26° or 36°, and any amount beside stronger steel |
 | A calibration, and then steel of 2, 5 or 12 µT | 17, 12 or 3 in 100 | 7°, 14° or 34° |
+| **A calibration, and then steel of 2, 5 or 12 µT that comes along.** A walk of a minute or 70 s learns its field as the Earth's | 14, 64 or 86 in 100 | 7°, 14° or 34° |
 | A battery of 2, 4 or 8 µT, changed with the power on. It's more at a steeper dip | 38, 24 or 7 in 100 | 7°, 13° or 25° |
 | A battery of 30 µT, changed with the power on, which can look right until the device turns | 7 in 1,000 | 175° |
 | A battery of 4, 8 or 30 µT, and then `resume` | 6 in 100, none, or none | 12° |
@@ -103,7 +112,7 @@ A movement stands for at least three seconds before another replaces it. This is
 ## How it works
 | In driver/ | |
 |-|-|
-| magnetic | Reads after a set pulse and after a reset pulse. Half their difference is the field, and half their sum is the sensor's offset. An overflow, or a jump in that offset, brings a full reset |
+| magnetic | Reads after a set pulse and after a reset pulse. Half their difference is the field, and half their sum is the sensor's offset. An overflow, a jump in that offset or a bus error brings a full reset, once 20 reads have passed since the last |
 | tilt | Finds down, the hand's shake, and the heading |
 | sway | Notices a sideways push, which swings down but not the field |
 | directions | Keeps one reading for each of 96 directions |
@@ -124,7 +133,8 @@ These hold for any sensor output, and any calls that came before.
 | With the simulated sensors, a read allocates nothing | Your own providers might |
 | A heading is flagged exactly when the corrected field's strength is outside `expected_band()`. That's 20 to 70 µT until it's calibrated, and then ±5% around a local field that's from 20 to 70 µT | The local field could be steel's (see below) |
 | The confidence is `uncalibrated` exactly when there's no calibration. Otherwise it's `low` if a fit that has won its trial is still waiting, or the heading is flagged, has a disturbance, or has an estimated noise of over 25°. It's `medium` if that's over 4°, and `high` if not | Estimating the noise from the shake and the sway, noticing a disturbance, and how long a winner keeps waiting, are only tested |
-| A read in which the magnetometer overflows gives no heading, and changes neither the table nor the calibration. The sensor is reset before it's read again | |
+| A read in which the magnetometer overflows gives no heading, and changes neither the table nor the calibration. The same goes for every later read, until the sensor has been reset | |
+| No 20 reads in a row have another full reset after one that was answered, however many of them fail. A new or resumed compass tries one in its first read, and one that's due is tried in the first read that this allows | That this changes nothing where resets were 20 reads apart anyway is only tested |
 | A field is only used if it was measured just after a reset, or the sensor's offset is within 1 µT, on every axis, of what it was then. The sensor is only reset at first, when its offset has moved further, or after it has overflowed or failed to answer | That a magnet moves the offset, and working out the field and the offset from two reads, are only tested |
 | Within a read, set and reset pulses alternate, with one before each measurement | |
 | A candidate is fitted to readings from at least 16 distinct directions, and its fit isn't loose. It's then scored beside the correction in use, only on later readings, and only on the first from each direction | Which direction a reading is in, the fit, its looseness and the sum that gives an error are only tested |
@@ -134,9 +144,10 @@ These hold for any sensor output, and any calls that came before.
 | If the correction in use has an error of over 1.2 µT in the trial, as it does with a new battery, a winner that has had no walk moves the local field by 1.2 µT at most. Until a minute's walk, later winners don't take it over 1.2 µT from where it was before, either | A very small battery can give a smaller error, and `resume` forgets the earlier field (see below). The second sentence is proved of each call to the learner, and only tested from one read to the next |
 | `resume` accepts any calibration that a compass has learned | What it's given is checked at run time, and only for being plausible. That handling and a walk put any plausible one right is only tested |
 | The advice is `steer` exactly when the read has just given a heading of high confidence, and `move_away` exactly when it overflowed | |
-| Otherwise it's `walk` while a winner is waiting. With a heading, it's `walk` if the disturbance is `nearby`, and else only for a winner, or when movements haven't helped | That this takes 90 s of handling, and ends after ten seconds' walk, is only tested |
+| Otherwise it's `walk` while a winner is waiting. With a heading, it's `walk` if the disturbance is `nearby`, and else only for a winner, or when movements haven't helped | That this takes 90 s of handling is only tested |
 | It's never `best_here` or `hold_still` without a calibration, or with a heading that's flagged or has a disturbance, and never `best_here` without a heading. A heading only comes with a movement in those three cases, or if the field has just been vertical | Which movement is lacking, whether the field is vertical, and choosing between `best_here` and `hold_still`, are only tested |
 | A movement stands for 30 reads before another replaces it. A read with no heading doesn't restart the 90 s, and a read with footsteps doesn't count toward them | This is proved of each call to the guide, which is called once a read. Telling handling from lying still is only tested |
+| The walk for failed movements ends after 100 reads with footsteps, or as soon as no movement is needed. Once that one is done, it takes 700, which standing counts back down, until the advice has been `steer`, `best_here` or `hold_still` | This too is proved of each call to the guide. That the walk mends anything is only tested |
 | The progress is from 0 to 100. It's 100 exactly with `steer`, `best_here` and `hold_still`, and 0 with `move_away`. Except in a quarter turn, a movement's is under 50 unless a fit is on trial | The shares of a walk, a turn and a trial are only tested |
 | Choosing the advice changes nothing else in the compass | That the next read's heading doesn't depend on it is only tested |
 
@@ -165,6 +176,8 @@ The simulated hiker tilts the device at random on both axes, and is shaken as mu
 - It only calibrates once it has been tilted widely, and where the field is steep, that has to be from side to side as well as nose up and down. Walking with it level isn't usually enough. Carried nose down, always the same way up, and taken out level once a minute, it typically took 3 to 9 looks at a dip of up to 60°. At 66°, 95% of outings were still `uncalibrated` after 40 looks, and at 77° all were. A minute or two of turning it about in the hand is then needed.
 - A magnet that passes while it's first learning left about 1 in 100 first calibrations over 5° out. More handling refines most of them, but about 2 in 1,000 stayed 5° to 15° out until the hiker had walked. They're `low` while a better fit that has won its trial waits, but can be `high` before it has won, or between two trials. One in 47 was, after three minutes.
 - Swinging it at arm's length beside a post gives a field that really does vary with the heading. In about 2 of 100 simulated five-minute stays that was learned as the device's own. Handling it elsewhere undoes that.
+- It sees no field while an upset sensor waits for its reset. If the field was wrong just before, the wait counts as more of the same, so even two reads of overflow call for a quarter turn. If it was right, a magnet that comes and goes within the wait, and is too weak to overflow, raises no doubt.
+- An offset that moves by 1 µT within 20 reads of a reset looks like a magnet, whatever moved it, and costs the headings until the next. A very noisy sensor can do that.
 - It assumes that the two sensors' axes are aligned, and that the magnetometer's noise is at most about 0.3 µT.
 - It doesn't calibrate the accelerometer. A gain that's 10% out does no harm. A bias of 0.09 g along z can put headings 5° out, and the strength by a tenth. A bias across the device looks like a tilt, and has to be under 0.02 g: at a dip of 63°, 0.04 g gave headings of high confidence that were 5° out, and 0.09 g gave 11°.
 - It takes a steady push for gravity, as in a vehicle on a long bend. It also misses a sideways sway while the device is turning by as much. With 0.1 g of sway while looking around, 5 in 100 reads had high confidence and were 10° to 17° out.

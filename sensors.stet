@@ -32,7 +32,8 @@ pub port Magnetometer {
   read_field() -> FieldOutput fails BusError
 
   // A strong magnet can pin some of the sensor's domains, so that ordinary pulses no longer flip
-  // them. This frees them with a full-strength reset, which takes more power.
+  // them. This frees them with a full-strength reset, which takes more power. Once this has
+  // been answered, the compass doesn't call it again in the next 19 reads.
   restore() fails BusError
 }
 
