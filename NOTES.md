@@ -1,7 +1,7 @@
 # Notes
 
 ## Open questions about the spec
-None.
+- **Should a `hold_still` that lasts only a read or two restart the 90 seconds?** With a small new battery in a steep field, the advice can flick between that and a movement for ever, so that neither walk is asked for. It restarts them, as it always has, and README.md lists that as a limit of rule 9.
 
 ## Rules that must always hold
 1. A heading is a whole number of degrees from 0 to 359.

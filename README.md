@@ -90,7 +90,7 @@ A movement stands for at least three seconds before another replaces it. This is
 
 ### Where following it doesn't help
 - **If it keeps flicking between `hold_still` and a movement, turn and tilt it widely for a minute anyway.** Each `hold_still` restarts the 90 s, so no walk is asked for. At a dip of 77°, up to 5 in 100 hikers with a new battery of 2 to 8 µT were still at it after fifteen minutes. That minute put all 111 of them right.
-- A local field that's out by 1.2 to 2.4 µT is only mended by the second walk, so that takes over four minutes. Up to 1.5 in 100 took over six, and 1 in 5,000 over half an hour.
+- A local field that's out by 1.2 to 2.4 µT is only mended by the second walk, so that takes over four minutes. Up to 1.5 in 100 took over six, and one of 11,000 over half an hour.
 - Within 5° of a vertical field, as near a magnetic pole, it asks for movements and walks for ever. If steel made the field vertical during the first calibration, getting out takes five minutes or more, and can take over fifteen.
 - It can't tell you which way to walk. If the steel comes along, as in a vehicle or a rucksack, it can go on asking for walks, or for walks and movements, or else learn the steel's field (see below).
 - It only knows a walk by a shake of over 0.08 g. Gliding on skis may never finish one. Movements that shake as much, or that are slower than about 10° a second, put off the walk that follows 90 s of them.

@@ -114,6 +114,7 @@ pub fn Trial.start(
     _ = seen.add(direction_of(candidate.apply(entry.sample.field)))
   }
 
+  // The set holds just the directions that the readings cover, so its size is their count.
   proof count_same(
     range_list(0, directions.direction_count),
     direction => seen.has(direction),
