@@ -125,34 +125,36 @@ A movement stands for at least three seconds before another replaces it. This is
 In simulation, calibrating typically takes 20 to 55 seconds of handling (turning it, and tilting it by up to 70° both ways), the longest near the poles, and leaves the worst heading about 1° out. A read takes about 0.15 µs on a desktop processor, or 0.4 µs on average beside steel (bench/main.stet).
 
 ## What's proved
-These hold for any sensor output, and any calls that came before.
+These hold for any sensor output, and any calls that came before. A calibration has two parts: the *correction*, which removes the device's own distortion, and the *local field*, which is the strength and vertical part that it expects of the Earth's. A newly fitted correction is a *candidate*. Its *trial* compares it with the one in use on later, *held-back* readings, and one that does well enough is a *winner*. A winner that finds a different field *waits* for a minute's walk before it's used.
+
+**Nothing proves that the local field is really the Earth's.** It can be steel's, and wrong headings then get high confidence. "What it can't do" says when. It can also happen on a walk away from the steel, in open country (bugs 1 and 2 in REVIEWS.md).
 
 | Proved | Where the proof stops |
 |-|-|
 | A read never panics, and always ends if the sensors answer. Its heading is from 0 to 359 | That the heading is the right one is only tested |
 | With the simulated sensors, a read allocates nothing | Your own providers might |
-| A heading is flagged exactly when the corrected field's strength is outside `expected_band()`. That's 20 to 70 µT until it's calibrated, and then ±5% around a local field that's from 20 to 70 µT | The local field could be steel's (see below) |
+| A heading is flagged exactly when the corrected field's strength is outside `expected_band()`. That's 20 to 70 µT until it's calibrated, and then ±5% around a local field that's from 20 to 70 µT | |
 | The confidence is `uncalibrated` exactly when there's no calibration. Otherwise it's `low` if a fit that has won its trial is still waiting, or the heading is flagged, has a disturbance, or has an estimated noise of over 25°. It's `medium` if that's over 4°, and `high` if not | Estimating the noise from the shake and the sway, noticing a disturbance, and how long a winner keeps waiting, are only tested |
 | A read in which the magnetometer overflows gives no heading, and changes neither the table nor the calibration. The same goes for every later read, until the sensor has been reset | |
-| No 20 reads in a row have another full reset after one that was answered, however many of them fail. A new or resumed compass tries one in its first read, and one that's due is tried in the first read that this allows | That this changes nothing where resets were 20 reads apart anyway is only tested |
+| After a full reset that the sensor answered, a compass tries no other in that read or the next 19, even if they fail. One that's due is tried as soon as that allows. A new or resumed compass starts a new count, and tries one in its first read | That this changes nothing where resets were 20 reads apart anyway is only tested |
 | A field is only used if it was measured just after a reset, or the sensor's offset is within 1 µT, on every axis, of what it was then. The sensor is only reset at first, when its offset has moved further, or after it has overflowed or failed to answer | That a magnet moves the offset, and working out the field and the offset from two reads, are only tested |
 | Within a read, set and reset pulses alternate, with one before each measurement | |
 | A candidate is fitted to readings from at least 16 distinct directions, and its fit isn't loose. It's then scored beside the correction in use, only on later readings, and only on the first from each direction | Which direction a reading is in, the fit, its looseness and the sum that gives an error are only tested |
 | The correction only changes to a candidate that has won that trial: on 16 or more directions, its error is at most 0.45 µT, and at least 0.12 µT better | |
 | A first calibration is such a winner, or else leaves the raw readings alone, if they had an error of at most 0.45 µT in such a trial. A compass never goes back to having none | That one is ever reached is only tested |
-| The local field only changes with a winner, to the one that it found in the held-back readings, or after a minute's walk. A winner needs that walk too, if it moves the strength or the vertical part by over 3 µT. A minute's walk takes at least 600 reads with a shake of over 0.08 g | Within those 3 µT, the winner's field could be steel's (see below). That only footsteps give such a shake, and that the field stayed the same through the walk's turns and tilts, are only tested |
-| If the correction in use has an error of over 1.2 µT in the trial, as it does with a new battery, a winner that has had no walk moves the local field by 1.2 µT at most. Until a minute's walk, later winners don't take it over 1.2 µT from where it was before, either | A very small battery can give a smaller error, and `resume` forgets the earlier field (see below). The second sentence is proved of each call to the learner, and only tested from one read to the next |
-| `resume` accepts any calibration that a compass has learned | What it's given is checked at run time, and only for being plausible. That handling and a walk put any plausible one right is only tested |
+| The local field only changes after a minute's walk, or to the field that a winner found in its trial. Without that walk, one winner moves the strength or the vertical part by 3 µT at most. A minute's walk takes at least 600 reads with a shake of over 0.08 g | It isn't proved that the new field is the one that was walked through, and it may be one from before the walk. Several winners can add up to over 3 µT. Any such shake counts as walking, even on the spot |
+| If the correction in use has an error of over 1.2 µT in the trial, as it does with a new battery, a winner that has had no walk moves the local field by 1.2 µT at most. Until a minute's walk, later winners don't take it over 1.2 µT from where it was before, either | A very small battery can give a smaller error, and `resume` forgets the earlier field (see below). The second sentence is proved of each step of learning, and only tested from one read to the next |
+| `resume` accepts any calibration that a compass has learned | It also accepts a damaged one whose numbers are within its limits. That handling and a walk then put it right is only tested |
 | The advice is `steer` exactly when the read has just given a heading of high confidence, and `move_away` exactly when it overflowed | |
 | Otherwise it's `walk` while a winner is waiting. With a heading, it's `walk` if the disturbance is `nearby`, and else only for a winner, or when movements haven't helped | That this takes 90 s of handling is only tested |
-| It's never `best_here` or `hold_still` without a calibration, or with a heading that's flagged or has a disturbance, and never `best_here` without a heading. A heading only comes with a movement in those three cases, or if the field has just been vertical | Which movement is lacking, whether the field is vertical, and choosing between `best_here` and `hold_still`, are only tested |
-| A movement stands for 30 reads before another replaces it. A read with no heading doesn't restart the 90 s, and a read with footsteps doesn't count toward them | This is proved of each call to the guide, which is called once a read. Telling handling from lying still is only tested |
-| The walk for failed movements ends after 100 reads with footsteps, or as soon as no movement is needed. Once that one is done, it takes 700, which standing counts back down, until the advice has been `steer`, `best_here` or `hold_still` | This too is proved of each call to the guide. That the walk mends anything is only tested |
+| It's only `best_here` or `hold_still` with a calibration, and never with a heading that's flagged or has a disturbance. `best_here` always has a heading. With a heading, it's only a movement if there's no calibration, the heading is flagged or has a disturbance, or the field has just been vertical | Which movement is lacking, whether the field is vertical, and choosing between `best_here` and `hold_still`, are only tested |
+| A movement stands for 30 reads before another movement replaces it. A read with no heading doesn't restart the 90 s of handling that lead to a walk, and a read with footsteps doesn't count toward them | This row and the next are proved of the part that chooses the advice, given what it's told once a read. That it's rightly told of footsteps, a missing heading or the need for a movement is only tested. So is telling handling from lying still |
+| The first walk for failed movements takes 100 reads with footsteps. Later ones take 700, which standing counts back down, until the advice has been `steer`, `best_here` or `hold_still`. Either ends as soon as nothing is left to mend | That the walk mends anything is only tested |
 | The progress is from 0 to 100. It's 100 exactly with `steer`, `best_here` and `hold_still`, and 0 with `move_away`. Except in a quarter turn, a movement's is under 50 unless a fit is on trial | The shares of a walk, a turn and a trial are only tested |
 | Choosing the advice changes nothing else in the compass | That the next read's heading doesn't depend on it is only tested |
 
 ## What's only tested
-Everything about accuracy is tested against the simulation, and none of it on real hardware. Besides the right-hand column above, that covers telling a battery from a railing, that a railing costs no calibration, that a battery or a journey is learned, when a doubt begins and ends, and that following the advice leads to `steer` or `best_here`.
+Everything about accuracy is tested against the simulation, and none of it on real hardware. Besides the right-hand column above, that covers telling a battery from a railing, that a railing costs no calibration (though REVIEWS.md has cases in which it does), that a battery or a journey is learned, when a doubt begins and ends, and that following the advice leads to `steer` or `best_here`.
 
 The simulated hiker tilts the device at random on both axes, and is shaken as much up and down as sideways, and the accelerometer has only noise. Only a few tests depart from that. The outings are random, so a long `stet test --for` can find a rare one that misses a test's limit. Four tests allow a rare outing an extra minute or a walk, and also ask that 196 of 200 outings need none.
 
