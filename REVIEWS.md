@@ -58,3 +58,87 @@ These are named in README.md or NOTES.md, and can hurt a hiker. Each of the tabl
 | A battery of 8 µT in Lapland, with only level sightings | 2 | 41° |
 
 Following the advice also led nowhere in fifteen minutes for 8 of 200 hikers with a battery of 4 µT in Lapland (see the open question in NOTES.md), and for all 200 at a dip of 87°.
+
+## 2027-01-09, of fe43fde
+The code is as it was in the review above, so its bugs are still open, and these are numbered on from them. With the same outings and units, I tried changes of up to 500 µT in the device's own field, iron along one axis, rolling in place of a turn, and hikers who obey in other ways than the tests' one does: slower, faster, late, with other swings, leveling between movements, or walking straight.
+
+I also tried hour-long hikes with a noiseless sensor, a sensor offset of 500 µT, a dip of 0°, running, carrying it face down, weak magnets, and slow drift in the offset, the iron and the Earth's field. None of those 72,000 sightings was a wrong `high`, and over 99 in 100 were `high`.
+
+### Bugs
+**4. A large change in the device's own field is never learned,** as when a magnetic clip is put on or taken off.
+
+```stet
+var outing = Outing.calibrated(1, :ecuador)
+outing.change_battery(300.0)
+outing.spend(120, :handling)
+var hiker = Obedient(outing)
+expect hiker.reaches([:steer, :best_here], 1800)  // This fails.
+```
+
+- Right: it's learned, by rules 6 and 9. Nothing overflows, and README.md sets no limit on the change. A new `Compass()` calibrated every one of the stuck devices within 90 s.
+- Seen: after half an hour it still asks for a movement, with a progress of 2. Headings are `low`, `unexplained` and up to 164° out, and still are after eight hours' hiking. It also happens if the change comes just before `resume`.
+- How often: the table has how many of seeds 1 to 200 were stuck. It's about the same for a compass that calibrated with the magnet on, and then had it taken off. With `resume`, 3 were stuck at 150 µT in Brazil. None was at 100 µT or less.
+
+| Change | 200 µT | 300 µT | 500 µT |
+|-|-|-|-|
+| Alps | 0 | 3 | 50 |
+| Ecuador | 0 | 42 | 86 |
+| Brazil | 2 | 66 | 102 |
+
+**5. A device with 20 µT of its own along z can be "calibrated" with no correction, and is then trusted.**
+
+```stet
+var outing = Outing(3, :ecuador)
+outing.device.iron = Iron { hard: vec3(0.0, 0.0, 20.0) }  // A battery under the sensor.
+outing.spend(12, :handling)
+outing.device.attitude = Attitude {}
+outing.device.acceleration = vec3(0.0, 0.0, 0.0)
+for _ in 0..120 {  // Two level turns.
+  outing.device.attitude.heading += 6.0
+  _ = outing.read()
+}
+
+outing.device.attitude = Attitude { heading: 0.0, roll: 15.0 }
+for _ in 0..50 { _ = outing.read() }
+heading = outing.read()
+```
+
+- Right: it learns the 20 µT, or stays `uncalibrated`. NOTES.md only leaves the raw readings alone if they're as good as a fit, and these are 20 µT out, in open country.
+- Seen: the calibration has an offset of 0 and a local field of 40.4 µT, where the Earth's is 29. The heading is **`high`, with `steer`, and 10° out**. Five more minutes of handling make it `low`, but only a walk mends it.
+- How often: 71 of 200, by up to 12°, and in Brazil with -20 µT, 95, by up to 17°. It's 200 of 200 if the level turns begin just as the progress reaches 50. It needs the iron to be within about 1 µT of the z axis. I never saw it in the Alps, or with a hiker who obeyed from the start.
+
+**6. With the nose steep, it can say `roll` for ever to a hiker who is rolling it.**
+
+```stet
+var outing = Outing(4)
+for _ in 0..600 {
+  if outing.compass.advice() == :roll { break }
+  _ = outing.step(:handling)
+}
+
+outing.device.attitude.pitch = -75.0
+var hiker = Obedient(outing)
+expect hiker.reaches([:steer, :best_here], 900)  // This fails.
+```
+
+- Right: another movement, or a walk after 90 s of handling, and then `steer`, by rule 9. README.md doesn't say to level it for `roll`, and its only limit on speed is for slow movements.
+- Seen: every read for fifteen minutes says `roll`, while the device rolls by 60° each way at 60° a second.
+- How often: 38 of 200, or 3 with a pitch of -70°. Hikers also get there by themselves, when `tip` gives way at the end of a swing. Of 200 who swung by README.md's 60° at 150° a second, it caught 4 with a new compass, 6 with a battery of 30 µT, and 39 after a journey that added 2 µT. Swinging by 65° at 100° a second, it caught 12, 6 and 38.
+
+**7. In a steep field, a hiker who makes one movement at a time may never get a calibration.**
+
+- Input: `Outing(4, :lapland)`, and a hiker like `Obedient`, except that whichever of the pitch and the roll isn't being asked for goes back to level, at the same speed. So `turn` is a level turn, and `tip` and `roll` are swings of 60° each way about one axis, as README.md describes them.
+- Right: `best_here`, by rule 9. README.md gives 60 to 75 s for 98 in 100 at this dip, and doesn't say that the device has to stay tilted between movements.
+- Seen: it's still `uncalibrated` after fifteen minutes. Two minutes of ordinary handling then calibrated nearly all such outings.
+- How often: 22 of 200 at 60° a second, where the typical time is 291 s, against 47 s without leveling. It's 124 at 30° a second, and all 200 with swings of 50°. At a dip of 80°, it's 126 at 60° a second. None was stuck in the Alps, or with swings of 70°.
+
+**8. Turning the device face up passes for the quarter turn, so a new battery can be trusted after `resume`.** This one is rare.
+
+- Input: `Outing.calibrated(44)`, with 40 µT added to `iron.hard.x`, and then `resume`. Hold it steady and face down (heading 188°, roll 180°) for 20 reads, as when the battery door has just been shut. Roll it level by 6° a read, and call `sight()`.
+- Right: `low`, since it has only ever faced one way. NOTES.md asks for a quarter turn just because a changed battery looks right at some headings. It's `low` if it's resumed face up.
+- Seen: 354°, which is **`high`, with `steer`, and 166° out**.
+- How often: with no new battery, the roll alone gave `high` at 361 of 1,000 headings. With a battery along x, a wrong `high` came in 1 of 1,000 at 30 or 40 µT, and in Lapland in 4 at 8 µT and 19 at 20 µT, by up to 153°. Batteries in random directions gave none.
+
+### For the owner to decide
+- **A magnet that overflows just one read, or upsets the sensor between two, raises no doubt,** though the compass notices it and resets the sensor. If it left 4 or 8 µT on the device, the next sighting was a wrong `high` in about 25 or 6 of 200, by up to 12° or 23°. After two reads of overflow, none was. NOTES.md does ask for half a second.
+- **Obeying slowly takes far longer than README.md's times.** At 15° a second in the Alps, a new compass typically took 99 s, or 324 s if it was leveled between movements.
