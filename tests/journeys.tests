@@ -92,19 +92,9 @@ test "a field too strong to be the Earth's is never expected" (seed: u8) {
   expect outing.compass.expected_band().high <= 70.0
 }
 
-// Walks for five minutes without a stop, with this many g of extra sway from side to side and from
-// front to back.
-fn walk_roughly(edit outing: Outing, sway: F64) {
-  for _ in 0..3000 {
-    outing.hiker.move(edit outing.device, :walking)
-    outing.device.acceleration += vec3(outing.rng.normal(), outing.rng.normal(), 0.0) * sway
-    _ = outing.read()
-  }
-}
-
 test "a sighting is trusted after a rough walk in open country" {
   var outing = Outing.calibrated(each(11, 22, 28))
-  walk_roughly(edit outing, sway: 0.16)
+  outing.walk_roughly(300, sway: 0.16)
   outing.spend(30, :sighting)
   expect outing.sight().confidence == :high
 }
@@ -113,7 +103,7 @@ fn expect_walk_changes_nothing(seed: Int, region: Region, sway: F64) {
   var outing = Outing(seed, region)
   outing.remove_distortion()
   right = outing.compass.calibration
-  walk_roughly(edit outing, sway)
+  outing.walk_roughly(300, sway)
   expect outing.compass.calibration == right
 }
 

@@ -87,6 +87,15 @@ pub fn Outing.hike(edit self, minutes: Int) {
   }
 }
 
+// Walks without a stop, with this many g of extra sway from side to side and from front to back.
+pub fn Outing.walk_roughly(edit self, seconds: Int, sway: F64) {
+  for _ in 0..seconds * 10 {
+    @hiker.move(edit @device, :walking)
+    @device.acceleration += vec3(@rng.normal(), @rng.normal(), 0.0) * sway
+    _ = @read()
+  }
+}
+
 // Looks at the compass as a hiker would to take a bearing, once their footsteps have died away.
 pub fn Outing.sight(edit self) -> Heading { @try_sight() else panic("no heading") }
 

@@ -2,7 +2,8 @@
 
 import vectors { vec3 }
 
-import ../simulation { Vector }
+import ../compass { Field }
+import ../simulation { Vector, earth_field }
 import ./outing { Outing, Region, count_of_200 }
 
 const no_steel = vec3(0.0, 0.0, 0.0)
@@ -46,4 +47,55 @@ test "in 190 of 200 outings, a battery changed at a railing is learned without i
     outing.spend(120, :handling)
     outing.is_fit_to_steer_by() and is_low_back_at(edit outing, steel)
   }) >= 190
+}
+
+// Steel that leaves the strength alone, and changes the dip by this many degrees.
+fn steel_dipping(region: Region, degrees: F64) -> Vector {
+  earth_field(region.strength, region.dip + degrees) - earth_field(region.strength, region.dip)
+}
+
+fn local_field(outing: Outing) -> Field {
+  outing.compass.calibration?.field else panic("uncalibrated")
+}
+
+// The field of open country, as the correction in use measures it.
+fn open_field(outing: Outing) -> Field {
+  correction = outing.compass.calibration?.correction else panic("uncalibrated")
+  level = correction.apply(outing.device.iron.distort(outing.device.earth))
+  Field { strength: level.length(), vertical: level.z }
+}
+
+fn distance(a: Field, b: Field) -> F64 {
+  max((a.strength - b.strength).abs(), (a.vertical - b.vertical).abs())
+}
+
+type DipChange = Int where -20 <= it <= 20
+type Seconds = Int where 0 <= it <= 120
+
+test "a walk in open country teaches that field or none, wherever the hiker last stood" (
+  seed: u8,
+  region: Region,
+  dip_change: DipChange,
+  has_new_battery: Bool,
+  approach: Seconds,
+  stay: Seconds,
+  milli_g: u8,
+) {
+  set_time_limit(120s)
+  var outing = Outing(seed, region)
+  outing.remove_distortion()
+  outing.spend(approach, :walking)
+
+  outing.device.nearby = steel_dipping(region, F64(dip_change))
+  if has_new_battery { outing.change_battery(30.0) }
+  outing.spend(stay, :handling)
+  before = local_field(outing)
+
+  outing.device.nearby = no_steel
+  sway = F64(milli_g) / 1000.0
+  outing.walk_roughly(75, sway)
+
+  // A rougher walk measures the field less exactly.
+  after = local_field(outing)
+  expect distance(after, before) <= 1.2 or distance(after, open_field(outing)) <= 1.2 + 2.0 * sway
 }
