@@ -2,6 +2,7 @@
 
 ## Open questions about the spec
 - **Should a `hold_still` that lasts only a read or two restart the 90 seconds?** With a small new battery in a steep field, the advice can flick between that and a movement for ever, so that neither walk is asked for. It restarts them, as it always has, and README.md lists that as a limit of rule 9.
+- **Should a first calibration go by the walk that it ends in?** It takes the field of its trial's readings, even if most were taken beside steel before a walk. That's taken to be a first calibration beside steel, which README.md lists as a limit, and not something that the walk taught (rule 13).
 
 ## Rules that must always hold
 1. A heading is a whole number of degrees from 0 to 359.
@@ -16,6 +17,7 @@
 10. Advice changes nothing else. The same readings give the same headings, confidences and calibrations with it as without it.
 11. While the power stays on, full resets are never under 20 reads apart. Every read counts, even one that fails, and a reset that the sensor didn't answer doesn't count as one.
 12. Rationing changes nothing else. Where full resets would have been 20 reads apart anyway, the same readings give the same headings, confidences and calibrations with it as without it.
+13. A walk never teaches the compass a field that it only measured before the walk began.
 
 ## Other rules
 - Once the compass is calibrated, the expected band is the local field ±5%. The Earth's whole range would let most railings through.
@@ -23,7 +25,8 @@
 - A device that's turning may get `high`.
 - Refining a calibration goes by the same trial as relearning, even if nothing was flagged.
 - A loose fit is refused, also when the compass is carried nose down. Allowing twice the looseness left 1 in 100 such calibrations 5° to 8° out.
-- The local field follows a walk once it differs by over 0.6 µT in its strength or its vertical part. Sway skews the vertical part, so on a walk with no stops, that has to differ by some 7% of the strength.
+- A walk's field is measured only on its reads with footsteps, and what standing counts down is forgotten. That goes for the walk that a winner waits for too, after which the winner is adopted, with the walk's field or the old one.
+- The local field follows a walk once it differs by over 0.6 µT in its strength or its vertical part. Sway skews the vertical part, so that has to differ by some 7% of the strength, unless a stop before or during the walk found the same as the walk did, to within 0.6 µT. Otherwise the old local field stays, and a minute's walk makes the compass forget what the stop found.
 - Once the field has been wrong, or too strong to measure, for about half a second, and after `resume`, the confidence stays low until the field has been right through a quarter turn. A changed battery looks right at some headings, so waiting isn't enough. The turn is measured by the field, and starts again at any wrong read.
 - A disturbance is only called `nearby` if it changes the strength or the vertical part by over 2.4 µT, and the device has tilted as well as turned.
 - A fit is a refinement if the correction in use is nearly right, with an error of at most 1.2 µT both in the table and on the held-back readings. Any other fit is taken to be for a new battery.

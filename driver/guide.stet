@@ -163,7 +163,7 @@ pub fn Guide.progress(self, need: Need, learner: Learner, watch: Watch) -> Progr
 fn Guide.walk_progress(self, need: Need, learner: Learner, watch: Watch) -> Progress {
   if need is not :walk { return @walked * 100 / @walk_length() }
   walk = if learner.trial is some(running) and running.has_winner() {
-    running.walk
+    running.survey.walk
   } else {
     watch.walk()
   }

@@ -71,7 +71,7 @@ pub fn Learner.observe(edit self, sample: Sample, current: Calibration?) -> Cali
   spec judged = (old @trial).map(running => running.after(sample))
 
   claim if result is not none and current is some(known) and judged is some(ended) {
-    if ended.walk.reads < 600 and not (ended.rival_scatter.error() <= 1.2) {
+    if ended.survey.walk.reads < 600 and not (ended.rival_scatter.error() <= 1.2) {
       @anchor is some(held)
         and held.walk.reads == 0
         and (identical(held.field, known.field) or identical(some(held.field), old @anchor?.field))
@@ -86,7 +86,7 @@ pub fn Learner.observe(edit self, sample: Sample, current: Calibration?) -> Cali
   }
 
   claim if result is some(next) and current is some(known) and @anchor is some(held) {
-    judged?.walk.reads == 600
+    judged?.survey.walk.reads == 600
       or identical(next.field, known.field)
       or is_within(next.field, held.field, 1.2)
   }
@@ -132,7 +132,11 @@ pub spec fn is_earned(
     return is_candidate and identical(next.field, found) or is_raw
   }
 
-  if judged.walk.reads == 600 { return is_candidate and identical(next.field, found) }
+  // A walk brings the field that it went through, or none. The held-back readings may be older.
+  if judged.survey.walk.reads == 600 {
+    return is_candidate
+      and (identical(next.field, judged.survey.field()) or identical(next.field, known.field))
+  }
 
   // Only a refinement of a correction that's nearly right may move the field by over 1.2 µT.
   limit = if judged.rival_scatter.error() <= 1.2 { 3.0 } else { 1.2 }
@@ -204,9 +208,13 @@ fn Learner.continue_trial(edit self, sample: Sample, current: Calibration?) -> C
 
   var calibration = try adopted
 
-  // The field that's adopted is that of the held-back readings. The hiker may have reached steel
-  // since the fit, so the table's having had the local field isn't enough.
-  if current is some(known) and not judged.walk.is_long() {
+  if current is some(known) and judged.survey.walk.is_long() {
+    // The held-back readings may be from steel that the walk has left behind.
+    is_new = judged.survey.rules_out(known.field, judged.candidate_scatter)
+    calibration.field = if is_new { judged.survey.field() } else { known.field }
+  } else if current is some(known) {
+    // The field that's adopted is that of the held-back readings. The hiker may have reached steel
+    // since the fit, so the table's having had the local field isn't enough.
     is_refinement = judged.is_refinement()
     if trial.is_unfamiliar(calibration.field, known.field, @anchor?.field, is_refinement) {
       return none

@@ -6,7 +6,7 @@
 import ./correction { Correction, Field, Scatter }
 import ./directions { Direction, DirectionSet, Sample, Table, direction_of }
 import ./ellipsoid { scatter_of }
-import ./tilt { Walk }
+import ./survey { Survey }
 import ./watch
 
 // Of the 96 directions, a candidate has to be fitted to this many, and then tried on this many.
@@ -44,7 +44,7 @@ pub type Trial {
   // field can vary with the heading when the compass is swung at arm's length. Only a walk tells
   // those apart.
   pub readonly needs_walk: Bool,
-  pub readonly walk: Walk = Walk(),
+  pub readonly survey: Survey = Survey(),
 
   pub readonly fitted_directions: Int,
   pub readonly held_back: DirectionSet = DirectionSet(),
@@ -71,7 +71,7 @@ pub spec fn Trial.is_fresh(self) -> Bool {
   @held_back.size() == 0
     and identical(@candidate_scatter, Scatter())
     and identical(@rival_scatter, Scatter())
-    and @walk.reads == 0
+    and @survey.walk.reads == 0
 }
 
 // The trial as it stands once it has seen one more sample.
@@ -197,14 +197,14 @@ pub fn Trial.observe(edit self, sample: Sample) -> Verdict {
   claim @fitted_directions == old @fitted_directions
   claim if result is :adopt { @is_won() }
   claim if result is :keep { @has_good_rival() and not @is_won() }
-  claim @walk.follows(old @walk, sample.tilt)
+  claim @survey.walk.follows(old @survey.walk, sample.tilt)
 
   field = @candidate.field_of(sample)
   if not field.strength.is_near(@field.strength, @field.strength * field_tolerance) {
     return :reject
   }
 
-  @walk.add(sample.tilt)
+  @survey.add(field, sample.tilt)
   if @held_back.add(direction_of(@candidate.apply(sample.field))) {
     @candidate_scatter.add(field, sample.tilt)
     @rival_scatter.add(@rival.field_of(sample), sample.tilt)
@@ -212,7 +212,7 @@ pub fn Trial.observe(edit self, sample: Sample) -> Verdict {
 
   if @held_back.size() < min_held_back_directions { return :undecided }
   if @has_winner() {
-    return if @needs_walk and not @walk.is_long() { :undecided } else { :adopt }
+    return if @needs_walk and not @survey.walk.is_long() { :undecided } else { :adopt }
   }
 
   if @rival_scatter.error() <= max_error { :keep } else { :reject }

@@ -9,6 +9,7 @@ import ./correction { Field, Scatter }
 import ./directions { DirectionSet, direction_of }
 import ./equations { Equations }
 import ./magnetic { Vector }
+import ./survey { Survey }
 import ./tilt { Tilt, Walk, is_vertical }
 
 // In µT. This is several times the noise and the error of a good calibration.
@@ -31,11 +32,6 @@ const max_verticals = 10
 // deviation. A battery of over 5 µT would then have shown. Turning alone isn't enough, since while
 // the device is level, a battery's field along z looks just like a railing's.
 const min_spread = 0.08
-
-// A tilt that's out shortens the vertical part whichever way it leans, so a walker's sway doesn't
-// average away. The shake is mostly up and down, and the sway's variance may be this many times
-// its.
-const sway_factor = 3.0
 
 pub type Finding =
   | clear      // The field is right, and has stayed right through a turn since any doubt.
@@ -76,7 +72,7 @@ type Run {
   geometry: Equations<4> = Equations<4>(),
   has_spread: Bool = false,
 
-  walk: Walk = Walk(),
+  survey: Survey = Survey(),
 }
 
 pub fn Watch.new() -> Watch { Watch {} }
@@ -104,7 +100,7 @@ pub fn Watch.observe(edit self, corrected: Vector, tilt: Tilt, local: Field) -> 
       and view.field.vertical.is_near(local.vertical, tolerance + slack)
   )
 
-  if not @run.goes_on_with(view.field, local, slack) { @run = Run {} }
+  if not @run.goes_on_with(view.field, local, slack) or @run.is_left_behind(local) { @run = Run {} }
   @run.add(view.field, corrected, tilt)
 
   is_right = @misses == 0 and @run.fields.mean().is_near(local, tolerance)
@@ -152,20 +148,17 @@ pub fn Watch.observe_upset(edit self) {
 pub fn Watch.new_local_field(self, local: Field) -> Field? {
   claim if result is some(field) { @has_walked_in(field) and field.could_be_earths() }
 
-  if not @run.walk.is_long() or not @run.has_spread { return none }
-  field = @run.fields.mean()
-  sway_error = sway_factor * @run.fields.tilt_variance() * field.strength
-  is_same = field.strength.is_near(local.strength, 0.5 * tolerance)
-    and field.vertical.is_near(local.vertical, max(0.5 * tolerance, sway_error))
-  if field.could_be_earths() and not is_same { field } else { none }
+  if not @walk().is_long() or not @run.has_spread { return none }
+  field = @run.survey.field()
+  if field.could_be_earths() and @run.survey.rules_out(local, @run.fields) { field } else { none }
 }
 
 // The walk since the field last changed.
-pub fn Watch.walk(self) -> Walk { @run.walk }
+pub fn Watch.walk(self) -> Walk { @run.survey.walk }
 
 // Whether this was the field through a minute's walk, and through some turns and tilts.
 pub spec fn Watch.has_walked_in(self, field: Field) -> Bool {
-  @run.walk.reads == 600 and @run.has_spread and identical(field, @run.fields.mean())
+  @walk().reads == 600 and @run.has_spread and identical(field, @run.survey.field())
 }
 
 fn Watch.tally(edit self, is_match: Bool) {
@@ -197,13 +190,22 @@ fn Run.goes_on_with(self, field: Field, local: Field, slack: F64) -> Bool {
     and field.vertical.is_near(@fields.mean().vertical, limit + slack)
 }
 
+// Whether the run has another field that a minute's walk hasn't borne out. Its steady readings
+// would otherwise outweigh the walk's for many minutes.
+fn Run.is_left_behind(self, local: Field) -> Bool {
+  @survey.walk.is_long()
+    and not @fields.mean().is_near(local, survey.resolution)
+    and not @survey.rules_out(local, @fields)
+}
+
 fn Run.add(edit self, field: Field, corrected: Vector, tilt: Tilt) {
   if @to_skip > 0 {
     @to_skip -= 1
     return
   }
 
-  @walk.add(tilt)
+  // Smoothing would hide the sway from the survey.
+  @survey.add(Field { strength: corrected.length(), vertical: corrected.dot(tilt.down) }, tilt)
   @fields.add(field, tilt)
   @weakest = min(@weakest, field.strength)
   @strongest = max(@strongest, field.strength)

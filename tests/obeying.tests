@@ -116,6 +116,15 @@ test "in 196 of 200 outings, a journey that's too small to be called nearby is l
   }) >= 196
 }
 
+test "in 196 of 200 outings, a journey that footsteps could hide is learned in 360 s" {
+  set_time_limit(120s)
+  dip = each(56.0, 72.0)
+  expect count_of_200(seed => {
+    var hiker = after_journey(seed, 48.0, dip)
+    hiker.reaches([:steer, :best_here], 360) and hiker.outing.worst_sighting() < 5.0
+  }) >= 196
+}
+
 // The steel is too strong to calibrate beside.
 fn with_steel_in_the_pack(seed: Int) -> Obedient {
   var hiker = Obedient(Outing(seed))

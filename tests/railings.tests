@@ -99,3 +99,14 @@ test "a walk in open country teaches that field or none, wherever the hiker last
   after = local_field(outing)
   expect distance(after, before) <= 1.2 or distance(after, open_field(outing)) <= 1.2 + 2.0 * sway
 }
+
+test "a minute's walk in the open ends the walk that a railing asked for" {
+  var outing = Outing.calibrated(each(1..=20))
+  outing.device.nearby = vec3(-10.0, 5.0, 4.0)
+  outing.spend(120, :handling)
+  expect outing.compass.advice() == :walk
+
+  outing.device.nearby = no_steel
+  outing.spend(62, :walking)
+  expect outing.compass.advice() != :walk
+}
