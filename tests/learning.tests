@@ -90,3 +90,36 @@ test "a first calibration that a magnet left far out waits for a walk, as a new 
   outing.hike(2)
   expect outing.worst_sighting() < 3.0 and outing.sight().confidence == :high
 }
+
+// Turns it twice around the vertical, at this tilt.
+fn spin(edit outing: Outing, pitch: F64 = 0.0, roll: F64 = 0.0) {
+  outing.device.attitude = Attitude { heading: outing.device.attitude.heading, pitch, roll }
+  outing.device.acceleration = vec3(0.0, 0.0, 0.0)
+  for _ in 0..120 {
+    outing.device.attitude.heading += 6.0
+    _ = outing.read()
+  }
+}
+
+fn handled_briefly_and_spun(seed: Int, region: Region, iron_along_z: F64) -> Outing {
+  var outing = Outing(seed, region)
+  outing.device.iron = Iron { hard: vec3(0.0, 0.0, iron_along_z) }
+  outing.spend(12, :handling)
+  spin(edit outing)
+  outing
+}
+
+test "in 196 of 200 outings, level turns don't pass off iron along z as no distortion" {
+  set_time_limit(120s)
+  (region, iron) = each((Region.ecuador, 20.0), (Region.brazil, -20.0), (Region.ecuador, 0.0))
+  expect count_of_200(seed => {
+    outing = handled_briefly_and_spun(seed, region, iron)
+    outing.compass.calibration is none or outing.worst_sighting() < 5.0
+  }) >= 196
+
+  expect count_of_200(seed => {
+    var outing = handled_briefly_and_spun(seed, region, iron)
+    outing.spend(120, :handling)
+    outing.is_fit_to_steer_by()
+  }) >= 196
+}
