@@ -93,7 +93,7 @@ test "a first calibration that a magnet left far out waits for a walk, as a new 
 
 // Turns it twice around the vertical, at this tilt.
 fn spin(edit outing: Outing, pitch: F64 = 0.0, roll: F64 = 0.0) {
-  outing.device.attitude = Attitude { heading: outing.device.attitude.heading, pitch, roll }
+  outing.device.attitude = Attitude { pitch, roll }
   outing.device.acceleration = vec3(0.0, 0.0, 0.0)
   for _ in 0..120 {
     outing.device.attitude.heading += 6.0
@@ -122,4 +122,24 @@ test "in 196 of 200 outings, level turns don't pass off iron along z as no disto
     outing.spend(120, :handling)
     outing.is_fit_to_steer_by()
   }) >= 196
+}
+
+// In degrees, and in tenths of a µT.
+type Lean = Int where -80 <= it <= 80
+type HardIron = Int where -400 <= it <= 400
+
+// Turning about an axis hides any iron along it, and only a shallow field gives it 16 directions.
+test "a first calibration is right, even if its trial only turned about the iron's own axis" (
+  seed: u8,
+  pitch: Lean,
+  roll: Lean,
+  iron: HardIron,
+) {
+  var outing = Outing(seed, each(Region.ecuador, :brazil))
+  tilted = Attitude { pitch: F64(pitch), roll: F64(roll) }
+  outing.device.iron = Iron { hard: tilted.to_device(vec3(0.0, 0.0, F64(iron) * 0.1)) }
+  while outing.compass.progress() < 50 { _ = outing.step(:handling) }
+
+  spin(edit outing, tilted.pitch, tilted.roll)
+  expect outing.compass.calibration is none or outing.worst_sighting() < 5.0
 }
