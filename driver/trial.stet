@@ -39,6 +39,10 @@ pub type Trial {
   // Whether the rival was nearly right in the table.
   was_rival_close: Bool,
 
+  // Whether it was as good as the candidate there. The held-back readings can't show that alone,
+  // since they may lie in a ring, which hides any error along its axis.
+  pub readonly was_rival_good: Bool,
+
   // Removing a disturbance that's on the device leaves the Earth's field as it was. If the
   // candidate finds another field, either the hiker has traveled or there's steel nearby, whose
   // field can vary with the heading when the compass is swung at arm's length. Only a walk tells
@@ -63,7 +67,10 @@ pub spec fn Trial.is_won(self) -> Bool {
 
 // What the correction in use has to show, if it's to be called good.
 pub spec fn Trial.has_good_rival(self) -> Bool {
-  @fitted_directions >= 16 and @held_back.size() >= 16 and @rival_scatter.error() <= 0.45
+  @fitted_directions >= 16
+    and @was_rival_good
+    and @held_back.size() >= 16
+    and @rival_scatter.error() <= 0.45
 }
 
 // Whether no reading has been scored yet, not even one from the table, and no walk counted.
@@ -97,6 +104,15 @@ pub fn Trial.start(
 
   claim if result is some(started) { started.is_fresh() }
 
+  // The rival was only good if it was good in the table, and the candidate didn't beat it there.
+  claim if result is some(started) and started.was_rival_good {
+    scatter_of(readings, rival).error() <= 0.45
+      and not is_better(
+        scatter_of(readings, candidate).error(),
+        scatter_of(readings, rival).error(),
+      )
+  }
+
   // Each direction counts once, and 16 are enough.
   spec distinct = range_list(0, directions.direction_count)
     .count(direction => is_covered(readings, directions.direction_count, candidate, direction))
@@ -121,9 +137,20 @@ pub fn Trial.start(
     direction => is_covered(readings, directions.direction_count, candidate, direction),
   )
   if seen.size() < min_fitted_directions { return none }
-  was_rival_close = is_nearly_right(scatter_of(readings, rival))
+  rival_scatter = scatter_of(readings, rival)
+  was_rival_close = is_nearly_right(rival_scatter)
+  was_rival_good = rival_scatter.error() <= max_error
+    and not is_better(scatter_of(readings, candidate).error(), rival_scatter.error())
   needs_walk = is_unfamiliar(field, local, anchor, is_refinement: was_rival_close)
-  Trial { candidate, rival, field, was_rival_close, needs_walk, fitted_directions: seen.size() }
+  Trial {
+    candidate,
+    rival,
+    field,
+    was_rival_close,
+    was_rival_good,
+    needs_walk,
+    fitted_directions: seen.size(),
+  }
 }
 
 // A new trial of the same candidate, which now has to find the local field.
@@ -133,6 +160,7 @@ pub fn Trial.restarted(self, local: Field) -> Trial {
     rival: @rival,
     field: local,
     was_rival_close: @was_rival_close,
+    was_rival_good: @was_rival_good,
     needs_walk: false,
     fitted_directions: @fitted_directions,
   }
@@ -194,7 +222,7 @@ pub fn Trial.observe(edit self, sample: Sample) -> Verdict {
   }
 
   claim identical(@candidate, old @candidate) and identical(@rival, old @rival)
-  claim @fitted_directions == old @fitted_directions
+  claim @fitted_directions == old @fitted_directions and @was_rival_good == old @was_rival_good
   claim if result is :adopt { @is_won() }
   claim if result is :keep { @has_good_rival() and not @is_won() }
   claim @survey.walk.follows(old @survey.walk, sample.tilt)
@@ -215,7 +243,7 @@ pub fn Trial.observe(edit self, sample: Sample) -> Verdict {
     return if @needs_walk and not @survey.walk.is_long() { :undecided } else { :adopt }
   }
 
-  if @rival_scatter.error() <= max_error { :keep } else { :reject }
+  if @was_rival_good and @rival_scatter.error() <= max_error { :keep } else { :reject }
 }
 
 spec fn scored(scatter: Scatter, correction: Correction, sample: Sample) -> Scatter {

@@ -58,6 +58,21 @@ test "only a candidate that's good, and clearly better, is adopted" {
   expect verdict_of(off_by(2.0), off_by(30.0)) == :reject
 }
 
+test "a rival that the table showed to be out isn't kept, though a ring of readings hides that" {
+  shallow = earth_field(50.0, 10.0)
+  (microtesla, expected) = each((0.1, Verdict.keep), (0.4, :reject), (20.0, :reject))
+  rival = Correction { ..no_correction, offset: vec3(0.0, 0.0, microtesla) }
+  var trial = trial_of(no_correction, rival) else panic("no trial")
+  var verdict = Verdict.undecided, attitude = Attitude {}
+  while verdict is :undecided {
+    attitude.heading += 6.0
+    level = Tilt { down: vec3(0.0, 0.0, 1.0), shake: 0.0 }
+    verdict = trial.observe(Sample { field: attitude.to_device(shallow), tilt: level })
+  }
+
+  expect verdict == expected
+}
+
 test "a candidate is rejected if the field changes under it" {
   expect verdict_of(no_correction, off_by(5.0), world: earth * 1.1) == :reject
   expect verdict_of(no_correction, off_by(5.0), world: earth * each(0.94, 1.06)) == :reject
