@@ -2,7 +2,6 @@
 
 import vectors { vec3 }
 
-import ../compass { Compass }
 import ../simulation { Attitude, earth_field }
 import ./carrying { carry, outing_in }
 import ./obedient { Obedient, is_movement }
@@ -69,8 +68,7 @@ test "in 196 of 200 outings, obeying learns a battery that leaves the field vert
 // Calibrates it in the Alps, and starts from that calibration in another field.
 fn after_journey(seed: Int, strength: F64, dip: F64) -> Obedient {
   var outing = Outing.calibrated(seed)
-  saved = outing.compass.calibration else panic("uncalibrated")
-  outing.compass = Compass.resume(saved) catch _ { panic("implausible") }
+  outing.resume()
   outing.device.earth = earth_field(strength, dip)
   Obedient(outing)
 }

@@ -43,6 +43,12 @@ pub fn Outing.remove_distortion(edit self) {
   @compass = Compass.resume(Calibration { correction, field })
 }
 
+// Switches the compass off, and on again with the calibration that it had.
+pub fn Outing.resume(edit self) {
+  saved = @compass.calibration else panic("uncalibrated")
+  @compass = Compass.resume(saved) catch _ { panic("implausible") }
+}
+
 pub fn any_iron(edit rng: random.Rng, hard_strength: F64) -> Iron {
   scale = any_direction(edit rng) * 0.12
   skew = any_direction(edit rng) * 0.07

@@ -1,0 +1,43 @@
+// What counts as the quarter turn that ends a doubt.
+
+import vectors { vec3 }
+
+import ../simulation { Attitude }
+import ./outing { Outing, count_of_200 }
+
+fn resume_face_down_and_roll_level(edit outing: Outing, heading: F64) {
+  outing.resume()
+  outing.device.acceleration = vec3(0.0, 0.0, 0.0)
+  outing.device.attitude = Attitude { heading, roll: 180.0 }
+  for _ in 0..20 { _ = outing.read() }
+  for _ in 0..30 {
+    outing.device.attitude.roll -= 6.0
+    _ = outing.read()
+  }
+}
+
+test "a new battery isn't trusted when the compass is switched on face down and rolled level" {
+  var outing = Outing.calibrated(44)
+  outing.device.iron.hard.x += 40.0
+  resume_face_down_and_roll_level(edit outing, heading: 188.0)
+  expect outing.sight().confidence == :low
+
+  outing.spend(120, :handling)
+  expect outing.is_fit_to_steer_by()
+}
+
+test "rolling it face up never ends a doubt, and in 196 of 200 outings a turn then does" {
+  set_time_limit(120s)
+  expect count_of_200(seed => {
+    var outing = Outing.calibrated(seed)
+    resume_face_down_and_roll_level(edit outing, heading: 1.8 * F64(seed))
+    expect outing.sight().confidence != :high
+
+    for _ in 0..30 {
+      outing.device.attitude.heading += 6.0
+      _ = outing.read()
+    }
+
+    outing.sight().confidence == :high
+  }) >= 196
+}
