@@ -3,7 +3,7 @@
 import vectors { vec3 }
 
 import ../simulation { Attitude }
-import ./outing { Outing, count_of_200 }
+import ./outing { Outing, Region, count_of_200 }
 
 fn resume_face_down_and_roll_level(edit outing: Outing, heading: F64) {
   outing.resume()
@@ -40,4 +40,31 @@ test "rolling it face up never ends a doubt, and in 196 of 200 outings a turn th
 
     outing.sight().confidence == :high
   }) >= 196
+}
+
+// In degrees. The nose may go over the vertical, and the device may end up face down.
+type Angle = Int where -180 <= it <= 180
+type Tilts = List<(Angle, Angle)> where 1 <= it.size <= 60
+
+// So much tilting can earn a new calibration, and that mustn't end the doubt either.
+test "no tilting ends a doubt while the device faces one way" (
+  seed: u8,
+  region: Region,
+  heading: Angle,
+  tilts: Tilts,
+) {
+  set_time_limit(120s)
+  var outing = Outing.calibrated(seed, region)
+  outing.change_battery(each(0.0, 30.0))
+  outing.resume()
+  outing.device.acceleration = vec3(0.0, 0.0, 0.0)
+  outing.device.attitude = Attitude { heading: F64(heading) }
+  for (pitch, roll) in tilts {
+    for _ in 0..25 {
+      edit attitude = outing.device.attitude
+      attitude.pitch += (F64(pitch) - attitude.pitch).clamp(-15.0, 15.0)
+      attitude.roll += (F64(roll) - attitude.roll).clamp(-15.0, 15.0)
+      expect (outing.read()?.confidence else :low) == :low
+    }
+  }
 }
