@@ -388,15 +388,18 @@ spec fn Compass.may_change_to(self, calibration: Calibration?, sample: Sample) -
 fn Compass.learn(edit self, sample: Sample) {
   claim identical(@calibration, old @calibration) or (old self).may_change_to(@calibration, sample)
 
-  // What the watch saw under one calibration says nothing about the next.
-  claim identical(@calibration, old @calibration) or identical(@watch, Watch())
+  // What the watch saw under one calibration says nothing about the next, but a doubt may last.
+  claim identical(@calibration, old @calibration)
+    or identical(@watch, Watch())
+    or identical(@watch, Watch.in_doubt())
 
+  battery_turn = @learner.battery_turn()
   if @learner.observe(sample, @calibration) is some(adopted) {
     @calibration = adopted
-    @watch = Watch()
+    @watch = @watch.renewed(battery_turn)
   } else if @calibration is some(known) and @watch.new_local_field(known.field) is some(field) {
     @calibration = Calibration { ..known, field }
-    @watch = Watch()
+    @watch = @watch.renewed(battery_turn: none)
   }
 }
 

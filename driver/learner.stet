@@ -7,6 +7,7 @@ import ./ellipsoid { scatter_of }
 import ./magnetic { Vector }
 import ./tilt { Walk }
 import ./trial { Trial }
+import ./turn { Turn }
 
 // The field is the Earth's where the hiker is, as that correction measures it.
 pub data Calibration { correction: Correction, field: Field }
@@ -162,6 +163,12 @@ pub fn Learner.has_explanation(self, local: Field) -> Bool {
 // Whether a candidate has beaten the correction in use. Only the lack of a walk keeps such a trial
 // running.
 pub fn Learner.has_waiting_winner(self) -> Bool { @trial is some(running) and running.has_winner() }
+
+// The turn in the trial of a new battery's fit. The watch can't see it, since the correction in use
+// is far out.
+pub fn Learner.battery_turn(self) -> Turn? {
+  if @trial is some(running) and not running.is_refinement() { running.turn } else { none }
+}
 
 // Call this when the field is known to be the local one. A winner that was waiting beside steel has
 // then been carried away from it, and would only keep the confidence low.

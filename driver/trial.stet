@@ -7,6 +7,7 @@ import ./correction { Correction, Field, Scatter }
 import ./directions { Direction, DirectionSet, Sample, Table, direction_of }
 import ./ellipsoid { scatter_of }
 import ./survey { Survey }
+import ./turn { Turn }
 import ./watch
 
 // Of the 96 directions, a candidate has to be fitted to this many, and then tried on this many.
@@ -49,6 +50,9 @@ pub type Trial {
   // those apart.
   pub readonly needs_walk: Bool,
   pub readonly survey: Survey = Survey(),
+
+  // This is as the candidate sees it.
+  pub readonly turn: Turn = Turn(),
 
   pub readonly fitted_directions: Int,
   pub readonly held_back: DirectionSet = DirectionSet(),
@@ -233,6 +237,7 @@ pub fn Trial.observe(edit self, sample: Sample) -> Verdict {
   }
 
   @survey.add(field, sample.tilt)
+  if not @turn.is_done { @turn.observe(@candidate.apply(sample.field), sample.tilt) }
   if @held_back.add(direction_of(@candidate.apply(sample.field))) {
     @candidate_scatter.add(field, sample.tilt)
     @rival_scatter.add(@rival.field_of(sample), sample.tilt)

@@ -11,6 +11,7 @@ import ./equations { Equations }
 import ./magnetic { Vector }
 import ./survey { Survey }
 import ./tilt { Tilt, Walk, is_vertical }
+import ./turn { Turn }
 
 // In µT. This is several times the noise and the error of a good calibration.
 pub const tolerance = 1.2
@@ -38,10 +39,6 @@ pub type Finding =
   | unsettled  // It's wrong, or has been, and the cause isn't known.
   | stays_put  // It's wrong, and just as wrong however the device is held.
 
-// A reading as the watch sees it: the field, and which way east is in the device's axes. East is as
-// long as the horizontal field.
-type View { field: Field, east: Vector }
-
 pub type Watch {
   is_in_doubt: Bool = false,
 
@@ -52,10 +49,10 @@ pub type Watch {
   verticals: Int where 0 <= it <= max_verticals = 0,
 
   // Every movement of the hand shows in the tilt, so what depends on that is smoothed.
-  smoothed: View? = none,
+  smoothed: Field? = none,
 
-  // Where east was when the field came right. It's none while the field is wrong.
-  first_east: Vector? = none,
+  // The turn since the field came right.
+  turn: Turn = Turn(),
 
   run: Run = Run {},
 }
@@ -73,41 +70,44 @@ type Run {
   has_spread: Bool = false,
 
   survey: Survey = Survey(),
+  turn: Turn = Turn(),
 }
 
 pub fn Watch.new() -> Watch { Watch {} }
 
 pub fn Watch.in_doubt() -> Watch { Watch { is_in_doubt: true } }
 
+// The watch to go on with under a new calibration. Tilting alone can earn one, so it only ends a
+// doubt if it came with a quarter turn. That's the one in a new battery's trial, or else the run's.
+pub fn Watch.renewed(self, battery_turn: Turn?) -> Watch {
+  has_turned = (battery_turn else @run.turn).is_done
+  if @is_in_doubt and not has_turned { Watch.in_doubt() } else { Watch() }
+}
+
 pub fn Watch.observe(edit self, corrected: Vector, tilt: Tilt, local: Field) -> Finding {
   claim @walk().follows((old self).walk(), tilt)
 
-  latest = View {
-    field: Field { strength: corrected.length(), vertical: corrected.dot(tilt.down) },
-    east: tilt.down.cross(corrected),
-  }
-
-  view = (@smoothed else latest).moved_toward(latest)
-  @smoothed = view
+  latest = Field { strength: corrected.length(), vertical: corrected.dot(tilt.down) }
+  field = moved_toward(@smoothed else latest, latest)
+  @smoothed = field
 
   change = if is_vertical(corrected, tilt.down) { 1 } else { -1 }
   @verticals = (@verticals + change).clamp(0, max_verticals)
 
   // This much of the vertical part may be the hand's doing.
-  slack = 1.5 * tilt.shake * latest.east.length()
+  slack = 1.5 * tilt.shake * tilt.down.cross(corrected).length()
   @tally(
-    latest.field.strength.is_near(local.strength, tolerance)
-      and view.field.vertical.is_near(local.vertical, tolerance + slack)
+    latest.strength.is_near(local.strength, tolerance)
+      and field.vertical.is_near(local.vertical, tolerance + slack)
   )
 
-  if not @run.goes_on_with(view.field, local, slack) or @run.is_left_behind(local) { @run = Run {} }
-  @run.add(view.field, corrected, tilt)
+  if not @run.goes_on_with(field, local, slack) or @run.is_left_behind(local) { @run = Run {} }
+  @run.add(field, corrected, tilt)
 
   is_right = @misses == 0 and @run.fields.mean().is_near(local, tolerance)
-  @first_east = if is_right { some(@first_east else view.east) } else { none }
-
-  // The device has turned once east has swung through a right angle.
-  if @first_east is some(first) and view.east.dot(first) < 0.0 { @is_in_doubt = false }
+  @turn.observe(corrected, tilt)
+  if not is_right { @turn.restart() }
+  if @turn.is_done { @is_in_doubt = false }
   @finding(local)
 }
 
@@ -123,13 +123,10 @@ pub fn Watch.finding(self, local: Field) -> Finding {
 pub fn Watch.is_field_vertical(self) -> Bool { @verticals > 0 }
 
 // Whether the field looks right, and only has to stay so through a quarter turn.
-pub fn Watch.awaits_turn(self) -> Bool { @is_in_doubt and @misses == 0 and @first_east is not none }
+pub fn Watch.awaits_turn(self) -> Bool { @is_in_doubt and @misses == 0 and @turn.has_begun() }
 
 // How much of that quarter turn is done, where 1 is all of it.
-pub fn Watch.share_turned(self) -> F64 {
-  (first, view) = (@first_east else return 0.0, @smoothed else return 0.0)
-  first.cross(view.east).length().atan2(first.dot(view.east)).to_degrees() / 90.0
-}
+pub fn Watch.share_turned(self) -> F64 { @turn.share() }
 
 // A field that's too strong to measure is wrong too, and may have magnetized the device.
 pub fn Watch.observe_overflow(edit self) {
@@ -169,16 +166,14 @@ fn Watch.tally(edit self, is_match: Bool) {
   }
 }
 
-fn View.moved_toward(self, latest: View) -> View {
+fn moved_toward(smoothed: Field, latest: Field) -> Field {
   // The hand can't change the strength, so a jump in that is followed at once.
-  if not latest.field.strength.is_near(@field.strength, tolerance) { return latest }
+  if not latest.strength.is_near(smoothed.strength, tolerance) { return latest }
 
-  field = Field {
-    strength: @field.strength + (latest.field.strength - @field.strength) * smoothing,
-    vertical: @field.vertical + (latest.field.vertical - @field.vertical) * smoothing,
+  Field {
+    strength: smoothed.strength + (latest.strength - smoothed.strength) * smoothing,
+    vertical: smoothed.vertical + (latest.vertical - smoothed.vertical) * smoothing,
   }
-
-  View { field, east: @east.mix(latest.east, smoothing) }
 }
 
 fn Run.goes_on_with(self, field: Field, local: Field, slack: F64) -> Bool {
@@ -206,6 +201,7 @@ fn Run.add(edit self, field: Field, corrected: Vector, tilt: Tilt) {
 
   // Smoothing would hide the sway from the survey.
   @survey.add(Field { strength: corrected.length(), vertical: corrected.dot(tilt.down) }, tilt)
+  if not @turn.is_done { @turn.observe(corrected, tilt) }
   @fields.add(field, tilt)
   @weakest = min(@weakest, field.strength)
   @strongest = max(@strongest, field.strength)

@@ -208,3 +208,10 @@ test "a walk with no stops moves the vertical part if it differs by some 7% of t
   _ = findings(edit watch, turn_to(4 * 650), steel: steel, rock: 35.0, shake: 0.15)
   expect (watch.new_local_field(local) is not none) == is_moved
 }
+
+test "a journey's field only ends a doubt if the device has turned in it" {
+  var watch = Watch()
+  (degrees, is_in_doubt) = each((60, true), (120, false))
+  _ = findings(edit watch, List.filled(30, 0) + turn_to(degrees), steel: steel_adding(8.0))
+  expect watch.renewed(battery_turn: none).is_in_doubt == is_in_doubt
+}

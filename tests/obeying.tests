@@ -160,3 +160,11 @@ test "the second walk's progress is its share of 70 s, and lying still counts it
   for _ in 0..140 { _ = outing.read() }
   expect outing.compass.advice() == :walk and 27 <= outing.compass.progress() <= 37
 }
+
+test "a nose that's too steep to face any way doesn't keep the hiker turning" {
+  var outing = Outing.calibrated(each(1..=20))
+  outing.resume()
+  outing.device.attitude.pitch = each(-90.0, -83.0, 78.0)
+  var hiker = Obedient(outing)
+  expect hiker.steers_true(30)
+}
