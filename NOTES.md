@@ -19,6 +19,7 @@
 12. Rationing changes nothing else. Where full resets would have been 20 reads apart anyway, the same readings give the same headings, confidences and calibrations with it as without it.
 13. A walk never teaches the compass a field that it only measured before the walk began.
 14. Tilting the compass while it faces one way never passes for the quarter turn.
+15. No change on the device is too large to be learned, so long as the sensor can still measure the field.
 
 ## Other rules
 - Once the compass is calibrated, the expected band is the local field ±5%. The Earth's whole range would let most railings through.

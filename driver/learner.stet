@@ -252,10 +252,14 @@ fn propose(edit readings: Table, current: Calibration?, anchor: Field?) -> Trial
   }
 
   rival = correction_of(current)
-  rival_error = scatter_of(readings, rival).error()
+  rival_scatter = scatter_of(readings, rival)
+  rival_error = rival_scatter.error()
 
-  // This is the usual case, in which no fit could win.
-  if current is not none and rival_error < least_error + trial.min_gain {
+  // This is the usual case, in which no fit could win. But from an offset that's far out, all the
+  // readings share a slot or two, and so few have no error under any correction.
+  if current is not none
+      and rival_error < least_error + trial.min_gain
+      and rival_scatter.mean().strength <= max_radius {
     follow_center(edit readings, rival.offset)
     return none
   }
