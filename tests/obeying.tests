@@ -168,3 +168,13 @@ test "a nose that's too steep to face any way doesn't keep the hiker turning" {
   var hiker = Obedient(outing)
   expect hiker.steers_true(30)
 }
+
+test "in 196 of 200 outings, obeying ends within 400 s with a small battery in a steep field" {
+  set_time_limit(120s)
+  microtesla = each(3.0, 4.0)
+  expect count_of_200(seed => {
+    var hiker = Obedient(Outing.calibrated(seed, :lapland))
+    hiker.outing.change_battery(microtesla)
+    hiker.reaches([:steer, :best_here], 400)
+  }) >= 196
+}
