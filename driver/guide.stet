@@ -86,9 +86,9 @@ pub fn Guide.observe(edit self, outcome: Outcome, need: Need, sample: Sample?, c
     (_, :nothing) => @advice is :hold_still
   }
 
-  // A movement stands for 30 reads before another replaces it.
+  // A movement stands for 30 reads before another movement or `hold_still` replaces it.
   claim if @advice == old @advice { @age <= old @age + 1 } else { @age == 1 }
-  claim if old @advice is :turn | :tip | :roll and @advice is :turn | :tip | :roll {
+  claim if old @advice is :turn | :tip | :roll and @advice is :turn | :tip | :roll | :hold_still {
     @advice == old @advice or old @age >= 30
   }
 

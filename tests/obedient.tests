@@ -51,7 +51,9 @@ pub fn Obedient.step(edit self) {
 
   progress = @outing.compass.progress()
   expect (progress == 100) == (advice is :steer | :best_here | :hold_still)
-  if is_movement(before) and is_movement(advice) and advice != before { expect @age >= 30 }
+  if is_movement(before) and advice != before and (is_movement(advice) or advice is :hold_still) {
+    expect @age >= 30
+  }
 
   @reads += 1
   @age = if advice == before { @age + 1 } else { 1 }
