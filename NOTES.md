@@ -1,7 +1,6 @@
 # Notes
 
 ## Open questions about the spec
-- **Should a `hold_still` that lasts only a read or two restart the 90 seconds?** With a small new battery in a steep field, the advice can flick between that and a movement for ever, so that neither walk is asked for. It restarts them, as it always has, and README.md lists that as a limit of rule 9.
 - **Should a first calibration go by the walk that it ends in?** It takes the field of its trial's readings, even if most were taken beside steel before a walk. That's taken to be a first calibration beside steel, which README.md lists as a limit, and not something that the walk taught (rule 13).
 
 ## Rules that must always hold
@@ -48,13 +47,13 @@
 - The shake is measured from the force that was usual over the last five seconds or so, and not from 1 g. A walk is any shake of over 0.08 g, and standing counts it back down.
 - A sideways sway lowers the confidence as a shake does, but never counts as a walk. It's however much more down has swung than the field has.
 - Every read leaves an advice, even one that fails. It's the first that applies of `steer`, `move_away` (it overflowed), `walk` (the disturbance is `nearby`, a winner is waiting, or movements haven't helped), a movement (it's uncalibrated, or the field is wrong, in doubt or vertical), `best_here` (a heading, level and steady, in too steep a field) and `hold_still`. Before the first read it's `turn`.
-- The movement is `turn` if only the quarter turn is missing, and otherwise the one that the handling lacks most. It stands for 30 reads before another movement replaces it. Any other advice takes over at once.
+- The movement is `turn` if only the quarter turn is missing, and otherwise the one that the handling lacks most. It stands for 30 reads before another movement or `hold_still` replaces it, even if nothing is lacking any more. Any other advice takes over at once.
 - A movement is counted in steps of about 20°, and each step makes the earlier ones count for a little less. So the one that's lacking is one that was never made, or else the one with least in the last few seconds of handling, however long ago that was.
 - A `turn` that has stood for ten seconds with the device seeming to lie still gives way to `tip` or `roll`, since a turn can't be seen in a vertical field. The quarter turn never gives way.
 - For `best_here`, level is within 15°, and steady is a shake and a sway of at most 0.02 g. The field is too steep if it would keep a hand that moves by 0.015 g from `high`.
 - A read that measures no field goes by the last field that was measured, so a knock or a bus error doesn't interrupt a walk or a movement. A flagged field counts as wrong. A field that has been vertical for a while still counts as vertical for up to a second after.
-- After 90 seconds of handling with only movements asked for, the advice is `walk`, until the walk is done or no movement is needed. Lying still and walking don't count toward the 90, and a read with no heading doesn't restart them. The device is lying still once it has gone 2.5 s without a step of movement.
+- After 90 seconds of handling with only movements asked for, the advice is `walk`, until the walk is done or no movement is needed. Lying still and walking don't count toward the 90. Any `hold_still` with a heading restarts them, however brief, but a read with no heading never does. The device is lying still once it has gone 2.5 s without a step of movement.
 - The first such walk is ten seconds, which add up, and a stop doesn't count them back down. Once it's done, each later one is 70 seconds, and standing counts those back down. After any `steer`, `best_here` or `hold_still`, the next is ten seconds again.
-- The progress is 100 exactly with `steer`, `best_here` and `hold_still`, and 0 with `move_away`. It's the share that's done of a walk or a quarter turn. With other movements it's under 50 until a fit is on trial, and then from 50 to 99.
+- The progress is 100 exactly with `steer`, `best_here` and `hold_still`, and 0 with `move_away`. It's the share that's done of a walk or a quarter turn. With other movements it's under 50 until a fit is on trial, and then from 50 to 99. It's 99 while a movement that's no longer needed stands for its 30 reads.
 - The walk that's needed is a minute's for `nearby` or a waiting winner, though leaving the steel ends it sooner. The useful readings are the distinct directions that the device has moved through since it began to need them, as far as the table still holds that many. A fit whose field couldn't be the Earth's doesn't count as being on trial.
 - Times are counted in reads, and assume ten a second.

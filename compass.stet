@@ -151,9 +151,11 @@ pub fn Compass.progress(self) -> Progress {
   claim (result == 100) == (@advice() is :steer | :best_here | :hold_still)
   claim if @advice() is :move_away { result == 0 }
 
-  // The quarter turn aside, a movement only gets halfway with a fit on trial.
+  // The quarter turn aside, a movement that's still needed only gets halfway with a fit on trial.
   claim if @advice() is :turn | :tip | :roll and result >= 50 {
-    @learner.trial is not none or @advice() is :turn and @watch.awaits_turn()
+    @learner.trial is not none
+      or @advice() is :turn and @watch.awaits_turn()
+      or @need() is :nothing and result == 99
   }
 
   @guide.progress(@need(), @learner, @watch)
@@ -263,12 +265,13 @@ pub fn Compass.read(edit self) -> Heading fails NoHeading | sensors.BusError
 
   claim if @advice() is :best_here { succeeds }
 
-  // Nor is the hiker kept moving once there's nothing to mend.
+  // Nor is the hiker kept moving once there's nothing to mend, beyond a movement's 30 reads.
   claim if succeeds and @advice() is :turn | :tip | :roll {
     @calibration is none
       or result.is_flagged
       or result.disturbance is not :absent
       or @watch.is_field_vertical()
+      or (old @guide).has_new_movement() and @advice() == (old self).advice()
   }
 
   // The guide hears of every read just once, so its times are in reads.

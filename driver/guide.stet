@@ -83,7 +83,11 @@ pub fn Guide.observe(edit self, outcome: Outcome, need: Need, sample: Sample?, c
     (_, :readings | :quarter_turn) =>
       @advice is :turn | :tip | :roll or @advice is :walk and (old self).is_stuck()
     (:steep_heading, :nothing) => @advice is :best_here
-    (_, :nothing) => @advice is :hold_still
+    (_, :nothing) => if (old self).has_new_movement() {
+      @advice == old @advice
+    } else {
+      @advice is :hold_still
+    }
   }
 
   // A movement stands for 30 reads before another movement or `hold_still` replaces it.
@@ -153,6 +157,7 @@ pub fn Guide.progress(self, need: Need, learner: Learner, watch: Watch) -> Progr
     :steer | :best_here | :hold_still => 100
     :move_away => 0
     :walk => @walk_progress(need, learner, watch)
+    :turn | :tip | :roll if need is :nothing => 99  // It only has to stand for its 30 reads.
     :turn if need is :quarter_turn => (100.0 * watch.share_turned()).to_int_clamped(0, 99)
     :turn | :tip | :roll => @learning_progress(learner)
   }
@@ -182,6 +187,8 @@ fn Guide.learning_progress(self, learner: Learner) -> Progress {
   useful = min(@gathered.size(), learner.readings.size())
   49 * min(useful, usual_directions) / usual_directions
 }
+
+pub spec fn Guide.has_new_movement(self) -> Bool { @advice is :turn | :tip | :roll and @age < 30 }
 
 pub fn Guide.is_stuck(self) -> Bool { @handled == patience }
 
@@ -228,14 +235,20 @@ fn Guide.choose(self, outcome: Outcome, need: Need) -> Advice {
   match need {
     :walk => :walk
     :readings | :quarter_turn => if @is_stuck() { :walk } else { advice_to(@choose_movement(need)) }
-    :nothing => if outcome is :steep_heading { :best_here } else { :hold_still }
+    :nothing if outcome is :steep_heading => :best_here
+    :nothing => if @unread_movement() is some(movement) { advice_to(movement) } else { :hold_still }
   }
 }
 
+// The movement that's advised, if the hiker hasn't had time to read it.
+fn Guide.unread_movement(self) -> Movement? {
+  if @age < reading_time { movement_in(@advice) } else { none }
+}
+
 fn Guide.choose_movement(self, need: Need) -> Movement {
-  standing = movement_in(@advice)
-  if standing is some(movement) and @age < reading_time { return movement }
+  if @unread_movement() is some(movement) { return movement }
   if need is :quarter_turn { return :turn }
+  standing = movement_in(@advice)
   if standing is some(:turn) and @age == longest_unseen_turn and @handling.is_still() {
     return @handling.most_lacking_tilt()
   }

@@ -63,7 +63,7 @@ test "after 90 s of handling it says to walk, for 10 s in all, and then starts a
     given =
       rig.run(60, :walking) + rig.run(2000, each(Doing.lying, :handling)) + rig.run(39, :walking)
     expect given.all(advice => advice == :walk)
-    expect are_movements(rig.run(1, :walking))
+    expect are_movements(rig.run(1, :walking) + rig.run(29, :lying, :nothing))
     expect rig.run(1, :lying, :nothing) == [Advice.hold_still]
   }
 }
@@ -100,6 +100,8 @@ test "once nothing is lacking, the longer walk ends, and the next is 10 s again"
   if each(false, true) {
     _ = rig.reads_until_walk()
     _ = rig.run(400, :walking)
+  } else {
+    _ = rig.run(29, :walking)  // The movement has to stand for these.
   }
 
   (outcome, advice) = each(
@@ -175,13 +177,27 @@ test "the walk goes on through an overflow, and ends once no movement is needed"
   expect rig.reads_until_walk() == 901
 }
 
-test "a movement stands for 30 reads before a quarter turn replaces it, and other advice doesn't wait" {
+test "a movement stands for 30 reads before a quarter turn or hold_still replaces it" {
   var rig = Rig {}
   _ = rig.run(100, :handling)
   expect rig.run(1, :handling, :walk) == [Advice.walk]
   expect rig.run(1, :handling) == [Advice.roll]
   expect rig.run(30, :handling, :quarter_turn) == List.filled(29, Advice.roll) + [Advice.turn]
+  expect rig.run(30, :handling, :nothing) == List.filled(29, Advice.turn) + [Advice.hold_still]
+}
+
+test "no other advice waits for a movement, and a movement doesn't wait for hold_still" {
+  var rig = Rig {}
+  expect rig.run(1, :handling) == [Advice.turn]
+  (need, outcome, advice) = each(
+    (Need.nothing, Outcome.high_heading, Advice.steer),
+    (Need.nothing, Outcome.steep_heading, Advice.best_here),
+    (Need.nothing, Outcome.overflow, Advice.move_away),
+    (Need.walk, Outcome.other_heading, Advice.walk),
+  )
+  expect rig.run(1, :handling, need, outcome) == [advice]
   expect rig.run(1, :handling, :nothing) == [Advice.hold_still]
+  expect are_movements(rig.run(1, :handling))
 }
 
 test "a turn that shows nothing gives way to a tilt, unless it's the quarter turn" {

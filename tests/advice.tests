@@ -44,6 +44,18 @@ test "a saved calibration asks for a quarter turn, and then says to steer" (seed
   expect face(edit outing, 100.0) == (:steer, 100)
 }
 
+test "a quarter turn that's done early stays at 99 until it has stood for 30 reads" (seed: u8) {
+  var outing = resumed(seed)
+  for read in 1..=31 {
+    outing.device.attitude.heading = if read <= 15 { 0.0 } else { 120.0 }
+    outing.device.acceleration = vec3(0.0, 0.0, if read % 2 == 0 { 0.05 } else { -0.05 })
+    _ = outing.read()
+    if 25 <= read <= 30 { expect shown(outing) == (:turn, 99) }
+  }
+
+  expect shown(outing) == (:hold_still, 100)
+}
+
 test "a read that gives no heading still gives advice" (seed: u8) {
   var outing = resumed(seed)
   for heading in [0.0, 45.0, 100.0] { _ = face(edit outing, heading) }

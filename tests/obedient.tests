@@ -43,10 +43,12 @@ pub fn Obedient.step(edit self) {
   advice = @outing.compass.advice()
   expect (advice == :steer) == (heading?.confidence == :high)
 
-  // A medium heading has a field that's right, unless a sway got it out of one that's vertical.
+  // A medium heading has a field that's right, unless a sway got it out of one that's vertical. So
+  // only a movement that's still new may go on, and one from before the hiker began may be new.
   field = @outing.device.earth + @outing.device.nearby
   if heading?.confidence == :medium and field.xy().length() > 0.087 * field.length() {
     expect advice is :best_here | :hold_still
+      or is_movement(advice) and advice == before and min(@age, @reads) < 30
   }
 
   progress = @outing.compass.progress()
