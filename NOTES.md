@@ -39,7 +39,7 @@
 - If the correction in use is nearly right, and both it and a better fit find a steady field that's over 1.2 µT from the local one, the fit is adopted, but the local field stays until a walk.
 - `resume` refuses an offset of over 1,500 µT, a shape that could flatten or mirror the field, and a field that the Earth couldn't have.
 - A fit is refused if its readings lie in a ring or a narrow patch, or if its field isn't between 20 and 70 µT.
-- If the raw readings are already as good as a fit, both in the table and on the held-back readings, the first calibration is to leave them alone.
+- If the raw readings are already as good as a fit, both in the table and on the held-back readings, the first calibration is to leave them alone. In the table, a fit's gain only counts against them if it finds a field over 0.6 µT from theirs.
 - A full reset falls due at the first read of a new or resumed compass, after the magnetometer has overflowed or failed to answer, and whenever its offset has moved by 1 µT on any axis since the last reset. One that falls due too soon is put off to the first read that rule 11 allows. The ordinary pulses aren't rationed.
 - While a reset is put off, the sensors are still read, and an overflow still says `move_away`. By rule 4, any other field gives no heading (`awaiting_reset`) and teaches nothing. If only a bus error made the reset due, the sensor is still believed for as long as its offset is the one that was measured at the last reset.
 - If the field was wrong or too strong when the sensor stopped being believed, the wait for the reset counts toward the half second that raises a doubt.

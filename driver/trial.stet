@@ -108,13 +108,14 @@ pub fn Trial.start(
 
   claim if result is some(started) { started.is_fresh() }
 
-  // The rival was only good if it was good in the table, and the candidate didn't beat it there.
+  // The rival was only good if it was good in the table. If it was beaten, it found the same field.
+  spec in_table = scatter_of(readings, rival)
+
   claim if result is some(started) and started.was_rival_good {
-    scatter_of(readings, rival).error() <= 0.45
-      and not is_better(
-        scatter_of(readings, candidate).error(),
-        scatter_of(readings, rival).error(),
-      )
+    in_table.error() <= 0.45
+      and if is_better(scatter_of(readings, candidate).error(), in_table.error()) {
+        in_table.mean().is_near(field, 0.6)
+      }
   }
 
   // Each direction counts once, and 16 are enough.
@@ -143,8 +144,7 @@ pub fn Trial.start(
   if seen.size() < min_fitted_directions { return none }
   rival_scatter = scatter_of(readings, rival)
   was_rival_close = is_nearly_right(rival_scatter)
-  was_rival_good = rival_scatter.error() <= max_error
-    and not is_better(scatter_of(readings, candidate).error(), rival_scatter.error())
+  was_rival_good = is_as_good(rival_scatter, scatter_of(readings, candidate).error(), field)
   needs_walk = is_unfamiliar(field, local, anchor, is_refinement: was_rival_close)
   Trial {
     candidate,
@@ -186,6 +186,14 @@ pub fn is_unfamiliar(field: Field, local: Field?, anchor: Field?, is_refinement:
   if anchor is some(earlier) and not field.is_near(earlier, watch.tolerance) { return true }
   tolerance = if is_refinement { refining_tolerance } else { watch.tolerance }
   local is some(known) and not field.is_near(known, tolerance)
+}
+
+// A fit flatters itself in its own table, so a gain there only counts if it finds another field.
+// Otherwise a slight distortion could lose in every table, and yet never lose a trial.
+fn is_as_good(rival: Scatter, fit_error: F64, fit_field: Field) -> Bool {
+  rival.error() <= max_error
+    and (not is_better(fit_error, rival.error())
+      or rival.mean().is_near(fit_field, survey.resolution))
 }
 
 fn is_nearly_right(scatter: Scatter) -> Bool { scatter.error() <= watch.tolerance }

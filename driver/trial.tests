@@ -60,7 +60,7 @@ test "only a candidate that's good, and clearly better, is adopted" {
 
 test "a rival that the table showed to be out isn't kept, though a ring of readings hides that" {
   shallow = earth_field(50.0, 10.0)
-  (microtesla, expected) = each((0.1, Verdict.keep), (0.4, :reject), (20.0, :reject))
+  (microtesla, expected) = each((0.1, Verdict.keep), (0.4, :keep), (1.0, :reject), (20.0, :reject))
   rival = Correction { ..no_correction, offset: vec3(0.0, 0.0, microtesla) }
   var trial = trial_of(no_correction, rival) else panic("no trial")
   var verdict = Verdict.undecided, attitude = Attitude {}

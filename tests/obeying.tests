@@ -2,10 +2,10 @@
 
 import vectors { vec3 }
 
-import ../simulation { Attitude, earth_field }
+import ../simulation { Attitude, Iron, earth_field }
 import ./carrying { carry, outing_in }
 import ./obedient { Obedient, is_movement }
-import ./outing { Outing, Region, count_of_200 }
+import ./outing { Outing, Region, any_direction, count_of_200 }
 
 test "in 196 of 200 outings, obeying calibrates it within 90 s, anywhere on Earth" {
   set_time_limit(120s)
@@ -17,6 +17,16 @@ test "in 196 of 200 outings, obeying calibrates it within 90 s, anywhere on Eart
     is_done
       and hiker.best_moving >= 75
       and (region is not :alps or hiker.outing.worst_sighting() < 5.0)
+  }) >= 196
+}
+
+test "in 196 of 200 outings, obeying calibrates a device with hardly any iron within 90 s" {
+  set_time_limit(120s)
+  microtesla = each(0.0, 0.5, 0.7)
+  expect count_of_200(seed => {
+    var hiker = Obedient(Outing(seed))
+    hiker.outing.device.iron = Iron { hard: any_direction(edit hiker.outing.rng) * microtesla }
+    hiker.steers_true(90)
   }) >= 196
 }
 
