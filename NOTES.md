@@ -28,7 +28,7 @@
 - A loose fit is refused, also when the compass is carried nose down. Allowing twice the looseness left 1 in 100 such calibrations 5° to 8° out.
 - A walk's field is measured only on its reads with footsteps, and what standing counts down is forgotten. That goes for the walk that a winner waits for too, after which the winner is adopted, with the walk's field or the old one.
 - The local field follows a walk once it differs by over 0.6 µT in its strength or its vertical part. Sway skews the vertical part, so that has to differ by some 7% of the strength, unless a stop before or during the walk found the same as the walk did, to within 0.6 µT. Otherwise the old local field stays, and a minute's walk makes the compass forget what the stop found.
-- Once the field has been wrong, or too strong to measure, for about half a second, and after `resume`, the confidence stays low until the field has been right through a quarter turn. A changed battery looks right at some headings, so waiting isn't enough. The turn is that of the nose's heading. It starts again at any wrong read, and whenever the nose goes over the vertical or comes within 10° of it, or somewhat more in a shaky hand.
+- Once the field has been wrong, or too strong to measure, for about half a second, and after `resume`, the confidence stays low until the field has been right through a quarter turn. A changed battery looks right at some headings, so waiting isn't enough. The turn is that of the nose's heading, and has to pass 90° by the heading's estimated noise. It starts again at any wrong read, and whenever the nose goes over the vertical or comes within 10° of it, or somewhat more in a shaky hand.
 - A new calibration only ends that doubt if the device made a quarter turn in a new battery's trial, or else since the field last changed. Otherwise a quarter turn is still needed.
 - A disturbance is only called `nearby` if it changes the strength or the vertical part by over 2.4 µT, and the device has tilted as well as turned.
 - A fit is a refinement if the correction in use is nearly right, with an error of at most 1.2 µT both in the table and on the held-back readings. Any other fit is taken to be for a new battery.

@@ -6,7 +6,7 @@
 import vectors { Vec2, vec2 }
 
 import ./magnetic { Vector }
-import ./tilt { Tilt }
+import ./tilt { Tilt, heading_noise }
 
 // The share of each read in the smoothed facing.
 const smoothing = 0.25
@@ -48,7 +48,11 @@ pub fn Turn.observe(edit self, corrected: Vector, tilt: Tilt) {
   } else {
     first = @first else @facing
     @first = first
-    if @facing.dot(first) < 0.0 { @is_done = true }
+
+    // A shake swings the facing too, so the turn has to be larger by what that could account for.
+    if not @is_done and @facing.dot(first) < 0.0 {
+      @is_done = (@share() - 1.0) * 90.0 > heading_noise(corrected, tilt, sway: 0.0)
+    }
   }
 }
 

@@ -68,3 +68,18 @@ test "no tilting ends a doubt while the device faces one way" (
     }
   }
 }
+
+// In a steep field, a sway that tilts `down` by a few degrees swings the heading by far more.
+test "a rough hand's sway doesn't pass for the quarter turn in a steep field" {
+  var outing = Outing.calibrated(each(1..=60), :lapland)
+  outing.resume()
+  heading = outing.device.attitude.heading
+  for _ in 0..1200 {
+    outing.hiker.move(edit outing.device, :handling)
+    outing.device.attitude.heading = heading
+    outing.device.acceleration *= 4.0
+    _ = outing.read()
+  }
+
+  expect outing.sight().confidence == :low
+}
