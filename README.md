@@ -62,7 +62,7 @@ After every read, even one that fails, `advice()` says what to do, and `progress
 | `steer` | Steer by the heading. Its confidence is `high` | 100 |
 | `move_away` | Take it away from the magnet | 0 |
 | `walk` | Walk on, away from any steel, with the compass in your hand | The share of a minute's walk, though leaving the steel ends that sooner. If movements haven't helped in 90 s, the share of ten seconds, or of 70 if they fail again |
-| `turn` | Keep turning, to face another way | If only a quarter turn is missing, the share of that. Otherwise as for `tip` |
+| `turn` | Keep turning, to face another way. Tipping or rolling it doesn't count | If only a quarter turn is missing, the share of that. Otherwise as for `tip` |
 | `tip` | Swing the nose up and down, by some 60° each way | Under 50 while it gathers readings, and from 50 while it tries a fit |
 | `roll` | Swing it from side to side, as widely | As for `tip` |
 | `best_here` | The field is too steep for `high`, as it is from a dip of about 70°. Use the heading as far as its confidence allows, or rest the compass on something | 100 |
@@ -70,17 +70,19 @@ After every read, even one that fails, `advice()` says what to do, and `progress
 
 Standing counts a walk back down, unless it's the one of ten seconds. After that one, each walk for failed movements is 70 seconds, until the advice has been `steer`, `best_here` or `hold_still`. Either ends as soon as no movement is needed.
 
-A movement stands for at least three seconds before another replaces it. This is how long 1,000 simulated hikers took to reach `steer` or `best_here`, moving it by 60° a second. They were in the Alps (48 µT, dip 63°) unless it says otherwise, and ten seconds' walk left any steel behind.
+A movement stands for at least three seconds before another movement or `hold_still` replaces it. If nothing is lacking before then, its progress waits at 99. This is how long 1,000 simulated hikers took to reach `steer` or `best_here`, moving it by 60° a second. They were in the Alps (48 µT, dip 63°) unless it says otherwise, and ten seconds' walk left any steel behind.
 
 | Starting from | Typically | 98 in 100 |
 |-|-|-|
-| A saved calibration | 3 s | 5 s |
+| A saved calibration | 4 s | 6 s |
 | No calibration, at a dip of 20° to 35° | 25 s | 35 s |
 | No calibration | 35 s | 50 s |
 | No calibration, at a dip of 72° to 77° | 40 to 50 s | 60 to 75 s |
+| No calibration, on a device whose own field is only 0.5 to 1 µT | 35 s | 50 to 65 s |
 | No calibration, after five minutes nose down in a pocket, at a dip of 66° | 20 s | 35 s |
 | A new battery of 30 µT | 30 s | 45 s |
-| A magnet that has just been taken away | 5 s | 10 s |
+| A magnetic clip of 300 or 500 µT | 45 s | 60 s |
+| A magnet that has just been taken away | 7 s | 10 s |
 | A railing | 20 s | 30 s |
 | Steel that's too weak to be called `nearby` | 105 s | 110 s |
 | No calibration, beside steel that's too strong to calibrate by | 130 s | 145 s |
@@ -89,8 +91,9 @@ A movement stands for at least three seconds before another replaces it. This is
 | A first calibration that was made beside steel of 2 µT, which has since been left | 255 s | 270 s |
 
 ### Where following it doesn't help
-- **If it keeps flicking between `hold_still` and a movement, turn and tilt it widely for a minute anyway.** Each `hold_still` restarts the 90 s, so no walk is asked for. At a dip of 77°, up to 5 in 100 hikers with a new battery of 2 to 8 µT were still at it after fifteen minutes. That minute put all 111 of them right.
-- A local field that's out by 1.2 to 2.4 µT is only mended by the second walk, so that takes over four minutes. Up to 1.5 in 100 took over six, and one of 11,000 over half an hour.
+- With the nose steep, it can go on saying `roll` to a hiker who is rolling it, so level the nose first. In a steep field, leveling it between movements can keep it from calibrating, so tilt it both ways at once. These are bugs 6 and 7 in REVIEWS.md.
+- A small battery in a steep field can make the advice go back and forth between a movement and `hold_still`, which restarts the 90 s. At a dip of 77°, with 2 to 8 µT, 98 in 100 hikers were through in about two minutes, and the slowest of 4,000 in six.
+- A local field that's out by 1.2 to 2.4 µT is only mended by the second walk, so that takes over four minutes. Up to 2 in 100 took over six, and one of 11,000 over half an hour.
 - Within 5° of a vertical field, as near a magnetic pole, it asks for movements and walks for ever. If steel made the field vertical during the first calibration, getting out takes five minutes or more, and can take over fifteen.
 - It can't tell you which way to walk. If the steel comes along, as in a vehicle or a rucksack, it can go on asking for walks, or for walks and movements, or else learn the steel's field (see below).
 - It only knows a walk by a shake of over 0.08 g. Gliding on skis may never finish one. Movements that shake as much, or that are slower than about 10° a second, put off the walk that follows 90 s of them.
@@ -102,12 +105,12 @@ A movement stands for at least three seconds before another replaces it. This is
 | Starting from | Wrong | By up to |
 |-|-|-|
 | No calibration, in open country | None | |
-| **No calibration, beside steel of 2, 5 or 12 µT.** It learns that field as the Earth's, and never asks for a walk, so calibrate in the open | 21, 68 or 87 in 100 | 8°, 26° or 36°, and any amount beside stronger steel |
-| A calibration, and then steel of 2, 5 or 12 µT | 17, 12 or 3 in 100 | 7°, 14° or 34° |
-| **A calibration, and then steel of 2, 5 or 12 µT that comes along.** A walk of a minute or 70 s learns its field as the Earth's | 14, 64 or 86 in 100 | 7°, 14° or 34° |
-| A battery of 2, 4 or 8 µT, changed with the power on. It's more at a steeper dip | 38, 24 or 7 in 100 | 7°, 13° or 25° |
-| A battery of 30 µT, changed with the power on, which can look right until the device turns | 7 in 1,000 | 175° |
-| A battery of 4, 8 or 30 µT, and then `resume` | 6 in 100, none, or none | 12° |
+| **No calibration, beside steel of 2, 5 or 12 µT.** It learns that field as the Earth's, and never asks for a walk, so calibrate in the open | 20, 67 or 87 in 100 | 8°, 15° or 36°, and any amount beside stronger steel |
+| A calibration, and then steel of 2, 5 or 12 µT | 14, 11 or 3 in 100 | 7°, 14° or 34° |
+| **A calibration, and then steel of 2, 5 or 12 µT that comes along.** A walk of a minute or 70 s learns its field as the Earth's | 14, 63 or 86 in 100 | 7°, 14° or 34° |
+| A battery of 2, 4 or 8 µT, changed with the power on. It's more at a steeper dip | 28, 14 or 5 in 100 | 7°, 13° or 24° |
+| A battery of 30 µT, changed with the power on, which can look right until the device turns | 5 in 1,000 | 175° |
+| A battery of 4, 8 or 30 µT, and then `resume` | 2 in 100, none, or none | 12° |
 
 ## How it works
 | In driver/ | |
@@ -119,6 +122,8 @@ A movement stands for at least three seconds before another replaces it. This is
 | ellipsoid, equations | Fit the correction that makes the field's strength and vertical part the same in all of those |
 | learner, trial | Try a fit against the correction in use, on readings that arrive afterward |
 | watch | Compares the field with the local one, and sees whether a difference stays put |
+| survey | Measures the field that a walk goes through, from its footsteps alone |
+| turn | Tells when the nose has turned to face another way |
 | handling | Tells turning, tipping and rolling apart, and counts which there has been least of |
 | guide | Chooses the advice, and works out its progress |
 
@@ -127,7 +132,7 @@ In simulation, calibrating typically takes 20 to 55 seconds of handling (turning
 ## What's proved
 These hold for any sensor output, and any calls that came before. A calibration has two parts: the *correction*, which removes the device's own distortion, and the *local field*, which is the strength and vertical part that it expects of the Earth's. A newly fitted correction is a *candidate*. Its *trial* compares it with the one in use on later, *held-back* readings, and one that does well enough is a *winner*. A winner that finds a different field *waits* for a minute's walk before it's used.
 
-**Nothing proves that the local field is really the Earth's.** It can be steel's, and wrong headings then get high confidence. "What it can't do" says when. It can also happen on a walk away from the steel, in open country (bugs 1 and 2 in REVIEWS.md).
+**Nothing proves that the local field is really the Earth's.** It can be steel's, and wrong headings then get high confidence. "What it can't do" says when.
 
 | Proved | Where the proof stops |
 |-|-|
@@ -141,20 +146,20 @@ These hold for any sensor output, and any calls that came before. A calibration 
 | Within a read, set and reset pulses alternate, with one before each measurement | |
 | A candidate is fitted to readings from at least 16 distinct directions, and its fit isn't loose. It's then scored beside the correction in use, only on later readings, and only on the first from each direction | Which direction a reading is in, the fit, its looseness and the sum that gives an error are only tested |
 | The correction only changes to a candidate that has won that trial: on 16 or more directions, its error is at most 0.45 µT, and at least 0.12 µT better | |
-| A first calibration is such a winner, or else leaves the raw readings alone, if they had an error of at most 0.45 µT in such a trial. A compass never goes back to having none | That one is ever reached is only tested |
-| The local field only changes after a minute's walk, or to the field that a winner found in its trial. Without that walk, one winner moves the strength or the vertical part by 3 µT at most. A minute's walk takes at least 600 reads with a shake of over 0.08 g | It isn't proved that the new field is the one that was walked through, and it may be one from before the walk. Several winners can add up to over 3 µT. Any such shake counts as walking, even on the spot |
+| A first calibration is such a winner, or else leaves the raw readings alone, if they had an error of at most 0.45 µT both in such a trial and in the table. A compass never goes back to having none | That one is ever reached is only tested |
+| The local field only changes to the one that a minute's walk measured, or without a walk, to the one that a winner found in its trial. A walk's measurement has no reading from before the walk began, and none without footsteps. A walk begins again once standing has counted it down to nothing. Without that walk, one winner moves the strength or the vertical part by 3 µT at most. A minute's walk takes at least 600 reads with a shake of over 0.08 g | Working out the field from those readings, and whether it differs enough to be adopted, are only tested. Several winners can add up to over 3 µT. Any such shake counts as walking, even on the spot |
 | If the correction in use has an error of over 1.2 µT in the trial, as it does with a new battery, a winner that has had no walk moves the local field by 1.2 µT at most. Until a minute's walk, later winners don't take it over 1.2 µT from where it was before, either | A very small battery can give a smaller error, and `resume` forgets the earlier field (see below). The second sentence is proved of each step of learning, and only tested from one read to the next |
 | `resume` accepts any calibration that a compass has learned | It also accepts a damaged one whose numbers are within its limits. That handling and a walk then put it right is only tested |
 | The advice is `steer` exactly when the read has just given a heading of high confidence, and `move_away` exactly when it overflowed | |
 | Otherwise it's `walk` while a winner is waiting. With a heading, it's `walk` if the disturbance is `nearby`, and else only for a winner, or when movements haven't helped | That this takes 90 s of handling is only tested |
-| It's only `best_here` or `hold_still` with a calibration, and never with a heading that's flagged or has a disturbance. `best_here` always has a heading. With a heading, it's only a movement if there's no calibration, the heading is flagged or has a disturbance, or the field has just been vertical | Which movement is lacking, whether the field is vertical, and choosing between `best_here` and `hold_still`, are only tested |
-| A movement stands for 30 reads before another movement replaces it. A read with no heading doesn't restart the 90 s of handling that lead to a walk, and a read with footsteps doesn't count toward them | This row and the next are proved of the part that chooses the advice, given what it's told once a read. That it's rightly told of footsteps, a missing heading or the need for a movement is only tested. So is telling handling from lying still |
+| It's only `best_here` or `hold_still` with a calibration, and never with a heading that's flagged or has a disturbance. `best_here` always has a heading. With a heading, it's only a movement if there's no calibration, the heading is flagged or has a disturbance, the field has just been vertical, or the movement is still in its first 30 reads | Which movement is lacking, whether the field is vertical, and choosing between `best_here` and `hold_still`, are only tested |
+| A movement stands for 30 reads before another movement or `hold_still` replaces it. A read with no heading doesn't restart the 90 s of handling that lead to a walk, and a read with footsteps doesn't count toward them | This row and the next are proved of the part that chooses the advice, given what it's told once a read. That it's rightly told of footsteps, a missing heading or the need for a movement is only tested. So is telling handling from lying still |
 | The first walk for failed movements takes 100 reads with footsteps. Later ones take 700, which standing counts back down, until the advice has been `steer`, `best_here` or `hold_still`. Either ends as soon as nothing is left to mend | That the walk mends anything is only tested |
-| The progress is from 0 to 100. It's 100 exactly with `steer`, `best_here` and `hold_still`, and 0 with `move_away`. Except in a quarter turn, a movement's is under 50 unless a fit is on trial | The shares of a walk, a turn and a trial are only tested |
+| The progress is from 0 to 100. It's 100 exactly with `steer`, `best_here` and `hold_still`, and 0 with `move_away`. Except in a quarter turn, a movement's is under 50 unless a fit is on trial, or it's 99 because nothing is lacking | The shares of a walk, a turn and a trial are only tested |
 | Choosing the advice changes nothing else in the compass | That the next read's heading doesn't depend on it is only tested |
 
 ## What's only tested
-Everything about accuracy is tested against the simulation, and none of it on real hardware. Besides the right-hand column above, that covers telling a battery from a railing, that a railing costs no calibration (though REVIEWS.md has cases in which it does), that a battery or a journey is learned, when a doubt begins and ends, and that following the advice leads to `steer` or `best_here`.
+Everything about accuracy is tested against the simulation, and none of it on real hardware. Besides the right-hand column above, that covers telling a battery from a railing, that a railing costs no calibration, that a journey or a change of any size on the device is learned, when a doubt begins and ends, that tilting doesn't pass for the quarter turn, and that following the advice leads to `steer` or `best_here`.
 
 The simulated hiker tilts the device at random on both axes, and is shaken as much up and down as sideways, and the accelerometer has only noise. Only a few tests depart from that. The outings are random, so a long `stet test --for` can find a rare one that misses a test's limit. Four tests allow a rare outing an extra minute or a walk, and also ask that 196 of 200 outings need none.
 
@@ -183,4 +188,6 @@ The simulated hiker tilts the device at random on both axes, and is shaken as mu
 - It assumes that the two sensors' axes are aligned, and that the magnetometer's noise is at most about 0.3 µT.
 - It doesn't calibrate the accelerometer. A gain that's 10% out does no harm. A bias of 0.09 g along z can put headings 5° out, and the strength by a tenth. A bias across the device looks like a tilt, and has to be under 0.02 g: at a dip of 63°, 0.04 g gave headings of high confidence that were 5° out, and 0.09 g gave 11°.
 - It takes a steady push for gravity, as in a vehicle on a long bend. It also misses a sideways sway while the device is turning by as much. With 0.1 g of sway while looking around, 5 in 100 reads had high confidence and were 10° to 17° out.
-- After a journey, a rough walk with no stops learns the new field a little wrong. With 0.16 g of sway, half of the sightings that followed were low, until another walk that had a stop in it. If the vertical part changes by under some 12% of the strength just as a walk begins, that walk may miss it too.
+- **Where footsteps hide whether the field has changed, the old local field stays.** A walk alone can't show a change in the vertical part of under some 7 or 8% of the strength, if the strength is the same. Such a journey stays `low` until a stop and a walk find the same field, as they do for a hiker who follows the advice.
+- A walk's sway is only estimated. With 0.16 g of it, a journey's field was learned up to 1.2 µT out, and in a steep field hardly ever, until a gentler walk. A heavy sway that's only to the east and west can mimic steel that the hiker has just left: at 0.3 g, 5 in 100 such walks moved the local field by over 1.2 µT.
+- A turn doesn't count while the nose is within 10° of the vertical, or about 20° on a walk, so carrying it nose down may not end a doubt. Tilting can pass for a turn if the device is shaken as hard as by footsteps. After two minutes of that at 0.12 g, it had in up to 2 in 100 outings that took the nose over the vertical, and otherwise in 1 in 200 at a dip of 77°.
