@@ -179,6 +179,7 @@ The simulated hiker tilts the device at random on both axes, and is shaken as mu
 - A battery that differs by only a few µT can leave the calibration nearly right, so that its fit passes for a refinement, and moves the local field by up to 3 µT. Beside that steel of 2.4 µT, 11 to 13 in 100 batteries of 2 or 3 µT were trusted at 25° out, and the right headings further on were low until a walk. It was rare from 5 µT. A larger battery's rough fit can be refined in the same way, if the power is cycled before a walk.
 - In open country, up to 3 in 1,000 batteries aren't learned until a walk, and are `low` until then. Up to 2 in 100 that differ by only 2 to 4 µT are learned, but stay low until a walk.
 - A walk of over a minute beside steel whose field stays the same, as a long bridge's or a pipeline's might, passes for a journey. That field is then taken for the Earth's, and **wrong headings get high confidence**. After three minutes in an added 15 µT, 87% of simulated sightings had it, and were up to 45° out. Away from the steel the headings are right at once, but low until another such walk. It's the same if the first calibration is made beside steel. Only a position or the hiker's word could tell the two apart, and the driver takes neither. Anything that shakes the device as footsteps do counts as walking.
+- Very rarely, a new battery's fit is made from readings both beside steel and away from it, and wins on a walk although it's rough. The one that's known was 11° out, and `low` at the next sighting. A hike mended it.
 - A refined calibration has to win the same trial as a new one, so a small error can stay until the device has been turned and tilted widely.
 - It only calibrates once it has been tilted widely, and where the field is steep, that has to be from side to side as well as nose up and down. Walking with it level isn't usually enough. Carried nose down, always the same way up, and taken out level once a minute, it typically took 3 to 9 looks at a dip of up to 60°. At 66°, 95% of outings were still `uncalibrated` after 40 looks, and at 77° all were. A minute or two of turning it about in the hand is then needed.
 - A magnet that passes while it's first learning left about 1 in 100 first calibrations over 5° out. More handling refines most of them, but about 2 in 1,000 stayed 5° to 15° out until the hiker had walked. They're `low` while a better fit that has won its trial waits, but can be `high` before it has won, or between two trials. One in 47 was, after three minutes.

@@ -3,7 +3,7 @@
 import vectors { vec3 }
 
 import ../compass { Field }
-import ../simulation { Vector, earth_field }
+import ../simulation { Attitude, Vector, earth_field }
 import ./outing { Outing, Region, count_of_200 }
 
 const no_steel = vec3(0.0, 0.0, 0.0)
@@ -58,11 +58,18 @@ fn local_field(outing: Outing) -> Field {
   outing.compass.calibration?.field else panic("uncalibrated")
 }
 
-// The field of open country, as the correction in use measures it.
-fn open_field(outing: Outing) -> Field {
+// How far a field is from that of open country, as the correction in use measures it. A rough one
+// measures it differently at each heading, and the walk may have faced any way.
+fn distance_from_open(outing: Outing, field: Field) -> F64 {
   correction = outing.compass.calibration?.correction else panic("uncalibrated")
-  level = correction.apply(outing.device.iron.distort(outing.device.earth))
-  Field { strength: level.length(), vertical: level.z }
+  var least = F64.infinity()
+  for heading in 0..360 by 10 {
+    earth = Attitude { heading: F64(heading) }.to_device(outing.device.earth)
+    level = correction.apply(outing.device.iron.distort(earth))
+    least = min(least, distance(field, Field { strength: level.length(), vertical: level.z }))
+  }
+
+  least
 }
 
 fn distance(a: Field, b: Field) -> F64 {
@@ -71,6 +78,31 @@ fn distance(a: Field, b: Field) -> F64 {
 
 type DipChange = Int where -20 <= it <= 20
 type Seconds = Int where 0 <= it <= 120
+
+// Walks up to steel, stays beside it, and then walks on in open country. Times are in seconds.
+fn expect_walk_teaches_its_own_field(
+  edit outing: Outing,
+  steel: Vector,
+  has_new_battery: Bool,
+  approach: Int,
+  stay: Int,
+  sway: F64,
+) {
+  outing.remove_distortion()
+  outing.spend(approach, :walking)
+
+  outing.device.nearby = steel
+  if has_new_battery { outing.change_battery(30.0) }
+  outing.spend(stay, :handling)
+  before = local_field(outing)
+
+  outing.device.nearby = no_steel
+  outing.walk_roughly(75, sway)
+
+  // A rougher walk measures the field less exactly.
+  after = local_field(outing)
+  expect distance(after, before) <= 1.2 or distance_from_open(outing, after) <= 1.2 + 2.0 * sway
+}
 
 test "a walk in open country teaches that field or none, wherever the hiker last stood" (
   seed: u8,
@@ -83,21 +115,18 @@ test "a walk in open country teaches that field or none, wherever the hiker last
 ) {
   set_time_limit(120s)
   var outing = Outing(seed, region)
-  outing.remove_distortion()
-  outing.spend(approach, :walking)
+  (steel, sway) = (steel_dipping(region, F64(dip_change)), F64(milli_g) / 1000.0)
+  expect_walk_teaches_its_own_field(edit outing, steel, has_new_battery, approach, stay, sway)
+}
 
-  outing.device.nearby = steel_dipping(region, F64(dip_change))
-  if has_new_battery { outing.change_battery(30.0) }
-  outing.spend(stay, :handling)
-  before = local_field(outing)
+test "a rough fit that's adopted on a walk gets the walk's field, and a hike then mends it" {
+  var outing = Outing(9, :brazil)
+  steel = steel_dipping(:brazil, 7.0)
+  expect_walk_teaches_its_own_field(edit outing, steel, true, approach: 14, stay: 15, sway: 0.0)
+  expect outing.worst_sighting() > 5.0 and outing.sight().confidence == :low
 
-  outing.device.nearby = no_steel
-  sway = F64(milli_g) / 1000.0
-  outing.walk_roughly(75, sway)
-
-  // A rougher walk measures the field less exactly.
-  after = local_field(outing)
-  expect distance(after, before) <= 1.2 or distance(after, open_field(outing)) <= 1.2 + 2.0 * sway
+  outing.hike(5)
+  expect outing.is_fit_to_steer_by()
 }
 
 test "a minute's walk in the open ends the walk that a railing asked for" {
