@@ -27,7 +27,7 @@ test "a steady sighting has high confidence, though the gain is 3% out" (seed: u
   var outing = Outing(seed)
   outing.device.accelerometer_gain = each(0.97, 1.03)
   outing.spend(240, :handling)
-  expect outing.sight().confidence == :high and outing.worst_sighting() < 5.0
+  expect outing.is_fit_to_steer_by()
 }
 
 test "a flawed accelerometer doesn't make standing beside a railing a walk" (seed: u8) {

@@ -8,19 +8,11 @@ import ../simulation { Attitude, earth_field }
 import ./carrying { carry, outing_in }
 import ./outing { Outing, Region, count_of_200 }
 
-fn resumed(seed: Int, region: Region = :alps) -> Outing {
-  var outing = Outing(seed, region)
-  outing.remove_distortion()
-  outing
-}
-
-fn shown(outing: Outing) -> (Advice, Int) { (outing.compass.advice(), outing.compass.progress()) }
-
 // Returns the advice and the progress after a sighting.
 fn face(edit outing: Outing, heading: F64) -> (Advice, Int) {
   outing.device.attitude.heading = heading
   _ = outing.try_sight()
-  shown(outing)
+  outing.shown()
 }
 
 fn read_disconnected(edit outing: Outing) {
@@ -33,46 +25,46 @@ fn read_disconnected(edit outing: Outing) {
 }
 
 test "before the first read, the advice is to turn" {
-  outing = if each(false, true) { resumed(1) } else { Outing(1) }
-  expect shown(outing) == (:turn, 0)
+  outing = if each(false, true) { Outing.exact(1) } else { Outing(1) }
+  expect outing.shown() == (:turn, 0)
 }
 
 test "a saved calibration asks for a quarter turn, and then says to steer" (seed: u8) {
-  var outing = resumed(seed)
+  var outing = Outing.exact(seed)
   expect face(edit outing, 0.0) is (:turn, 0..=9)
   expect face(edit outing, 45.0) is (:turn, 40..=60)
   expect face(edit outing, 100.0) == (:steer, 100)
 }
 
 test "a quarter turn that's done early stays at 99 until it has stood for 30 reads" (seed: u8) {
-  var outing = resumed(seed)
+  var outing = Outing.exact(seed)
   for read in 1..=31 {
     outing.device.attitude.heading = if read <= 15 { 0.0 } else { 120.0 }
     outing.device.acceleration = vec3(0.0, 0.0, if read % 2 == 0 { 0.05 } else { -0.05 })
     _ = outing.read()
-    if 25 <= read <= 30 { expect shown(outing) == (:turn, 99) }
+    if 25 <= read <= 30 { expect outing.shown() == (:turn, 99) }
   }
 
-  expect shown(outing) == (:hold_still, 100)
+  expect outing.shown() == (:hold_still, 100)
 }
 
 test "a read that gives no heading still gives advice" (seed: u8) {
-  var outing = resumed(seed)
+  var outing = Outing.exact(seed)
   for heading in [0.0, 45.0, 100.0] { _ = face(edit outing, heading) }
 
   outing.device.attitude.pitch = 90.0
-  expect outing.read() is none and shown(outing) == (:hold_still, 100)
+  expect outing.read() is none and outing.shown() == (:hold_still, 100)
   expect face(edit outing, 100.0) == (:steer, 100)
 
   read_disconnected(edit outing)
-  expect shown(outing) == (:hold_still, 100)
+  expect outing.shown() == (:hold_still, 100)
 
   outing.device.nearby = vec3(0.0, 0.0, 3000.0)
-  expect outing.read() is none and shown(outing) == (:move_away, 0)
+  expect outing.read() is none and outing.shown() == (:move_away, 0)
 }
 
 test "a knock or a lost read leaves a movement or a walk standing" (seed: u8) {
-  var outing = resumed(seed)
+  var outing = Outing.exact(seed)
   outing.device.nearby = vec3(4.0, 16.0, 9.0)
   seconds = each(1, 30)
   outing.spend(seconds, :handling)
@@ -86,7 +78,7 @@ test "a knock or a lost read leaves a movement or a walk standing" (seed: u8) {
 }
 
 test "a field that's flagged asks for a movement, though it's too close for the watch to doubt" {
-  var outing = resumed(1, :brazil)
+  var outing = Outing.exact(1, :brazil)
   for heading in [0.0, 100.0] { _ = face(edit outing, heading) }
   outing.device.noise = 0.0
   outing.device.earth *= 1.051
@@ -104,7 +96,7 @@ test "a winner that's waiting asks for a walk, though there's no disturbance" {
 }
 
 test "a steep field is only the best there is while the device is level and steady" (seed: u8) {
-  var outing = resumed(seed, :lapland)
+  var outing = Outing.exact(seed, :lapland)
   for heading in [0.0, 100.0] { _ = face(edit outing, heading) }
   outing.spend(5, :holding_still)
   var best = 0
@@ -129,7 +121,7 @@ test "a hiker who has only turned is told to tip or roll" {
   var outing = Outing(each(1..=20), each(Region.all))
   for _ in 0..6000 {
     _ = outing.read()
-    expect shown(outing) is (:turn | :tip | :roll, 0..=10)
+    expect outing.shown() is (:turn | :tip | :roll, 0..=10)
   }
 
   for tick in 0..600 {
@@ -154,11 +146,11 @@ test "a walk's progress is its share of a minute, and standing counts it back do
   if each(false, true) { outing.change_battery(30.0) }
   outing.device.earth = earth_field(29.0, 20.0)
   outing.spend(120, :handling)
-  expect shown(outing) == (:walk, 0)
+  expect outing.shown() == (:walk, 0)
   outing.spend(30, :walking)
-  expect shown(outing) is (:walk, 49..=50)
+  expect outing.shown() is (:walk, 49..=50)
   outing.spend(15, :holding_still)
-  expect shown(outing) is (:walk, 25..=29)
+  expect outing.shown() is (:walk, 25..=29)
 }
 
 test "after 90 s of ordinary handling, the progress is the share of a ten-second walk" (seed: u8) {
@@ -167,9 +159,9 @@ test "after 90 s of ordinary handling, the progress is the share of a ten-second
   outing.spend(90, :handling)
   expect outing.compass.advice() is :turn | :tip | :roll
   outing.spend(10, :handling)
-  expect shown(outing) == (:walk, 0)
+  expect outing.shown() == (:walk, 0)
   outing.spend(5, :walking)
-  expect shown(outing) is (:walk, 40..=50)  // The shake takes some reads to build up.
+  expect outing.shown() is (:walk, 40..=50)  // The shake takes some reads to build up.
   outing.spend(6, :walking)
   expect outing.compass.advice() is :turn | :tip | :roll
 }

@@ -10,7 +10,7 @@ test "in 196 of 200 outings, a clip is learned like a battery, with the power on
   expect count_of_200(seed => {
     var outing = Outing.calibrated(seed, region)
     outing.change_battery(microtesla)
-    if is_resumed { outing.resume() }
+    if is_resumed { outing.power_cycle() }
     outing.spend(120, :handling)
     var hiker = Obedient(outing)
     hiker.steers_true(120)
@@ -33,11 +33,11 @@ test "any iron that the sensor can measure through is learned, whatever was ther
   outing.spend(180, :handling)
 
   outing.device.iron.hard = any_direction(edit outing.rng) * F64(after)
-  if is_resumed { outing.resume() }
+  if is_resumed { outing.power_cycle() }
   outing.spend(120, :handling)
   var hiker = Obedient(outing)
   expect hiker.reaches([:steer, :best_here], 400)
 
-  learned = hiker.outing.compass.calibration?.correction else panic("uncalibrated")
+  learned = hiker.outing.calibration().correction
   expect (learned.offset - hiker.outing.device.iron.hard).length() < 5.0
 }

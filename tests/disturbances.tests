@@ -2,7 +2,7 @@ import vectors { vec3 }
 
 import ../compass { Confidence, Disturbance }
 import ../simulation { Activity, Attitude, earth_field }
-import ./outing { Outing, Region, any_direction, any_iron, count_of_200 }
+import ./outing { Outing, Region, any_direction, any_iron, count_of_200, no_steel }
 
 test "confidence starts as uncalibrated, and is high for a steady sighting" (seed: u16) {
   var outing = Outing(seed)
@@ -82,8 +82,7 @@ test "a heading of high confidence is within 10°, whichever way the hand is sha
   milli_g: u8,
   pace: Pace,
 ) {
-  var outing = Outing(seed, each(Region.all))
-  outing.remove_distortion()
+  var outing = Outing.exact(seed, each(Region.all))
   _ = outing.sight()
   outing.device.attitude.heading = 100.0 + outing.rng.float() * 160.0
   expect outing.sight().confidence == :high
@@ -117,7 +116,7 @@ test "a railing is called nearby, and costs no calibration" (seed: u16) {
 
   expect seen.has(:nearby) and not seen.has(:on_device)
 
-  outing.device.nearby = vec3(0.0, 0.0, 0.0)
+  outing.device.nearby = no_steel
   expect outing.worst_sighting() < 5.0
   outing.spend(30, :handling)
   expect outing.sight().confidence == :high
@@ -136,7 +135,7 @@ fn is_trusted_after_steel(seed: Int, strength: F64, dip: F64) -> Bool {
   var outing = Outing.calibrated(seed)
   outing.device.nearby = earth_field(strength, dip) - outing.device.earth
   outing.spend(180, :handling)
-  outing.device.nearby = vec3(0.0, 0.0, 0.0)
+  outing.device.nearby = no_steel
   outing.spend(30, :sighting)
   outing.is_fit_to_steer_by()
 }
@@ -179,7 +178,7 @@ test "after a railing on a straight trail, confidence is low until a turn" (seed
   outing.device.nearby = vec3(10.0, 10.0, 10.0)
   expect outing.sight().is_flagged
 
-  outing.device.nearby = vec3(0.0, 0.0, 0.0)
+  outing.device.nearby = no_steel
   outing.spend(10, :walking_straight)
   heading = outing.sight()
   expect heading.confidence == :low and not heading.is_flagged
@@ -201,7 +200,7 @@ test "half a second of any magnet leaves the confidence low until a turn" (
   outing.device.nearby = any_direction(edit outing.rng) * F64(strength)
   for _ in 0..5 + Int(more_reads) { _ = outing.read() }
 
-  outing.device.nearby = vec3(0.0, 0.0, 0.0)
+  outing.device.nearby = no_steel
   var waited = 0
   for read in 0..119 {
     // There's no heading until a reset that was put off has come.
@@ -219,8 +218,7 @@ test "half a second of any magnet leaves the confidence low until a turn" (
 }
 
 test "the quarter turn that ends a doubt starts again at an overflow" (seed: u8) {
-  var outing = Outing(seed)
-  outing.remove_distortion()
+  var outing = Outing.exact(seed)
   _ = outing.sight()
   outing.device.attitude.heading = 60.0
   _ = outing.sight()
@@ -228,7 +226,7 @@ test "the quarter turn that ends a doubt starts again at an overflow" (seed: u8)
   (steel, expected) = each((900.0, Confidence.low), (0.0, :high))
   outing.device.nearby = vec3(0.0, 0.0, steel)
   expect (outing.read() is none) == (steel > 0.0)
-  outing.device.nearby = vec3(0.0, 0.0, 0.0)
+  outing.device.nearby = no_steel
   _ = outing.sight()
   outing.device.attitude.heading = 110.0
   expect outing.sight().confidence == expected
@@ -246,7 +244,7 @@ test "a device that a clasp has magnetized isn't trusted, though its field looks
 
   outing.device.nearby = vec3(3000.0, 0.0, 0.0)
   for _ in 0..50 { expect outing.read() is none }
-  outing.device.nearby = vec3(0.0, 0.0, 0.0)
+  outing.device.nearby = no_steel
   outing.device.iron.hard += misleading - outing.device.field()
   heading = outing.sight()
   expect outing.error_of(heading) > 35.0 and not heading.is_flagged
@@ -278,7 +276,7 @@ fn expect_battery_is_learned(seed: Int, region: Region, microtesla: F64) {
   expect not seen.has(:nearby)
 
   outing.walk_if_battery_waits(old_calibration)
-  expect outing.sight().confidence == :high and outing.worst_sighting() < 5.0
+  expect outing.is_fit_to_steer_by()
 }
 
 test "a changed battery is called on the device, and is learned" (seed: u16) {
@@ -322,7 +320,7 @@ test "a battery whose steel case changes only the soft iron is learned" (seed: u
     outing.spend(70, :walking)
   }
 
-  expect outing.sight().confidence == :high and outing.worst_sighting() < 5.0
+  expect outing.is_fit_to_steer_by()
 }
 
 // This field does depend on the heading, so it can pass for the device's own while the hiker stays.
@@ -335,9 +333,9 @@ test "swinging the compass at arm's length by a post does no lasting harm" (seed
     _ = outing.step(:handling)
   }
 
-  outing.device.nearby = vec3(0.0, 0.0, 0.0)
+  outing.device.nearby = no_steel
   outing.spend(120, :handling)
-  expect outing.sight().confidence == :high and outing.worst_sighting() < 5.0
+  expect outing.is_fit_to_steer_by()
 }
 
 fn handled_with_noisier_sensor(seed: Int, region: Region) -> Outing {

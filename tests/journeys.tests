@@ -1,7 +1,7 @@
 import vectors { vec3 }
 
 import ../simulation { earth_field }
-import ./outing { Outing, Region }
+import ./outing { Outing, Region, no_steel }
 
 test "after a journey, headings are flagged until the hiker has walked a while" (seed: u16) {
   var outing = Outing.calibrated(seed)
@@ -15,8 +15,7 @@ test "after a journey, headings are flagged until the hiker has walked a while" 
 }
 
 test "a journey that only makes the field shallower is learned too" (seed: u8) {
-  var outing = Outing(seed)
-  outing.remove_distortion()
+  var outing = Outing.exact(seed)
   outing.device.earth = earth_field(Region.alps.strength, Region.alps.dip - each(4.0, 8.0, 20.0))
   expect outing.sight().confidence == :low
 
@@ -36,7 +35,7 @@ test "a battery that's changed on the journey is learned after a walk" (seed: u1
   outing.device.earth = earth_field(29.0, 20.0)
   outing.change_battery(30.0)
   outing.hike(8)
-  expect outing.sight().confidence == :high and outing.worst_sighting() < 5.0
+  expect outing.is_fit_to_steer_by()
 }
 
 test "a long, fidgety lunch beside a railing doesn't make its field the Earth's" (seed: u8) {
@@ -68,21 +67,21 @@ test "a long walk beside steady steel moves the band, but does no lasting harm" 
   expect not outing.sight().is_flagged
 
   // The headings are right as soon as the steel is left behind, and trusted after another walk.
-  outing.device.nearby = vec3(0.0, 0.0, 0.0)
+  outing.device.nearby = no_steel
   heading = outing.sight()
   expect heading.is_flagged and heading.confidence == :low and outing.worst_sighting() < 5.0
 
   outing.hike(5)
-  expect outing.sight().confidence == :high and outing.worst_sighting() < 5.0
+  expect outing.is_fit_to_steer_by()
 }
 
 test "a compass that first learned beside a railing recovers on the trail" (seed: u16) {
   var outing = Outing(seed)
   outing.device.nearby = vec3(5.0, 12.0, 8.0)
   outing.spend(180, :handling)
-  outing.device.nearby = vec3(0.0, 0.0, 0.0)
+  outing.device.nearby = no_steel
   outing.hike(8)
-  expect outing.sight().confidence == :high and outing.worst_sighting() < 5.0
+  expect outing.is_fit_to_steer_by()
 }
 
 test "a field too strong to be the Earth's is never expected" (seed: u8) {
@@ -100,8 +99,7 @@ test "a sighting is trusted after a rough walk in open country" {
 }
 
 fn expect_walk_changes_nothing(seed: Int, region: Region, sway: F64) {
-  var outing = Outing(seed, region)
-  outing.remove_distortion()
+  var outing = Outing.exact(seed, region)
   right = outing.compass.calibration
   outing.walk_roughly(300, sway)
   expect outing.compass.calibration == right
@@ -136,6 +134,6 @@ test "walking past steel, whose field keeps changing, costs no calibration" (see
     _ = outing.step(if tick / 200 % 2 == 0 { :handling } else { :walking })
   }
 
-  outing.device.nearby = vec3(0.0, 0.0, 0.0)
+  outing.device.nearby = no_steel
   expect outing.worst_sighting() < 5.0 and not outing.sight().is_flagged
 }

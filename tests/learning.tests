@@ -1,7 +1,7 @@
 import vectors { vec3 }
 
 import ../simulation { Attitude, Iron }
-import ./outing { Outing, Region, count_of_200 }
+import ./outing { Outing, Region, count_of_200, no_steel }
 
 test "ordinary handling calibrates the compass, anywhere on Earth" (seed: u16) {
   outing = Outing.calibrated(seed, each(Region.all))
@@ -38,7 +38,7 @@ fn learn_through_a_magnet(edit outing: Outing) {
     outing.spend(1, :handling)
   }
 
-  outing.device.nearby = vec3(0.0, 0.0, 0.0)
+  outing.device.nearby = no_steel
   outing.spend(180, :handling)
 }
 
@@ -48,8 +48,8 @@ test "a magnet that comes near while the compass is learning only delays it" (se
 
   // Rarely, it has skewed the local field so far that a better fit waits for a walk, as with seed
   // 1920 below. Two good calibrations can differ by about 1 µT.
-  found = outing.compass.calibration?.field else panic("uncalibrated")
-  usual = Outing.calibrated(seed).compass.calibration?.field else panic("uncalibrated")
+  found = outing.calibration().field
+  usual = Outing.calibrated(seed).calibration().field
   if not (found.strength.is_near(usual.strength, 2.0)
       and found.vertical.is_near(usual.vertical, 2.0)) {
     outing.hike(2)

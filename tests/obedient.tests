@@ -4,7 +4,7 @@ import vectors { vec3 }
 
 import ../compass { Advice }
 import ../simulation { Attitude }
-import ./outing { Outing }
+import ./outing { Outing, no_steel }
 
 pub data Obedient {
   outing: Outing,
@@ -83,7 +83,7 @@ fn Obedient.act_on(edit self, advice: Advice) {
   if advice is :walk {
     @outing.hiker.move(edit @outing.device, :walking)
     @walked += 1
-    if @walked == 100 and not @does_steel_come_along { @outing.device.nearby = vec3(0.0, 0.0, 0.0) }
+    if @walked == 100 and not @does_steel_come_along { @outing.device.nearby = no_steel }
     return
   }
 

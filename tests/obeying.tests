@@ -61,8 +61,7 @@ test "in 196 of 200 outings, obeying learns a new battery within 90 s" {
 test "in 196 of 200 outings, obeying learns a battery that leaves the field vertical" {
   set_time_limit(120s)
   expect count_of_200(seed => {
-    var outing = Outing(seed)
-    outing.remove_distortion() catch _ { panic("implausible") }
+    var outing = Outing.exact(seed)
     for heading in [0.0, 45.0, 100.0, 0.0] {
       outing.device.attitude.heading = heading
       _ = outing.sight()
@@ -78,7 +77,7 @@ test "in 196 of 200 outings, obeying learns a battery that leaves the field vert
 // Calibrates it in the Alps, and starts from that calibration in another field.
 fn after_journey(seed: Int, strength: F64, dip: F64) -> Obedient {
   var outing = Outing.calibrated(seed)
-  outing.resume()
+  outing.power_cycle()
   outing.device.earth = earth_field(strength, dip)
   Obedient(outing)
 }
@@ -173,7 +172,7 @@ test "the second walk's progress is its share of 70 s, and lying still counts it
 
 test "a nose that's too steep to face any way doesn't keep the hiker turning" {
   var outing = Outing.calibrated(each(1..=20))
-  outing.resume()
+  outing.power_cycle()
   outing.device.attitude.pitch = each(-90.0, -83.0, 78.0)
   var hiker = Obedient(outing)
   expect hiker.steers_true(30)

@@ -1,9 +1,10 @@
 // A hiker with a compass, for tests that see only what the package's users do.
 
+import bytes { Bytes }
 import random
 import vectors { vec3 }
 
-import ../compass { Calibration, Compass, Correction, Field, Heading, NoHeading, Shape }
+import ../compass { Advice, Calibration, Compass, Correction, Field, Heading, NoHeading, Shape }
 import ../sensors { Accelerometer, Magnetometer }
 import ../simulation { Activity, Attitude, Device, Hiker, Iron, Vector, earth_field }
 
@@ -15,6 +16,8 @@ pub table Region | strength: F64 | dip: F64 {
   lapland        | 54.0          | 77.0
   tasmania       | 62.0          | -72.0
 }
+
+pub const no_steel = vec3(0.0, 0.0, 0.0)
 
 pub data Outing { compass: Compass, device: Device, hiker: Hiker, rng: random.Rng }
 
@@ -34,18 +37,32 @@ pub fn Outing.calibrated(seed: Int, region: Region = :alps) -> Outing {
   outing
 }
 
-// Takes the iron out of the device, and gives the compass the calibration that's then exact.
-pub fn Outing.remove_distortion(edit self) {
-  @device.iron = Iron {}
-  field = Field { strength: @device.earth.length(), vertical: @device.earth.z }
+// The device has no iron, and the compass is resumed from the calibration that's exactly right.
+pub fn Outing.exact(seed: Int, region: Region = :alps) -> Outing {
+  var outing = Outing(seed, region)
+  outing.device.iron = Iron {}
+  field = Field { strength: outing.device.earth.length(), vertical: outing.device.earth.z }
   shape = Shape { xx: 1.0, yy: 1.0, zz: 1.0, xy: 0.0, xz: 0.0, yz: 0.0 }
-  correction = Correction { offset: @device.iron.hard, shape }
-  @compass = Compass.resume(Calibration { correction, field })
+  correction = Correction { offset: outing.device.iron.hard, shape }
+  outing.resume_from(Calibration { correction, field })
+  outing
 }
 
-// Switches the compass off, and on again with the calibration that it had.
-pub fn Outing.resume(edit self) {
-  saved = @compass.calibration else panic("uncalibrated")
+pub fn Outing.calibration(self) -> Calibration { @compass.calibration else panic("uncalibrated") }
+
+pub fn Outing.shown(self) -> (Advice, Int) { (@compass.advice(), @compass.progress()) }
+
+data Flash { calibration: Calibration }
+Flash is Bytes
+
+// Switches the compass off, and on again with the calibration that it stored as bytes.
+pub fn Outing.power_cycle(edit self) {
+  stored = bytes.encode(Flash { calibration: @calibration() })
+  flash = bytes.try_decode<Flash>(stored) else panic("unreadable")
+  @resume_from(flash.calibration)
+}
+
+fn Outing.resume_from(edit self, saved: Calibration) {
   @compass = Compass.resume(saved) catch _ { panic("implausible") }
 }
 

@@ -1,23 +1,11 @@
-import bytes { Bytes }
 import vectors { vec3 }
 
 import ../compass { Calibration, Compass, ImplausibleCalibration }
 import ./outing { Outing, count_of_200 }
 
-data Flash { calibration: Calibration }
-Flash is Bytes
-
-fn saved_by(outing: Outing) -> Calibration { outing.compass.calibration else panic("uncalibrated") }
-
-fn power_cycle(edit outing: Outing) {
-  stored = bytes.encode(Flash { calibration: saved_by(outing) })
-  flash = bytes.try_decode<Flash>(stored) else panic("unreadable")
-  outing.compass = Compass.resume(flash.calibration)
-}
-
 test "a saved calibration works at once, and is trusted after a turn" (seed: u16) {
   var outing = Outing.calibrated(seed)
-  power_cycle(edit outing)
+  outing.power_cycle()
   heading = outing.sight()
   expect outing.error_of(heading) < 5.0 and heading.confidence == :low and not heading.is_flagged
 
@@ -28,26 +16,26 @@ test "a saved calibration works at once, and is trusted after a turn" (seed: u16
 // Changes the battery while the power is off, and then handles the compass for three minutes. The
 // old calibration is never trusted meanwhile.
 fn restart_with_new_battery(edit outing: Outing) {
-  old_calibration = saved_by(outing)
+  old_calibration = outing.calibration()
   outing.change_battery(25.0)
   outing.device.brush_magnet()
-  power_cycle(edit outing)
+  outing.power_cycle()
   for _ in 0..1800 {
     heading = outing.step(:handling) else continue
-    expect heading.confidence == :low or saved_by(outing) != old_calibration
+    expect heading.confidence == :low or outing.calibration() != old_calibration
   }
 }
 
 fn expect_battery_is_learned_after_restart(seed: Int) {
   var outing = Outing.calibrated(seed)
-  old_calibration = saved_by(outing)
+  old_calibration = outing.calibration()
   restart_with_new_battery(edit outing)
   outing.walk_if_battery_waits(old_calibration)
 
   // Rarely, the new fit's own error has just raised a doubt, as with seed 1251 below.
   expect outing.worst_sighting() < 5.0
   if outing.sight().disturbance is :unexplained | :on_device { outing.spend(60, :handling) }
-  expect outing.sight().confidence == :high and outing.worst_sighting() < 5.0
+  expect outing.is_fit_to_steer_by()
 }
 
 test "a battery that was changed while the power was off is never trusted" (seed: u16) {
@@ -62,12 +50,12 @@ test "a rough fit of a new battery that shows at a wide tilt is doubted, and the
   var outing = Outing.calibrated(1251)
   outing.change_battery(25.0)
   outing.device.brush_magnet()
-  power_cycle(edit outing)
+  outing.power_cycle()
   outing.spend(180, :handling)
   expect outing.sight().confidence == :low and outing.worst_sighting() < 5.0
 
   outing.spend(60, :handling)
-  expect outing.sight().confidence == :high and outing.worst_sighting() < 5.0
+  expect outing.is_fit_to_steer_by()
 }
 
 test "in 196 of 200 outings, a battery changed while off needs no extra minute or walk" {
@@ -80,7 +68,7 @@ test "in 196 of 200 outings, a battery changed while off needs no extra minute o
 }
 
 test "a damaged calibration is refused" {
-  var saved = saved_by(Outing.calibrated(1))
+  var saved = Outing.calibrated(1).calibration()
   match each(0..10) {
     0 => saved.correction.offset.y = F64.nan()
     1 => saved.correction.shape.xx = -1.0
@@ -98,7 +86,7 @@ test "a damaged calibration is refused" {
 }
 
 test "an offset that one flipped bit has made enormous is refused" {
-  var saved = saved_by(Outing.calibrated(1))
+  var saved = Outing.calibrated(1).calibration()
   saved.correction.offset.x = F64.from_bits(saved.correction.offset.x.bits() ^ (u64(1) << 61))
   expect Compass.resume(saved) fails ImplausibleCalibration {}
 }
@@ -123,13 +111,13 @@ fn part_of(calibration: Calibration, part: Part) -> edit F64 {
 }
 
 fn expect_refused_or_recovered(part: Part, damage: fn(F64) -> F64) {
-  var outing = Outing.calibrated(1), saved = saved_by(outing)
+  var outing = Outing.calibrated(1), saved = outing.calibration()
   edit number = part_of(edit saved, part)
   number = damage(number)
   outing.compass = Compass.resume(saved) catch _ { return }
   outing.spend(120, :handling)
   outing.hike(4)
-  expect outing.sight().confidence == :high and outing.worst_sighting() < 5.0
+  expect outing.is_fit_to_steer_by()
 }
 
 test "a calibration with any high bit flipped is refused, or else put right by a hike" {
@@ -149,6 +137,6 @@ test "an offset near the end of the sensor's range is still learned and resumed"
   var outing = Outing(1)
   outing.device.iron.hard = vec3(680.0, -680.0, 680.0)
   outing.spend(180, :handling)
-  power_cycle(edit outing)
+  outing.power_cycle()
   expect outing.worst_sighting() < 5.0
 }

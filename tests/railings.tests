@@ -4,9 +4,7 @@ import vectors { vec3 }
 
 import ../compass { Field }
 import ../simulation { Attitude, Vector, earth_field }
-import ./outing { Outing, Region, count_of_200 }
-
-const no_steel = vec3(0.0, 0.0, 0.0)
+import ./outing { Outing, Region, count_of_200, no_steel }
 
 fn stop_and_walk_away(edit outing: Outing, steel: Vector) {
   outing.device.nearby = steel
@@ -54,14 +52,10 @@ fn steel_dipping(region: Region, degrees: F64) -> Vector {
   earth_field(region.strength, region.dip + degrees) - earth_field(region.strength, region.dip)
 }
 
-fn local_field(outing: Outing) -> Field {
-  outing.compass.calibration?.field else panic("uncalibrated")
-}
-
 // How far a field is from that of open country, as the correction in use measures it. A rough one
 // measures it differently at each heading, and the walk may have faced any way.
 fn distance_from_open(outing: Outing, field: Field) -> F64 {
-  correction = outing.compass.calibration?.correction else panic("uncalibrated")
+  correction = outing.calibration().correction
   var least = F64.infinity()
   for heading in 0..360 by 10 {
     earth = Attitude { heading: F64(heading) }.to_device(outing.device.earth)
@@ -88,19 +82,18 @@ fn expect_walk_teaches_its_own_field(
   stay: Int,
   sway: F64,
 ) {
-  outing.remove_distortion()
   outing.spend(approach, :walking)
 
   outing.device.nearby = steel
   if has_new_battery { outing.change_battery(30.0) }
   outing.spend(stay, :handling)
-  before = local_field(outing)
+  before = outing.calibration().field
 
   outing.device.nearby = no_steel
   outing.walk_roughly(75, sway)
 
   // A rougher walk measures the field less exactly.
-  after = local_field(outing)
+  after = outing.calibration().field
   expect distance(after, before) <= 1.2 or distance_from_open(outing, after) <= 1.2 + 2.0 * sway
 }
 
@@ -114,13 +107,13 @@ test "a walk in open country teaches that field or none, wherever the hiker last
   milli_g: u8,
 ) {
   set_time_limit(120s)
-  var outing = Outing(seed, region)
+  var outing = Outing.exact(seed, region)
   (steel, sway) = (steel_dipping(region, F64(dip_change)), F64(milli_g) / 1000.0)
   expect_walk_teaches_its_own_field(edit outing, steel, has_new_battery, approach, stay, sway)
 }
 
 test "a rough fit that's adopted on a walk gets the walk's field, and a hike then mends it" {
-  var outing = Outing(9, :brazil)
+  var outing = Outing.exact(9, :brazil)
   steel = steel_dipping(:brazil, 7.0)
   expect_walk_teaches_its_own_field(edit outing, steel, true, approach: 14, stay: 15, sway: 0.0)
   expect outing.worst_sighting() > 5.0 and outing.sight().confidence == :low

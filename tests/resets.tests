@@ -2,13 +2,12 @@
 
 import vectors { vec3 }
 
-import ../compass { Advice, Compass, Heading, NoHeading }
+import ../compass { Advice, Heading, NoHeading }
 import ../sensors { Accelerometer, BusError, Counts, FieldOutput, Magnetometer, Polarity }
 import ../simulation { Device }
-import ./outing { Outing, count_of_200 }
+import ./outing { Outing, count_of_200, no_steel }
 
 const clasp = vec3(0.0, 0.0, 3000.0)
-const no_steel = vec3(0.0, 0.0, 0.0)
 
 type Answer = heading(Heading) | no_heading(NoHeading) | bus_error
 
@@ -64,23 +63,15 @@ fn Meter.is_rationed(self) -> Bool {
   true
 }
 
-fn Meter.shown(self) -> (Advice, Int) { (@outing.compass.advice(), @outing.compass.progress()) }
-
 fn Meter.is_true(self, answer: Answer) -> Bool {
   answer is :heading(heading) and @outing.error_of(heading) < 5.0
-}
-
-fn resumed(seed: Int) -> Meter {
-  var outing = Outing(seed)
-  outing.remove_distortion()
-  Meter { outing }
 }
 
 test "an hour against a clasp takes no more than 1,800 resets" {
   var meter = Meter { outing: Outing(1) }
   meter.outing.device.nearby = clasp
   for _ in 0..36_000 {
-    expect meter.read() == :no_heading(:overflow) and meter.shown() == (:move_away, 0)
+    expect meter.read() == :no_heading(:overflow) and meter.outing.shown() == (:move_away, 0)
   }
 
   expect meter.resets.first() == 1 and meter.resets.size <= 1800 and meter.is_rationed()
@@ -114,7 +105,7 @@ test "in 196 of 200 outings, a minute's handling takes only the first reset" {
 }
 
 test "magnets that are 20 reads apart cost no heading, and resuming resets at once" {
-  var meter = resumed(each(1..=20))
+  var meter = Meter { outing: Outing.exact(each(1..=20)) }
   for read in 1..=60 {
     if read is 21 | 41 { meter.outing.device.brush_magnet() }
     answer = meter.read()
@@ -123,7 +114,7 @@ test "magnets that are 20 reads apart cost no heading, and resuming resets at on
 
   expect meter.resets == [1, 21, 41]
 
-  meter.outing.compass = Compass.resume(meter.outing.compass.calibration else panic("it's lost"))
+  meter.outing.power_cycle()
   _ = meter.read()
   expect meter.resets == [1, 21, 41, 61]
 }
@@ -138,13 +129,13 @@ test "a reset that the sensor didn't answer doesn't count" {
 }
 
 test "a magnet that comes too soon after a reset costs the headings until the next" {
-  var meter = resumed(1)
+  var meter = Meter { outing: Outing.exact(1) }
   (brushed, share) = (each(2..=20), each(0.04, 0.3, 1.0))
   for read in 1..=40 {
     if read == brushed { meter.outing.device.brush_magnet(share) }
     answer = meter.read()
     if brushed <= read < 21 {
-      expect answer == :no_heading(:awaiting_reset) and meter.shown() is (:turn, _)
+      expect answer == :no_heading(:awaiting_reset) and meter.outing.shown() is (:turn, _)
     } else {
       expect meter.is_true(answer)
     }
@@ -155,7 +146,7 @@ test "a magnet that comes too soon after a reset costs the headings until the ne
 
 // The weaker steel overflows the sensor without upsetting it, so its offset looks as it did.
 test "while a reset is put off, it says to move away only while the field is too strong" {
-  var meter = resumed(1)
+  var meter = Meter { outing: Outing.exact(1) }
   steel = each(clasp, vec3(0.0, 0.0, 850.0))
   for read in 1..=20 {
     is_beside = read is 3..=6 | 12..=13
@@ -170,7 +161,7 @@ test "while a reset is put off, it says to move away only while the field is too
 }
 
 test "reads that fail count toward the 20" {
-  var meter = resumed(1)
+  var meter = Meter { outing: Outing.exact(1) }
   _ = meter.read()
   meter.outing.device.brush_magnet()
   match each(0..3) {
@@ -186,7 +177,7 @@ test "reads that fail count toward the 20" {
 }
 
 test "a bus error puts a reset off, but costs no heading unless a magnet came with it" {
-  var meter = resumed(1)
+  var meter = Meter { outing: Outing.exact(1) }
   (lost, is_brushed) = (each(2, 10, 19, 20), each(false, true))
   for read in 1..=60 {
     meter.outing.device.is_connected = read != lost
@@ -205,7 +196,7 @@ test "a bus error puts a reset off, but costs no heading unless a magnet came wi
 }
 
 test "a bus error that's long after the last reset brings one in the next read" {
-  var meter = resumed(1)
+  var meter = Meter { outing: Outing.exact(1) }
   for read in 1..=60 {
     meter.outing.device.is_connected = read != 30
     _ = meter.read()
@@ -216,7 +207,7 @@ test "a bus error that's long after the last reset brings one in the next read" 
 
 // Returns a compass that says to steer, and that may be reset again at once.
 fn steering() -> Meter {
-  var meter = resumed(1)
+  var meter = Meter { outing: Outing.exact(1) }
   _ = meter.outing.sight()
   meter.outing.device.attitude.heading = 100.0
   expect meter.outing.sight().confidence == :high
@@ -255,7 +246,7 @@ type Reads = Int where 1 <= it <= 25
 test "whatever happens, resets are rationed, and an upset sensor gives no heading" (
   mishaps: List<(Mishap, Reads)>,
 ) {
-  var meter = resumed(1)
+  var meter = Meter { outing: Outing.exact(1) }
   for (mishap, reads) in mishaps {
     meter.outing.device.nearby = if mishap is :clasp { clasp } else { no_steel }
     meter.outing.device.acceleration = vec3(0.0, 0.0, if mishap is :knock { 1.0 } else { 0.0 })

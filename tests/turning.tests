@@ -6,7 +6,7 @@ import ../simulation { Attitude }
 import ./outing { Outing, Region, count_of_200 }
 
 fn resume_face_down_and_roll_level(edit outing: Outing, heading: F64) {
-  outing.resume()
+  outing.power_cycle()
   outing.device.acceleration = vec3(0.0, 0.0, 0.0)
   outing.device.attitude = Attitude { heading, roll: 180.0 }
   for _ in 0..20 { _ = outing.read() }
@@ -56,7 +56,7 @@ test "no tilting ends a doubt while the device faces one way" (
   set_time_limit(120s)
   var outing = Outing.calibrated(seed, region)
   outing.change_battery(each(0.0, 30.0))
-  outing.resume()
+  outing.power_cycle()
   outing.device.acceleration = vec3(0.0, 0.0, 0.0)
   outing.device.attitude = Attitude { heading: F64(heading) }
   for (pitch, roll) in tilts {
@@ -72,7 +72,7 @@ test "no tilting ends a doubt while the device faces one way" (
 // In a steep field, a sway that tilts `down` by a few degrees swings the heading by far more.
 test "a rough hand's sway doesn't pass for the quarter turn in a steep field" {
   var outing = Outing.calibrated(each(1..=60), :lapland)
-  outing.resume()
+  outing.power_cycle()
   heading = outing.device.attitude.heading
   for _ in 0..1200 {
     outing.hiker.move(edit outing.device, :handling)
