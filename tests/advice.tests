@@ -4,14 +4,12 @@ import vectors { vec3 }
 
 import ../compass { Advice }
 import ../sensors { Accelerometer, BusError, Magnetometer }
-import ../simulation { Attitude, earth_field }
+import ../simulation { earth_field }
 import ./carrying { carry, outing_in }
 import ./outing { Outing, Region, count_of_200 }
 
-// Returns the advice and the progress after a sighting.
-fn face(edit outing: Outing, heading: F64) -> (Advice, Int) {
-  outing.device.attitude.heading = heading
-  _ = outing.try_sight()
+fn shown_at(edit outing: Outing, heading: F64) -> (Advice, Int) {
+  _ = outing.sight_at(heading)
   outing.shown()
 }
 
@@ -31,9 +29,9 @@ test "before the first read, the advice is to turn" {
 
 test "a saved calibration asks for a quarter turn, and then says to steer" (seed: u8) {
   var outing = Outing.exact(seed)
-  expect face(edit outing, 0.0) is (:turn, 0..=9)
-  expect face(edit outing, 45.0) is (:turn, 40..=60)
-  expect face(edit outing, 100.0) == (:steer, 100)
+  expect shown_at(edit outing, 0.0) is (:turn, 0..=9)
+  expect shown_at(edit outing, 45.0) is (:turn, 40..=60)
+  expect shown_at(edit outing, 100.0) == (:steer, 100)
 }
 
 test "a quarter turn that's done early stays at 99 until it has stood for 30 reads" (seed: u8) {
@@ -50,11 +48,11 @@ test "a quarter turn that's done early stays at 99 until it has stood for 30 rea
 
 test "a read that gives no heading still gives advice" (seed: u8) {
   var outing = Outing.exact(seed)
-  for heading in [0.0, 45.0, 100.0] { _ = face(edit outing, heading) }
+  for heading in [0.0, 45.0, 100.0] { _ = outing.sight_at(heading) }
 
   outing.device.attitude.pitch = 90.0
   expect outing.read() is none and outing.shown() == (:hold_still, 100)
-  expect face(edit outing, 100.0) == (:steer, 100)
+  expect shown_at(edit outing, 100.0) == (:steer, 100)
 
   read_disconnected(edit outing)
   expect outing.shown() == (:hold_still, 100)
@@ -78,8 +76,7 @@ test "a knock or a lost read leaves a movement or a walk standing" (seed: u8) {
 }
 
 test "a field that's flagged asks for a movement, though it's too close for the watch to doubt" {
-  var outing = Outing.exact(1, :brazil)
-  for heading in [0.0, 100.0] { _ = face(edit outing, heading) }
+  var outing = Outing.steering(1, :brazil)
   outing.device.noise = 0.0
   outing.device.earth *= 1.051
   heading = outing.sight()
@@ -96,8 +93,7 @@ test "a winner that's waiting asks for a walk, though there's no disturbance" {
 }
 
 test "a steep field is only the best there is while the device is level and steady" (seed: u8) {
-  var outing = Outing.exact(seed, :lapland)
-  for heading in [0.0, 100.0] { _ = face(edit outing, heading) }
+  var outing = Outing.steering(seed, :lapland)
   outing.spend(5, :holding_still)
   var best = 0
   for _ in 0..100 {
@@ -119,14 +115,13 @@ test "a steep field is only the best there is while the device is level and stea
 
 test "a hiker who has only turned is told to tip or roll" {
   var outing = Outing(each(1..=20), each(Region.all))
-  for _ in 0..6000 {
+  for _ in 0..=6000 {
     _ = outing.read()
     expect outing.shown() is (:turn | :tip | :roll, 0..=10)
   }
 
-  for tick in 0..600 {
-    outing.device.attitude = Attitude { heading: F64(tick) * 6.0 }
-    _ = outing.read()
+  for tick in 1..600 {
+    outing.turn(reads: 1)
     expect outing.compass.progress() < 50
     expect tick < 300 or outing.compass.advice() is :tip | :roll
   }
@@ -173,9 +168,9 @@ test "the progress with a new battery starts low, and only grows with new direct
   _ = outing.sight()
   expect outing.compass.progress() <= 5
 
-  for tick in 0..300 {
-    outing.device.attitude.heading += if tick % 20 < 10 { 6.0 } else { -6.0 }
-    _ = outing.read()
+  for _ in 0..15 {
+    outing.turn(reads: 10)
+    outing.turn(reads: 10, degrees: -6.0)
   }
 
   // Counting every step, or the readings that were already in the table, would give 49.

@@ -84,8 +84,7 @@ test "a heading of high confidence is within 10°, whichever way the hand is sha
 ) {
   var outing = Outing.exact(seed, each(Region.all))
   _ = outing.sight()
-  outing.device.attitude.heading = 100.0 + outing.rng.float() * 160.0
-  expect outing.sight().confidence == :high
+  expect outing.sight_at(100.0 + outing.rng.float() * 160.0).confidence == :high
 
   push = any_direction(edit outing.rng) * (F64(milli_g) / 1000.0)
   for tick in 0..100 {
@@ -220,19 +219,16 @@ test "half a second of any magnet leaves the confidence low until a turn" (
 test "the quarter turn that ends a doubt starts again at an overflow" (seed: u8) {
   var outing = Outing.exact(seed)
   _ = outing.sight()
-  outing.device.attitude.heading = 60.0
-  _ = outing.sight()
+  _ = outing.sight_at(60.0)
 
   (steel, expected) = each((900.0, Confidence.low), (0.0, :high))
   outing.device.nearby = vec3(0.0, 0.0, steel)
   expect (outing.read() is none) == (steel > 0.0)
   outing.device.nearby = no_steel
   _ = outing.sight()
-  outing.device.attitude.heading = 110.0
-  expect outing.sight().confidence == expected
+  expect outing.sight_at(110.0).confidence == expected
 
-  outing.device.attitude.heading = 160.0
-  expect outing.sight().confidence == :high
+  expect outing.sight_at(160.0).confidence == :high
 }
 
 test "a device that a clasp has magnetized isn't trusted, though its field looks right" {

@@ -23,11 +23,7 @@ test "holding still teaches nothing" (seed: u16) {
 
 test "spinning flat on a table teaches nothing, however many directions it passes" (seed: u16) {
   var outing = Outing(seed, each(Region.alps, :ecuador))
-  for tick in 0..1200 {
-    outing.device.attitude = Attitude { heading: F64(tick) * 7.0 }
-    _ = outing.read()
-  }
-
+  outing.turn(reads: 1200, degrees: 7.0)
   expect outing.compass.calibration is none
 }
 
@@ -72,10 +68,7 @@ test "a first calibration that a magnet left rough is low, until it's refined af
   var outing = Outing(1920)
   learn_through_a_magnet(edit outing)
   expect 5.0 < outing.worst_sighting() < 7.0
-  for heading in 0..360 by 30 {
-    outing.device.attitude.heading = F64(heading)
-    expect outing.sight().confidence == :low
-  }
+  for heading in 0..360 by 30 { expect outing.sight_at(F64(heading)).confidence == :low }
 
   outing.hike(2)
   expect outing.worst_sighting() < 3.0 and outing.sight().confidence == :high
@@ -95,10 +88,7 @@ test "a first calibration that a magnet left far out waits for a walk, as a new 
 fn spin(edit outing: Outing, pitch: F64 = 0.0, roll: F64 = 0.0) {
   outing.device.attitude = Attitude { pitch, roll }
   outing.device.acceleration = vec3(0.0, 0.0, 0.0)
-  for _ in 0..120 {
-    outing.device.attitude.heading += 6.0
-    _ = outing.read()
-  }
+  outing.turn(reads: 120)
 }
 
 fn handled_briefly_and_spun(seed: Int, region: Region, iron_along_z: F64) -> Outing {

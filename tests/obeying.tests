@@ -62,10 +62,7 @@ test "in 196 of 200 outings, obeying learns a battery that leaves the field vert
   set_time_limit(120s)
   expect count_of_200(seed => {
     var outing = Outing.exact(seed)
-    for heading in [0.0, 45.0, 100.0, 0.0] {
-      outing.device.attitude.heading = heading
-      _ = outing.sight()
-    }
+    for heading in [0.0, 45.0, 100.0, 0.0] { _ = outing.sight_at(heading) }
 
     outing.device.iron.hard += vec3(-21.8, 0.0, 0.0)
     expect outing.read() is none and is_movement(outing.compass.advice())

@@ -48,6 +48,14 @@ pub fn Outing.exact(seed: Int, region: Region = :alps) -> Outing {
   outing
 }
 
+// An exact outing that has made its quarter turn. It faces 100°, and may be reset again at once.
+pub fn Outing.steering(seed: Int, region: Region = :alps) -> Outing {
+  var outing = Outing.exact(seed, region)
+  _ = outing.sight_at(0.0)
+  expect outing.sight_at(100.0).confidence == :high
+  outing
+}
+
 pub fn Outing.calibration(self) -> Calibration { @compass.calibration else panic("uncalibrated") }
 
 pub fn Outing.shown(self) -> (Advice, Int) { (@compass.advice(), @compass.progress()) }
@@ -119,8 +127,21 @@ pub fn Outing.walk_roughly(edit self, seconds: Int, sway: F64) {
   }
 }
 
+// Turns about the vertical by some degrees before each read, and keeps the tilt as it is.
+pub fn Outing.turn(edit self, reads: Int, degrees: F64 = 6.0) {
+  for _ in 0..reads {
+    @device.attitude.heading += degrees
+    _ = @read()
+  }
+}
+
 // Looks at the compass as a hiker would to take a bearing, once their footsteps have died away.
 pub fn Outing.sight(edit self) -> Heading { @try_sight() else panic("no heading") }
+
+pub fn Outing.sight_at(edit self, heading: F64) -> Heading {
+  @device.attitude.heading = heading
+  @sight()
+}
 
 // There's no heading if a battery that hasn't been learned happens to cancel the horizontal field.
 pub fn Outing.try_sight(edit self) -> Heading? {

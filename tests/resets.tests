@@ -205,17 +205,8 @@ test "a bus error that's long after the last reset brings one in the next read" 
   expect meter.resets == [1, 31]
 }
 
-// Returns a compass that says to steer, and that may be reset again at once.
-fn steering() -> Meter {
-  var meter = Meter { outing: Outing.exact(1) }
-  _ = meter.outing.sight()
-  meter.outing.device.attitude.heading = 100.0
-  expect meter.outing.sight().confidence == :high
-  meter
-}
-
 test "a magnet still raises a doubt when the wait for a reset hides most of its half second" {
-  var meter = steering()
+  var meter = Meter { outing: Outing.steering(1) }
 
   // The second of these upsets the sensor, but doesn't overflow it.
   steel = each(clasp, vec3(650.0, 650.0, 650.0))
@@ -227,12 +218,11 @@ test "a magnet still raises a doubt when the wait for a reset hides most of its 
 
   meter.outing.device.nearby = no_steel
   expect meter.outing.sight().confidence == :low
-  meter.outing.device.attitude.heading = 100.0
-  expect meter.outing.sight().confidence == :high
+  expect meter.outing.sight_at(100.0).confidence == :high
 }
 
 test "the wait for a reset raises no doubt if the field was right when it began" {
-  var meter = steering()
+  var meter = Meter { outing: Outing.steering(1) }
   for read in 1..=21 {
     if read <= 2 { meter.outing.device.brush_magnet() }
     _ = meter.read()

@@ -33,11 +33,7 @@ test "rolling it face up never ends a doubt, and in 196 of 200 outings a turn th
     resume_face_down_and_roll_level(edit outing, heading: 1.8 * F64(seed))
     expect outing.sight().confidence != :high
 
-    for _ in 0..30 {
-      outing.device.attitude.heading += 6.0
-      _ = outing.read()
-    }
-
+    outing.turn(reads: 30)
     outing.sight().confidence == :high
   }) >= 196
 }
