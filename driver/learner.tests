@@ -1,29 +1,13 @@
 import random
 import vectors { vec3 }
 
-import ../simulation { Attitude, earth_field }
-import ./tilt { Tilt }
+import ../simulation { earth_field }
+import ./samples { any_sample, each_steel_of, earth, local, steel_adding }
 
-const earth = earth_field(50.0, 60.0)
 const battery = vec3(12.0, -9.0, 5.0)
 
 // This was right before the battery was changed.
-const outdated = Calibration {
-  correction: no_correction,
-  field: Field { strength: 50.0, vertical: earth.z },
-}
-
-// An exact reading at any attitude. `world` stays put, and `hard_iron` turns with the device.
-fn any_sample(edit rng: random.Rng, world: Vector, hard_iron: Vector, shake: F64 = 0.0) -> Sample {
-  attitude = Attitude {
-    heading: rng.float() * 360.0,
-    pitch: rng.float() * 180.0 - 90.0,
-    roll: rng.float() * 360.0,
-  }
-
-  down = attitude.to_device(vec3(0.0, 0.0, 1.0))
-  Sample { field: attitude.to_device(world) + hard_iron, tilt: Tilt { down, shake } }
-}
+const outdated = Calibration { correction: no_correction, field: local }
 
 // Returns a learner that has just put a fit of the new battery on trial.
 fn learner_with_candidate(edit rng: random.Rng) -> Learner {
@@ -92,17 +76,6 @@ test "a battery's fit that was waiting is tried again once the steel is left beh
   expect learner.has_waiting_winner() == not is_adopted
 }
 
-fn field_off_by(strength: F64, vertical: F64) -> Vector {
-  (total, down) = (50.0 + strength, earth.z + vertical)
-  vec3((total * total - down * down).sqrt(), 0.0, down)
-}
-
-// A field whose strength or vertical part differs from the Earth's by this much, either way.
-fn each_field_off_by(microtesla: F64) -> Vector {
-  change = each(microtesla, -microtesla)
-  each(field_off_by(change, 0.0), field_off_by(0.0, change))
-}
-
 // In tenths of a µT. The watch notices 1.2 µT, and a rough correction can hide some more.
 type Noticeable = Int where 20 <= it <= 60
 type Slight = Int where 0 <= it <= 10
@@ -113,7 +86,7 @@ test "steel that's noticed is never blamed on the device, or made the local fiel
   roughness: Slight,
 ) {
   // The steel changes the strength or the vertical part, and the correction could be refined.
-  world = each_field_off_by(F64(steel) * 0.1)
+  world = earth + each_steel_of(F64(steel) * 0.1)
   hard_iron = battery.normalize_or_zero() * (F64(roughness) * 0.1)
 
   var rng = random.new(seed), learner = Learner(), current = outdated
@@ -125,7 +98,7 @@ test "steel that's noticed is never blamed on the device, or made the local fiel
 
 test "a new battery waits for a walk if, and only if, it finds the field over 1.2 µT off" {
   (microtesla, has_to_wait) = each((1.1, false), (1.3, true), (2.9, true))
-  world = each_field_off_by(microtesla)
+  world = earth + each_steel_of(microtesla)
   var rng = random.new(each(0..8)), learner = Learner()
   expect (next_adopted(edit learner, edit rng, world) is none) == has_to_wait
   expect learner.has_waiting_winner() == has_to_wait
@@ -146,7 +119,7 @@ test "without a walk, the fits that follow a new battery move the local field by
 ) {
   var rng = random.new(seed), learner = Learner(), current = outdated, hard_iron = battery
   for (strength, vertical, iron_change) in stretches {
-    world = field_off_by(F64(strength) * 0.1, F64(vertical) * 0.1)
+    world = earth + steel_adding(F64(strength) * 0.1, F64(vertical) * 0.1)
     hard_iron.x += F64(iron_change) * 0.1
     for _ in 0..300 {
       current = learner.observe(any_sample(edit rng, world, hard_iron), current) else current
@@ -167,7 +140,7 @@ test "a minute's walk after a new battery lets a refinement move the local field
   current.field.strength += 1.0
   hard_iron = battery + vec3(1.0, 0.0, 0.0)
   for _ in 0..1200 {
-    sample = any_sample(edit rng, field_off_by(2.0, 0.0), hard_iron)
+    sample = any_sample(edit rng, earth + steel_adding(2.0), hard_iron)
     current = learner.observe(sample, current) else current
   }
 

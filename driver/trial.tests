@@ -4,24 +4,11 @@ import vectors { vec3 }
 import ../simulation { Attitude, earth_field }
 import ./correction { no_correction }
 import ./magnetic { Vector }
+import ./samples { any_sample, earth }
 import ./tilt { Tilt }
-
-const earth = earth_field(50.0, 60.0)
 
 fn off_by(microtesla: F64) -> Correction {
   Correction { ..no_correction, offset: vec3(microtesla, 0.0, 0.0) }
-}
-
-// An exact reading from an undistorted device, at any attitude.
-fn any_sample(edit rng: random.Rng, world: Vector = earth) -> Sample {
-  attitude = Attitude {
-    heading: rng.float() * 360.0,
-    pitch: rng.float() * 180.0 - 90.0,
-    roll: rng.float() * 360.0,
-  }
-
-  down = attitude.to_device(vec3(0.0, 0.0, 1.0))
-  Sample { field: attitude.to_device(world), tilt: Tilt { down, shake: 0.0 } }
 }
 
 fn trial_of(

@@ -1,10 +1,9 @@
 import vectors { vec3 }
 
 import ../simulation { Attitude }
+import ./samples { each_steel_of, earth, local, steel_adding }
 
-const earth = vec3(25.0, 0.0, 43.0)
 const nothing = vec3(0.0, 0.0, 0.0)
-const local = Field { strength: earth.length(), vertical: earth.z }
 
 // Holds a device at each heading in turn, rocking it by `rock` degrees. `steel` stays put, and
 // `battery` turns with it.
@@ -53,7 +52,7 @@ test "a battery's field along z isn't taken for steel while the device is level"
 
 test "a change of dip alone is noticed" {
   var watch = Watch()
-  expect findings(edit watch, [0], steel: vec3(18.0, 0.0, -18.0)) == [:unsettled]
+  expect findings(edit watch, [0], steel: steel_adding(0.0, vertical: -18.0)) == [:unsettled]
 }
 
 test "a doubt only ends with a turn" {
@@ -74,18 +73,6 @@ test "a battery's field neither stays put nor clears, though it looks right at s
   battery = vec3(each(6.0, 15.0, 40.0), 0.0, 0.0)
   found = findings(edit watch, turn_to(720), battery: battery, rock: each(0.0, 35.0))
   expect found.all(finding => finding == :unsettled)
-}
-
-// The steel that adds these many µT to the field's strength, and to its vertical part.
-fn steel_adding(strength: F64, vertical: F64 = 0.0) -> Vector {
-  (total, down) = (local.strength + strength, local.vertical + vertical)
-  vec3((total * total - down * down).sqrt(), 0.0, down) - earth
-}
-
-// The same, for one of the two, in either direction.
-fn each_steel_of(microtesla: F64) -> Vector {
-  change = each(microtesla, -microtesla)
-  each(steel_adding(change), steel_adding(0.0, vertical: change))
 }
 
 test "a field is wrong once its strength or its vertical part is 1.2 µT out" {
