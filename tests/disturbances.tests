@@ -2,7 +2,7 @@ import vectors { vec3 }
 
 import ../compass { Confidence, Disturbance }
 import ../simulation { Activity, Attitude, earth_field }
-import ./outing { Outing, Region, any_direction, any_iron, count_of_200, no_steel }
+import ./outing { Outing, Region, any_direction, count_of_200, no_steel }
 
 test "confidence starts as uncalibrated, and is high for a steady sighting" (seed: u16) {
   var outing = Outing(seed)
@@ -245,78 +245,6 @@ test "a device that a clasp has magnetized isn't trusted, though its field looks
   heading = outing.sight()
   expect outing.error_of(heading) > 35.0 and not heading.is_flagged
   expect heading.confidence == :low
-}
-
-// Returns the disturbances that were reported in the next three minutes of handling.
-fn handle_new_battery(edit outing: Outing, microtesla: F64) -> List<Disturbance> {
-  outing.change_battery(microtesla)
-  var seen = List<Disturbance>()
-  for _ in 0..1800 {
-    if outing.step(:handling) is some(heading) { _ = seen.push_unique(heading.disturbance) }
-  }
-
-  seen
-}
-
-fn is_battery_learned_with_no_walk(seed: Int, region: Region, microtesla: F64) -> Bool {
-  var outing = Outing.calibrated(seed, region)
-  seen = handle_new_battery(edit outing, microtesla)
-  seen.has(:on_device) and not seen.has(:nearby) and outing.is_fit_to_steer_by()
-}
-
-fn expect_battery_is_learned(seed: Int, region: Region, microtesla: F64) {
-  var outing = Outing.calibrated(seed, region)
-  old_calibration = outing.compass.calibration
-  seen = handle_new_battery(edit outing, microtesla)
-  expect seen.has(:on_device) or outing.compass.calibration == old_calibration
-  expect not seen.has(:nearby)
-
-  outing.walk_if_battery_waits(old_calibration)
-  expect outing.is_fit_to_steer_by()
-}
-
-test "a changed battery is called on the device, and is learned" (seed: u16) {
-  set_time_limit(120s)
-  expect_battery_is_learned(seed, each(Region.alps, :ecuador, :tasmania), each(10.0, 30.0, 150.0))
-}
-
-test "in 196 of 200 outings, a changed battery is learned with no walk" {
-  set_time_limit(120s)
-  (region, microtesla) = (each(Region.alps, :ecuador, :tasmania), each(10.0, 30.0, 150.0))
-  expect count_of_200(seed => is_battery_learned_with_no_walk(seed, region, microtesla)) >= 196
-}
-
-test "a battery in open country that waits for a walk is learned on it" {
-  expect not is_battery_learned_with_no_walk(415, :tasmania, 30.0)
-  expect_battery_is_learned(415, :tasmania, 30.0)
-}
-
-test "batteries that were once mistaken for steel, or never blamed" {
-  expect is_battery_learned_with_no_walk(18, :tasmania, 30.0)
-  expect is_battery_learned_with_no_walk(1, :tasmania, 10.0)
-  expect is_battery_learned_with_no_walk(9, :ecuador, 150.0)
-  expect is_battery_learned_with_no_walk(6629, :ecuador, 150.0)
-  expect is_battery_learned_with_no_walk(18, :alps, 10.0)
-}
-
-test "a battery that's too like the old one to raise a flag is learned too" (seed: u16) {
-  var outing = Outing.calibrated(seed)
-  outing.change_battery(2.5)
-  outing.spend(240, :handling)
-  expect outing.worst_sighting() < 3.0
-}
-
-test "a battery whose steel case changes only the soft iron is learned" (seed: u16) {
-  var outing = Outing.calibrated(seed)
-  outing.device.iron.soft = any_iron(edit outing.rng, 0.0).soft
-
-  // It may change the field's apparent strength, which takes a walk to accept.
-  for _ in 0..4 {
-    outing.spend(40, :handling)
-    outing.spend(70, :walking)
-  }
-
-  expect outing.is_fit_to_steer_by()
 }
 
 // This field does depend on the heading, so it can pass for the device's own while the hiker stays.

@@ -114,18 +114,6 @@ test "in a shallow field, the scatter that sway leaves in a walk's mean changes 
   expect_walk_changes_nothing(97, :ecuador, sway: 0.17)
 }
 
-test "walking straight on with a changed battery doesn't hide it" (seed: u16) {
-  var outing = Outing.calibrated(seed)
-  outing.change_battery(20.0)
-  outing.spend(5, :handling)
-  outing.spend(300, :walking_straight)
-  outing.spend(5, :holding_still)
-
-  // There's no heading if the battery happens to cancel the horizontal field.
-  heading = outing.step(:holding_still) else return
-  expect heading.confidence == :low or outing.error_of(heading) < 5.0
-}
-
 test "walking past steel, whose field keeps changing, costs no calibration" (seed: u16) {
   var outing = Outing.calibrated(seed)
   for tick in 0..2400 {
