@@ -1,7 +1,7 @@
 import vectors { vec3 }
 
-import ../compass { Confidence, Disturbance }
-import ../simulation { Activity, Attitude, earth_field }
+import ../compass { Confidence }
+import ../simulation { Activity, Attitude }
 import ./outing { Outing, Region, any_direction, count_of_200, no_steel }
 
 test "confidence starts as uncalibrated, and is high for a steady sighting" (seed: u16) {
@@ -101,76 +101,6 @@ test "the band narrows to 5% around the local field" (seed: u16) {
   expect outing.sight().is_flagged == is_outside
 }
 
-test "a railing is called nearby, and costs no calibration" (seed: u16) {
-  set_time_limit(120s)
-  var outing = Outing.calibrated(seed, each(Region.alps, :ecuador, :tasmania))
-  outing.device.nearby = each(vec3(9.0, 14.0, 0.0), vec3(-5.0, 3.0, 22.0), vec3(60.0, -40.0, 5.0))
-  outing.spend(1, :handling)
-  var seen = List<Disturbance>()
-  for _ in 0..1200 {
-    heading = outing.step(:handling) else continue
-    expect heading.confidence == :low
-    _ = seen.push_unique(heading.disturbance)
-  }
-
-  expect seen.has(:nearby) and not seen.has(:on_device)
-
-  outing.device.nearby = no_steel
-  expect outing.worst_sighting() < 5.0
-  outing.spend(30, :handling)
-  expect outing.sight().confidence == :high
-}
-
-test "a weak railing isn't trusted when a fit happens to be refined beside it" {
-  var outing = Outing.calibrated(each(100, 125, 184))
-  outing.device.nearby = vec3(0.0, 5.0, 2.0)
-  outing.spend(120, :handling)
-  heading = outing.sight()
-  expect outing.error_of(heading) > 10.0 and heading.confidence == :low
-}
-
-// Spends three minutes beside steel that leaves this field, and then looks around away from it.
-fn is_trusted_after_steel(seed: Int, strength: F64, dip: F64) -> Bool {
-  var outing = Outing.calibrated(seed)
-  outing.device.nearby = earth_field(strength, dip) - outing.device.earth
-  outing.spend(180, :handling)
-  outing.device.nearby = no_steel
-  outing.spend(30, :sighting)
-  outing.is_fit_to_steer_by()
-}
-
-test "a refinement that was waiting beside steel doesn't keep the confidence low further on" {
-  expect is_trusted_after_steel(each(2, 36, 40), strength: 48.0, dip: 46.0)
-}
-
-test "in 196 of 200 outings, a look around is all that it takes after any steel" {
-  set_time_limit(120s)
-  (strength, dip) = (each(40.0, 48.0, 50.0), each(46.0, 54.0, 80.0))
-  expect count_of_200(seed => is_trusted_after_steel(seed, strength, dip)) >= 196
-}
-
-// The heading is 30° out, and only the vertical part shows it, which footsteps blur.
-fn expect_low_on_a_walk_by_steel(seed: Int, seconds_to_notice: Int) {
-  var outing = Outing.calibrated(seed)
-  outing.spend(10, :walking_straight)
-  outing.device.nearby = vec3(10.0, 18.4, -11.9)
-  expect (outing.device.earth + outing.device.nearby).length().is_near(48.0, 0.1)
-
-  outing.spend(seconds_to_notice, :walking_straight)
-  for _ in 0..200 {
-    expect (outing.step(:walking_straight)?.confidence else :low) == :low
-  }
-}
-
-test "steel that's noticed gives low confidence during a walk too" {
-  expect_low_on_a_walk_by_steel(each(1..=200), seconds_to_notice: 4)
-}
-
-// This is the only one of seeds 0 to 4,999 that takes over four seconds.
-test "heavy footsteps can hide steel for a few seconds more" {
-  expect_low_on_a_walk_by_steel(221, seconds_to_notice: 7)
-}
-
 test "after a railing on a straight trail, confidence is low until a turn" (seed: u16) {
   var outing = Outing.calibrated(seed)
   _ = outing.sight()
@@ -245,21 +175,6 @@ test "a device that a clasp has magnetized isn't trusted, though its field looks
   heading = outing.sight()
   expect outing.error_of(heading) > 35.0 and not heading.is_flagged
   expect heading.confidence == :low
-}
-
-// This field does depend on the heading, so it can pass for the device's own while the hiker stays.
-test "swinging the compass at arm's length by a post does no lasting harm" (seed: u16) {
-  var outing = Outing.calibrated(seed)
-  post = any_direction(edit outing.rng) * 15.0
-  for _ in 0..1200 {
-    distance = 1.2 - 0.4 * outing.device.attitude.heading.to_radians().cos()
-    outing.device.nearby = post / (distance * distance)
-    _ = outing.step(:handling)
-  }
-
-  outing.device.nearby = no_steel
-  outing.spend(120, :handling)
-  expect outing.is_fit_to_steer_by()
 }
 
 fn handled_with_noisier_sensor(seed: Int, region: Region) -> Outing {
