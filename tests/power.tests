@@ -1,3 +1,5 @@
+// Switching off, and resuming from a saved calibration, which may be outdated or damaged.
+
 import vectors { vec3 }
 
 import ../compass { Calibration, Compass, ImplausibleCalibration }

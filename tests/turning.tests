@@ -2,8 +2,39 @@
 
 import vectors { vec3 }
 
+import ../compass { Confidence }
 import ../simulation { Attitude }
-import ./outing { Outing, Region, count_of_200 }
+import ./outing { Outing, Region, count_of_200, no_steel }
+
+test "after a railing on a straight trail, confidence is low until a turn" (seed: u16) {
+  var outing = Outing.calibrated(seed)
+  _ = outing.sight()
+  outing.device.nearby = vec3(10.0, 10.0, 10.0)
+  expect outing.sight().is_flagged
+
+  outing.device.nearby = no_steel
+  outing.spend(10, :walking_straight)
+  heading = outing.sight()
+  expect heading.confidence == :low and not heading.is_flagged
+
+  outing.device.attitude.heading += 120.0
+  expect outing.sight().confidence == :high
+}
+
+test "the quarter turn that ends a doubt starts again at an overflow" (seed: u8) {
+  var outing = Outing.exact(seed)
+  _ = outing.sight()
+  _ = outing.sight_at(60.0)
+
+  (steel, expected) = each((900.0, Confidence.low), (0.0, :high))
+  outing.device.nearby = vec3(0.0, 0.0, steel)
+  expect (outing.read() is none) == (steel > 0.0)
+  outing.device.nearby = no_steel
+  _ = outing.sight()
+  expect outing.sight_at(110.0).confidence == expected
+
+  expect outing.sight_at(160.0).confidence == :high
+}
 
 fn resume_face_down_and_roll_level(edit outing: Outing, heading: F64) {
   outing.power_cycle()

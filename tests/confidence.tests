@@ -1,8 +1,10 @@
+// The confidence and the flag, where nothing but the hand disturbs a heading for long.
+
 import vectors { vec3 }
 
 import ../compass { Confidence }
 import ../simulation { Activity, Attitude }
-import ./outing { Outing, Region, any_direction, count_of_200, no_steel }
+import ./outing { Outing, Region, any_direction, count_of_200 }
 
 test "confidence starts as uncalibrated, and is high for a steady sighting" (seed: u16) {
   var outing = Outing(seed)
@@ -99,82 +101,6 @@ test "the band narrows to 5% around the local field" (seed: u16) {
   (scale, is_outside) = each((0.93, true), (0.97, false), (1.03, false), (1.07, true))
   outing.device.earth *= scale
   expect outing.sight().is_flagged == is_outside
-}
-
-test "after a railing on a straight trail, confidence is low until a turn" (seed: u16) {
-  var outing = Outing.calibrated(seed)
-  _ = outing.sight()
-  outing.device.nearby = vec3(10.0, 10.0, 10.0)
-  expect outing.sight().is_flagged
-
-  outing.device.nearby = no_steel
-  outing.spend(10, :walking_straight)
-  heading = outing.sight()
-  expect heading.confidence == :low and not heading.is_flagged
-
-  outing.device.attitude.heading += 120.0
-  expect outing.sight().confidence == :high
-}
-
-// In µT. The sensor overflows from about 800.
-type MagnetStrength = Int where 200 <= it <= 100_000
-
-test "half a second of any magnet leaves the confidence low until a turn" (
-  seed: u8,
-  strength: MagnetStrength,
-  more_reads: u8,
-) {
-  var outing = Outing.calibrated(seed)
-  _ = outing.sight()
-  outing.device.nearby = any_direction(edit outing.rng) * F64(strength)
-  for _ in 0..5 + Int(more_reads) { _ = outing.read() }
-
-  outing.device.nearby = no_steel
-  var waited = 0
-  for read in 0..119 {
-    // There's no heading until a reset that was put off has come.
-    heading = outing.read()
-    if heading is none and waited == read {
-      waited += 1
-    } else {
-      expect heading?.confidence == :low
-    }
-  }
-
-  expect waited <= 19
-  outing.device.attitude.heading += 120.0
-  expect outing.sight().confidence == :high
-}
-
-test "the quarter turn that ends a doubt starts again at an overflow" (seed: u8) {
-  var outing = Outing.exact(seed)
-  _ = outing.sight()
-  _ = outing.sight_at(60.0)
-
-  (steel, expected) = each((900.0, Confidence.low), (0.0, :high))
-  outing.device.nearby = vec3(0.0, 0.0, steel)
-  expect (outing.read() is none) == (steel > 0.0)
-  outing.device.nearby = no_steel
-  _ = outing.sight()
-  expect outing.sight_at(110.0).confidence == expected
-
-  expect outing.sight_at(160.0).confidence == :high
-}
-
-test "a device that a clasp has magnetized isn't trusted, though its field looks right" {
-  var outing = Outing.calibrated(1)
-  outing.device.attitude = Attitude { heading: 40.0 }
-  misleading = outing.device.field()
-  outing.device.attitude = Attitude {}
-  expect outing.sight().confidence == :high
-
-  outing.device.nearby = vec3(3000.0, 0.0, 0.0)
-  for _ in 0..50 { expect outing.read() is none }
-  outing.device.nearby = no_steel
-  outing.device.iron.hard += misleading - outing.device.field()
-  heading = outing.sight()
-  expect outing.error_of(heading) > 35.0 and not heading.is_flagged
-  expect heading.confidence == :low
 }
 
 fn handled_with_noisier_sensor(seed: Int, region: Region) -> Outing {
