@@ -46,6 +46,17 @@ test "a read says why it has no heading, and a later one works" {
   expect (read_once(edit compass, edit device).degrees - 90).abs() <= 1
 }
 
+test "each failure says what went wrong" {
+  expect "{NoHeading.overflow}" == "the field is too strong to measure"
+  expect "{NoHeading.jolted}" == "the device is moving too sharply to tell which way is down"
+  expect "{NoHeading.vertical}" == "the device or the field points straight up or down"
+  expect "{NoHeading.awaiting_reset}"
+    == "the sensor needs a reset, and it's too soon after the last one"
+  expect "{BusError {}}" == "a sensor didn't answer"
+  expect "{ImplausibleCalibration {}}"
+    == "the saved calibration isn't one that a compass could have learned"
+}
+
 test "an overflow leaves the table as it was" {
   var compass = Compass(), device = Device(1)
   _ = read_once(edit compass, edit device)

@@ -30,6 +30,17 @@ test "a walk with no stops learns a vertical part that's 15% of the strength out
   expect outing.sight().confidence == :high
 }
 
+test "a walk with no stops doesn't learn a dip that footsteps could hide, or trust it" {
+  var outing = Outing.exact(each(1..=20))
+  calibration = outing.calibration()
+  outing.device.earth = earth_field(48.0, 59.0)
+  outing.spend(300, :walking)
+  expect outing.calibration() == calibration
+
+  heading = outing.sight()
+  expect heading.confidence == :low and not heading.is_flagged
+}
+
 test "a battery that's changed on the journey is learned after a walk" (seed: u16) {
   var outing = Outing.calibrated(seed)
   outing.device.earth = earth_field(29.0, 20.0)

@@ -2,7 +2,7 @@
 
 import vectors { vec3 }
 
-import ../compass { Calibration, Compass, ImplausibleCalibration }
+import ../compass { Band, Calibration, Compass, Field, ImplausibleCalibration }
 import ./outing { Outing, count_of_200 }
 
 test "a saved calibration works at once, and is trusted after a turn" (seed: u16) {
@@ -84,6 +84,22 @@ test "a damaged calibration is refused" {
     else => saved.field.vertical = F64.nan()
   }
 
+  expect Compass.resume(saved) fails ImplausibleCalibration {}
+}
+
+test "a local field at either end of the Earth's range is resumed, and gives its band" {
+  (strength, low, high) = each((20.0, 19.0, 21.0), (70.0, 66.5, 73.5))
+  var saved = Outing.exact(1).calibration()
+  saved.field = Field { strength, vertical: 15.0 }
+  expect Compass.resume(saved).expected_band() == Band { low, high }
+}
+
+test "an offset of 1,500 µT is resumed, and no larger one" {
+  var saved = Outing.exact(1).calibration()
+  saved.correction.offset = vec3(1500.0, 0.0, 0.0)
+  expect Compass.resume(saved).calibration == saved
+
+  saved.correction.offset.x = 1500.1
   expect Compass.resume(saved) fails ImplausibleCalibration {}
 }
 

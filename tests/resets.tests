@@ -230,6 +230,39 @@ test "the wait for a reset raises no doubt if the field was right when it began"
   }
 }
 
+test "one read of overflow raises no doubt" {
+  var meter = Meter { outing: Outing.steering(each(1..=20)) }
+  meter.outing.device.nearby = clasp
+  expect meter.read() == :no_heading(:overflow)
+
+  meter.outing.device.nearby = no_steel
+  expect meter.read() is :heading(heading) and heading.confidence == :high
+}
+
+test "two reads of overflow cost 19 more headings, and then a quarter turn" {
+  var meter = Meter { outing: Outing.steering(each(1..=20)) }
+  meter.outing.device.nearby = clasp
+  for _ in 0..2 { expect meter.read() == :no_heading(:overflow) }
+
+  meter.outing.device.nearby = no_steel
+  for _ in 0..19 { expect meter.read() == :no_heading(:awaiting_reset) }
+  expect meter.outing.sight_at(100.0).confidence == :low
+  expect meter.outing.sight_at(200.0).confidence == :high
+}
+
+test "an unplugged sensor says to hold still, and to steer as soon as it's plugged in again" {
+  var meter = Meter { outing: Outing.steering(each(1..=20)) }
+  calibration = meter.outing.calibration()
+  meter.outing.device.is_connected = false
+  for _ in 0..6000 {
+    expect meter.read() == :bus_error and meter.outing.shown() == (:hold_still, 100)
+  }
+
+  meter.outing.device.is_connected = true
+  expect meter.read() is :heading(heading) and heading.confidence == :high
+  expect meter.outing.compass.advice() == :steer and meter.outing.calibration() == calibration
+}
+
 type Mishap = calm | brush | clasp | knock | disconnection
 type Reads = Int where 1 <= it <= 25
 

@@ -69,6 +69,25 @@ test "rolling it face up never ends a doubt, and in 196 of 200 outings a turn th
   }) >= 196
 }
 
+fn after_half_turn_nose_down(seed: Int, pitch: F64) -> Outing {
+  var outing = Outing.exact(seed)
+  outing.device.attitude = Attitude { pitch }
+  for _ in 0..50 { _ = outing.read() }
+  outing.turn(reads: 30)
+  outing
+}
+
+test "a turn with the nose 60° down ends a doubt" {
+  var outing = after_half_turn_nose_down(each(1..=20), pitch: -60.0)
+  expect outing.sight_at(180.0).confidence == :high
+}
+
+test "a turn with the nose 83° down doesn't count, and a level one is still asked for" {
+  var outing = after_half_turn_nose_down(each(1..=20), pitch: -83.0)
+  expect outing.sight_at(180.0).confidence == :low and outing.compass.advice() == :turn
+  expect outing.sight_at(280.0).confidence == :high
+}
+
 // In degrees. The nose may go over the vertical, and the device may end up face down.
 type Angle = Int where -180 <= it <= 180
 type Tilts = List<(Angle, Angle)> where 1 <= it.size <= 60
