@@ -1,12 +1,12 @@
 // Learns a calibration from ordinary handling: it fills the table, fits a candidate now and then,
 // and puts that on trial.
 
-import ./correction { Correction, Field, no_correction }
+import ./correction { Correction, Field, Scatter, no_correction }
 import ./directions { Sample, Table }
-import ./ellipsoid { scatter_of }
+import ./ellipsoid { Fit, scatter_of }
 import ./magnetic { Vector }
 import ./tilt { Walk }
-import ./trial { Trial }
+import ./trial { Rival, Trial }
 import ./turn { Turn }
 
 // The field is the Earth's where the hiker is, as that correction measures it.
@@ -180,13 +180,8 @@ pub fn Learner.observe_local_field(edit self, local: Field) {
   }
 }
 
-// A trial that's waiting for a walk gives way to one that needn't.
-fn Learner.review(edit self, current: Calibration?) {
-  claim identical(@trial, old @trial) or @trial is some(started) and started.is_fresh()
-
-  if @trial is some(running) and not running.needs_walk { return }
-  proposed = propose(edit @readings, current, @anchor?.field) else return
-  if @trial is none or not proposed.needs_walk { @trial = proposed }
+fn Learner.rival(self, current: Calibration?) -> Rival {
+  Rival { correction: correction_of(current), local: current?.field, anchor: @anchor?.field }
 }
 
 fn Learner.continue_trial(edit self, sample: Sample, current: Calibration?) -> Calibration? {
@@ -223,9 +218,7 @@ fn Learner.continue_trial(edit self, sample: Sample, current: Calibration?) -> C
     // The field that's adopted is that of the held-back readings. The hiker may have reached steel
     // since the fit, so the table's having had the local field isn't enough.
     is_refinement = judged.is_refinement()
-    if trial.is_unfamiliar(calibration.field, known.field, @anchor?.field, is_refinement) {
-      return none
-    }
+    if @rival(current).is_unfamiliar(calibration.field, is_refinement) { return none }
 
     if judged.is_beside_steel(known.field) { calibration.field = known.field }
     if not is_refinement { @anchor = Anchor { field: @anchor?.field else known.field } }
@@ -234,48 +227,72 @@ fn Learner.continue_trial(edit self, sample: Sample, current: Calibration?) -> C
   if calibration.is_plausible() { calibration } else { none }
 }
 
-fn propose(edit readings: Table, current: Calibration?, anchor: Field?) -> Trial? {
-  claim if result is some(proposed) { identical(proposed.rival, correction_of(current)) }
-  claim if result is some(proposed) { proposed.is_fresh() }
+// Keeps the table in order, and puts a fit of it on trial if that could win. A trial that's waiting
+// for a walk gives way to one that needn't.
+fn Learner.review(edit self, current: Calibration?) {
+  claim identical(@trial, old @trial)
+    or @trial is some(started)
+      and started.is_fresh()
+      and identical(started.rival, correction_of(current))
 
   // The candidate is a tight fit, of the very readings whose directions the trial has counted.
-  claim if result is some(proposed) {
-    any ellipsoid.fit(fitted, _) returned found {
-      found is some(fit)
-        and identical(fit.correction, proposed.candidate)
-        and fit.looseness <= 4.0
-        and identical(fitted, readings)
-    }
-      and any Trial.start(counted, _, _, _, _, _) returned started {
-        identical(started, result) and identical(counted, readings)
+  claim identical(@trial, old @trial)
+    or @trial is some(started)
+      and any ellipsoid.fit(fitted, _) returned found {
+        found is some(fit)
+          and identical(fit.correction, started.candidate)
+          and fit.looseness <= 4.0
+          and identical(fitted, @readings)
       }
+      and any Trial.start(counted, _, _) returned proposed {
+        identical(proposed, @trial) and identical(counted, @readings)
+      }
+
+  if @trial is some(running) and not running.needs_walk { return }
+
+  rival = @rival(current)
+  rival_scatter = scatter_of(@readings, rival.correction)
+  if current is not none and is_unbeatable(rival_scatter) {
+    follow_center(edit @readings, rival.correction.offset)
+    return
   }
-
-  rival = correction_of(current)
-  rival_scatter = scatter_of(readings, rival)
-  rival_error = rival_scatter.error()
-
-  // This is the usual case, in which no fit could win. But from an offset that's far out, all the
-  // readings share a slot or two, and so few have no error under any correction.
-  if current is not none
-      and rival_error < least_error + trial.min_gain
-      and rival_scatter.mean().strength <= max_radius {
-    follow_center(edit readings, rival.offset)
-    return none
-  }
-
-  center = try ellipsoid.rough_center(readings)
-  radius = scatter_of(readings, Correction { ..no_correction, offset: center }).mean().strength
-  if not (radius <= max_radius) { return forget_oldest(edit readings) }
-  follow_center(edit readings, center)
 
   // This is done even with too few directions, since a spoiled reading can be why there are few.
-  fit = try ellipsoid.fit(readings, center)
-  scatter = scatter_of(readings, fit.correction)
-  if not (scatter.error() <= trial.max_error) { return forget_oldest(edit readings) }
-  if not (fit.looseness <= max_looseness) { return none }
-  if current is not none and not trial.is_better(scatter.error(), rival_error) { return none }
-  Trial.start(readings, fit.correction, rival, scatter.mean(), current?.field, anchor)
+  candidate = tidy_and_fit(edit @readings) else return
+  proposed = propose(@readings, candidate, rival, rival_scatter.error()) else return
+  if @trial is none or not proposed.needs_walk { @trial = proposed }
+}
+
+// Whether a correction does so well in the table that no fit could win, as is usual. But from an
+// offset that's far out, all the readings share a slot or two, and so few have no error under any
+// correction.
+fn is_unbeatable(scatter: Scatter) -> Bool {
+  scatter.error() < least_error + trial.min_gain and scatter.mean().strength <= max_radius
+}
+
+// A fit of the table, and the error that it leaves there, in µT.
+data Candidate { fit: Fit, error: F64 }
+
+// Centers the table on its readings, and fits them. If no ellipsoid does, it drops the oldest.
+fn tidy_and_fit(edit readings: Table) -> Candidate? {
+  center = try ellipsoid.rough_center(readings)
+  radius = scatter_of(readings, Correction { ..no_correction, offset: center }).mean().strength
+  if radius <= max_radius {
+    follow_center(edit readings, center)
+    fit = try ellipsoid.fit(readings, center)
+    error = scatter_of(readings, fit.correction).error()
+    if error <= trial.max_error { return Candidate { fit, error } }
+  }
+
+  forget_oldest(edit readings)
+  none
+}
+
+// A candidate gets a trial if its fit is tight, and beats any calibration in the table.
+fn propose(readings: Table, candidate: Candidate, rival: Rival, rival_error: F64) -> Trial? {
+  if not (candidate.fit.looseness <= max_looseness) { return none }
+  if rival.local is not none and not trial.is_better(candidate.error, rival_error) { return none }
+  Trial.start(readings, candidate.fit.correction, rival)
 }
 
 fn follow_center(edit readings: Table, center: Vector) {
@@ -284,7 +301,6 @@ fn follow_center(edit readings: Table, center: Vector) {
 
 // Readings that no ellipsoid fits weren't all taken in the same field, or with the same battery.
 // Dropping the oldest leads to some that were.
-fn forget_oldest(edit readings: Table) -> Trial? {
+fn forget_oldest(edit readings: Table) {
   for _ in 0..readings.size().ceil_div(4) { readings.drop_oldest() }
-  none
 }

@@ -30,6 +30,24 @@ const refining_tolerance = 3.0
 // `keep` says that the rival is good and wasn't beaten, and `reject` says nothing for either.
 pub type Verdict = undecided | adopt | keep | reject
 
+// What a candidate is up against: the correction in use, and the fields that it's held to.
+pub data Rival {
+  correction: Correction,
+
+  // This is none until there's a calibration.
+  local: Field? = none,
+
+  // The local field from before any new battery that hasn't been walked with yet.
+  anchor: Field? = none,
+}
+
+// Whether it takes a walk to accept this field in place of the local one.
+pub fn Rival.is_unfamiliar(self, field: Field, is_refinement: Bool) -> Bool {
+  if @anchor is some(earlier) and not field.is_near(earlier, watch.tolerance) { return true }
+  tolerance = if is_refinement { refining_tolerance } else { watch.tolerance }
+  @local is some(known) and not field.is_near(known, tolerance)
+}
+
 pub type Trial {
   pub readonly candidate: Correction,
   pub readonly rival: Correction,
@@ -94,27 +112,21 @@ pub spec fn Trial.after(self, sample: Sample) -> Trial {
 
 // Returns none if the readings have too few directions. They're counted as the candidate sees them,
 // since from a poor center, a table can fill up with noise.
-pub fn Trial.start(
-  readings: Table,
-  candidate: Correction,
-  rival: Correction,
-  field: Field,
-  local: Field?,
-  anchor: Field?,
-) -> Trial? {
+pub fn Trial.start(readings: Table, candidate: Correction, rival: Rival) -> Trial? {
   claim if result is some(started) {
-    identical(started.candidate, candidate) and identical(started.rival, rival)
+    identical(started.candidate, candidate) and identical(started.rival, rival.correction)
   }
 
   claim if result is some(started) { started.is_fresh() }
 
   // The rival was only good if it was good in the table. If it was beaten, it found the same field.
-  spec in_table = scatter_of(readings, rival)
+  spec in_table = scatter_of(readings, rival.correction)
+  spec fitted = scatter_of(readings, candidate)
 
   claim if result is some(started) and started.was_rival_good {
     in_table.error() <= 0.45
-      and if is_better(scatter_of(readings, candidate).error(), in_table.error()) {
-        in_table.mean().is_near(field, 0.6)
+      and if is_better(fitted.error(), in_table.error()) {
+        in_table.mean().is_near(fitted.mean(), 0.6)
       }
   }
 
@@ -142,17 +154,18 @@ pub fn Trial.start(
     direction => is_covered(readings, directions.direction_count, candidate, direction),
   )
   if seen.size() < min_fitted_directions { return none }
-  rival_scatter = scatter_of(readings, rival)
+
+  candidate_scatter = scatter_of(readings, candidate)
+  rival_scatter = scatter_of(readings, rival.correction)
+  field = candidate_scatter.mean()
   was_rival_close = is_nearly_right(rival_scatter)
-  was_rival_good = is_as_good(rival_scatter, scatter_of(readings, candidate).error(), field)
-  needs_walk = is_unfamiliar(field, local, anchor, is_refinement: was_rival_close)
   Trial {
     candidate,
-    rival,
+    rival: rival.correction,
     field,
     was_rival_close,
-    was_rival_good,
-    needs_walk,
+    was_rival_good: is_as_good(rival_scatter, candidate_scatter),
+    needs_walk: rival.is_unfamiliar(field, is_refinement: was_rival_close),
     fitted_directions: seen.size(),
   }
 }
@@ -180,20 +193,12 @@ spec fn is_covered(readings: Table, slots: Int, correction: Correction, directio
   }
 }
 
-// Whether it takes a walk to accept this field in place of the local one. The anchor is the local
-// field from before any new battery that hasn't been walked with yet.
-pub fn is_unfamiliar(field: Field, local: Field?, anchor: Field?, is_refinement: Bool) -> Bool {
-  if anchor is some(earlier) and not field.is_near(earlier, watch.tolerance) { return true }
-  tolerance = if is_refinement { refining_tolerance } else { watch.tolerance }
-  local is some(known) and not field.is_near(known, tolerance)
-}
-
 // A fit flatters itself in its own table, so a gain there only counts if it finds another field.
 // Otherwise a slight distortion could lose in every table, and yet never lose a trial.
-fn is_as_good(rival: Scatter, fit_error: F64, fit_field: Field) -> Bool {
+fn is_as_good(rival: Scatter, fit: Scatter) -> Bool {
   rival.error() <= max_error
-    and (not is_better(fit_error, rival.error())
-      or rival.mean().is_near(fit_field, survey.resolution))
+    and (not is_better(fit.error(), rival.error())
+      or rival.mean().is_near(fit.mean(), survey.resolution))
 }
 
 fn is_nearly_right(scatter: Scatter) -> Bool { scatter.error() <= watch.tolerance }

@@ -19,7 +19,7 @@ fn trial_of(
 ) -> Trial? {
   var rng = random.new(1), readings = Table()
   while readings.size() < directions { readings.offer(any_sample(edit rng)) }
-  Trial.start(readings, candidate, rival, Field { strength: 50.0, vertical: earth.z }, local, none)
+  Trial.start(readings, candidate, Rival { correction: rival, local })
 }
 
 fn verdict_of(candidate: Correction, rival: Correction, world: Vector = earth) -> Verdict {
