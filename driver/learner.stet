@@ -6,7 +6,7 @@ import ./directions { Sample, Table }
 import ./ellipsoid { Fit, scatter_of }
 import ./magnetic { Vector }
 import ./tilt { Walk }
-import ./trial { Rival, Trial }
+import ./trial { Rival, Trial, Verdict }
 import ./turn { Turn }
 
 // The field is the Earth's where the hiker is, as that correction measures it.
@@ -184,46 +184,63 @@ fn Learner.rival(self, current: Calibration?) -> Rival {
   Rival { correction: correction_of(current), local: current?.field, anchor: @anchor?.field }
 }
 
+// Scores the sample in any trial that's running, and acts on the verdict if that ends it.
 fn Learner.continue_trial(edit self, sample: Sample, current: Calibration?) -> Calibration? {
   was_waiting = @has_waiting_winner()
   edit running = try @trial
-  adopted: Calibration? = match running.observe(sample) {
-    :undecided => return none
-    :adopt => Calibration { correction: running.candidate, field: running.candidate_scatter.mean() }
+  verdict = running.observe(sample)
+  if verdict is :undecided { return none }
 
-    // No fit can beat the raw readings of a device that has no distortion.
-    :keep if current is none => Calibration {
-      correction: no_correction,
-      field: running.rival_scatter.mean(),
-    }
-    :keep | :reject => none
-  }
-
-  judged = copy running
+  ended = copy running
   @trial = none
+  known = current else return first_calibration(ended, verdict)
+  if verdict is :adopt { return @adopt(ended, known) }
 
   // A battery's fit that was waiting beside steel fails when the steel is left behind, though it's
   // still right. Trying it again is quicker than replacing the table's readings for a new fit.
-  if adopted is none and was_waiting and not judged.is_refinement() and current is some(known) {
-    @trial = judged.restarted(known.field)
+  if was_waiting and not ended.is_refinement() { @trial = ended.restarted(known.field) }
+  none
+}
+
+// A first calibration takes its trial's field, even if the trial ended on a walk.
+fn first_calibration(ended: Trial, verdict: Verdict) -> Calibration? {
+  match verdict {
+    :adopt => if_plausible(ended.candidate, ended.candidate_scatter.mean())
+
+    // No fit can beat the raw readings of a device that has no distortion.
+    :keep => if_plausible(no_correction, ended.rival_scatter.mean())
+    :reject | :undecided => none
+  }
+}
+
+// Returns the calibration that a winner brings. A new battery that has had no walk sets the anchor.
+fn Learner.adopt(edit self, winner: Trial, known: Calibration) -> Calibration? {
+  field = try @local_field_for(winner, known)
+  if not winner.is_refinement() and not winner.survey.walk.is_long() {
+    @anchor = Anchor { field: @anchor?.field else known.field }
   }
 
-  var calibration = try adopted
+  if_plausible(winner.candidate, field)
+}
 
-  if current is some(known) and judged.survey.walk.is_long() {
-    // The held-back readings may be from steel that the walk has left behind.
-    is_new = judged.survey.rules_out(known.field, judged.candidate_scatter)
-    calibration.field = if is_new { judged.survey.field() } else { known.field }
-  } else if current is some(known) {
-    // The field that's adopted is that of the held-back readings. The hiker may have reached steel
-    // since the fit, so the table's having had the local field isn't enough.
-    is_refinement = judged.is_refinement()
-    if @rival(current).is_unfamiliar(calibration.field, is_refinement) { return none }
-
-    if judged.is_beside_steel(known.field) { calibration.field = known.field }
-    if not is_refinement { @anchor = Anchor { field: @anchor?.field else known.field } }
+// The local field that a winner gets, or none if it has to be dropped.
+fn Learner.local_field_for(self, winner: Trial, known: Calibration) -> Field? {
+  // After a walk, it's the walk's or the old one. The held-back readings may be from steel that the
+  // walk has left behind.
+  if winner.survey.walk.is_long() {
+    is_new = winner.survey.rules_out(known.field, winner.candidate_scatter)
+    return if is_new { winner.survey.field() } else { known.field }
   }
 
+  // Otherwise it's that of the held-back readings, unless they were beside steel. The hiker may
+  // have reached steel since the fit, so the table's having had the local field isn't enough.
+  found = winner.candidate_scatter.mean()
+  if @rival(known).is_unfamiliar(found, winner.is_refinement()) { return none }
+  if winner.is_beside_steel(known.field) { known.field } else { found }
+}
+
+fn if_plausible(correction: Correction, field: Field) -> Calibration? {
+  calibration = Calibration { correction, field }
   if calibration.is_plausible() { calibration } else { none }
 }
 
