@@ -50,8 +50,11 @@ internal fn Shape.is_mild(self) -> Bool {
 pub fn Correction.apply(self, field: Vector) -> Vector { @shape.apply(field - @offset) }
 
 internal fn Correction.field_of(self, sample: Sample) -> Field {
-  corrected = @apply(sample.field)
-  Field { strength: corrected.length(), vertical: corrected.dot(sample.tilt.down) }
+  Field.at_tilt(@apply(sample.field), sample.tilt)
+}
+
+internal fn Field.at_tilt(corrected: Vector, tilt: Tilt) -> Field {
+  Field { strength: corrected.length(), vertical: corrected.dot(tilt.down) }
 }
 
 pub fn Field.could_be_earths(self) -> Bool {

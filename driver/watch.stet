@@ -6,9 +6,8 @@
 // does.
 
 import ./correction { Field, Scatter }
-import ./directions { DirectionSet, direction_of }
-import ./equations { Equations }
 import ./magnetic { Vector }
+import ./spread { Spread }
 import ./survey { Survey }
 import ./tilt { Tilt, Walk, is_vertical }
 import ./turn { Turn }
@@ -28,11 +27,6 @@ const misses_to_doubt = 5
 // A field that has long been vertical is still taken to be so for this many reads. A sway gets a
 // heading out of one now and then.
 const max_verticals = 10
-
-// A field only stays put if its directions have spread this far along every axis, as a standard
-// deviation. A battery of over 5 µT would then have shown. Turning alone isn't enough, since while
-// the device is level, a battery's field along z looks just like a railing's.
-const min_spread = 0.08
 
 pub type Finding =
   | clear      // The field is right, and has stayed right through a turn since any doubt.
@@ -63,12 +57,7 @@ type Run {
   fields: Scatter = Scatter(),
   weakest: F64 = F64.infinity(),
   strongest: F64 = 0.0,
-
-  // The equations are those that would find a battery's field from one reading in each direction.
-  directions: DirectionSet = DirectionSet(),
-  geometry: Equations<4> = Equations<4>(),
-  has_spread: Bool = false,
-
+  spread: Spread = Spread(),
   survey: Survey = Survey(),
   turn: Turn = Turn(),
 }
@@ -87,7 +76,7 @@ pub fn Watch.renewed(self, battery_turn: Turn?) -> Watch {
 pub fn Watch.observe(edit self, corrected: Vector, tilt: Tilt, local: Field) -> Finding {
   claim @walk().follows((old self).walk(), tilt)
 
-  latest = Field { strength: corrected.length(), vertical: corrected.dot(tilt.down) }
+  latest = Field.at_tilt(corrected, tilt)
   field = moved_toward(@smoothed else latest, latest)
   @smoothed = field
 
@@ -113,7 +102,7 @@ pub fn Watch.observe(edit self, corrected: Vector, tilt: Tilt, local: Field) -> 
 
 pub fn Watch.finding(self, local: Field) -> Finding {
   // A run may vary by the tolerance, so a smaller error than twice that could be the device's.
-  if @run.has_spread and not @run.fields.mean().is_near(local, 2.0 * tolerance) {
+  if @run.spread.is_wide and not @run.fields.mean().is_near(local, 2.0 * tolerance) {
     return :stays_put
   }
 
@@ -145,7 +134,7 @@ pub fn Watch.observe_upset(edit self) {
 pub fn Watch.new_local_field(self, local: Field) -> Field? {
   claim if result is some(field) { @has_walked_in(field) and field.could_be_earths() }
 
-  if not @walk().is_long() or not @run.has_spread { return none }
+  if not @walk().is_long() or not @run.spread.is_wide { return none }
   field = @run.survey.field()
   if field.could_be_earths() and @run.survey.rules_out(local, @run.fields) { field } else { none }
 }
@@ -155,7 +144,7 @@ pub fn Watch.walk(self) -> Walk { @run.survey.walk }
 
 // Whether this was the field through a minute's walk, and through some turns and tilts.
 pub spec fn Watch.has_walked_in(self, field: Field) -> Bool {
-  @walk().reads == 600 and @run.has_spread and identical(field, @run.survey.field())
+  @walk().reads == 600 and @run.spread.is_wide and identical(field, @run.survey.field())
 }
 
 fn Watch.tally(edit self, is_match: Bool) {
@@ -200,16 +189,10 @@ fn Run.add(edit self, field: Field, corrected: Vector, tilt: Tilt) {
   }
 
   // Smoothing would hide the sway from the survey.
-  @survey.add(Field { strength: corrected.length(), vertical: corrected.dot(tilt.down) }, tilt)
+  @survey.add(Field.at_tilt(corrected, tilt), tilt)
   if not @turn.is_done { @turn.observe(corrected, tilt) }
   @fields.add(field, tilt)
   @weakest = min(@weakest, field.strength)
   @strongest = max(@strongest, field.strength)
-  if @has_spread or not @directions.add(direction_of(corrected)) { return }
-
-  unit = corrected.normalize_or_zero()
-  @geometry.add([unit.x, unit.y, unit.z, 1.0], 0.0, 1.0)
-  factors = @geometry.factor() else return
-  variance = factors.variance(0) + factors.variance(1) + factors.variance(2)
-  @has_spread = variance * F64(@directions.size()) * min_spread * min_spread <= 1.0
+  @spread.add(corrected)
 }
