@@ -396,6 +396,7 @@ fn Compass.learn(edit self, sample: Sample) {
     or identical(@watch, Watch())
     or identical(@watch, Watch.in_doubt())
 
+  // Adopting a winner ends its trial, and the turn goes with it, so that's taken first.
   battery_turn = @learner.battery_turn()
   if @learner.observe(sample, @calibration) is some(adopted) {
     @calibration = adopted

@@ -69,7 +69,7 @@ pub type Trial {
   pub readonly needs_walk: Bool,
   pub readonly survey: Survey = Survey(),
 
-  // This is as the candidate sees it.
+  // The turn as the candidate sees it. With a new battery, the watch goes by this one.
   pub readonly turn: Turn = Turn(),
 
   pub readonly fitted_directions: Int,
@@ -217,7 +217,7 @@ pub fn Trial.is_beside_steel(self, local: Field) -> Bool {
 
 // Whether that field is so far off that the rival's own error can't be why.
 pub fn Trial.is_clearly_beside_steel(self, local: Field) -> Bool {
-  @is_beside_steel(local) and not @rival_scatter.mean().is_near(local, 2.0 * watch.tolerance)
+  @is_beside_steel(local) and not @rival_scatter.mean().is_near(local, watch.clear_difference)
 }
 
 // Only the first reading from each direction is scored, so holding still counts for nothing.

@@ -4,6 +4,14 @@
 // the device gives a field that differs with every turn, and that even looks right at some
 // headings. So one good reading doesn't end a doubt. Only a field that stays right through a turn
 // does.
+//
+// That turn has to be made in the field that's to be trusted, and be seen through the correction
+// that will be used. So three are followed, one for each way that a doubt can end:
+// - The field comes right again. The watch's own turn starts over at every wrong read.
+// - A walk or a refinement brings a new calibration, under which a wrong field may be right. The
+//   run's turn goes on in any field that stays the same.
+// - A new battery is learned. Until then the correction in use is too far out to show a turn, so
+//   the trial follows one through its candidate.
 
 import ./correction { Field, Scatter }
 import ./magnetic { Vector }
@@ -14,6 +22,14 @@ import ./turn { Turn }
 
 // In µT. This is several times the noise and the error of a good calibration.
 pub const tolerance = 1.2
+
+// In µT. A run, or a nearly right correction's readings, may vary by the tolerance. So a field has
+// to be out by twice that before the device can't be the cause.
+pub const clear_difference = 2.0 * tolerance
+
+// The tilt is out by about the shake, in radians, and smoothing leaves under half of that. So this
+// many times the shake covers all but a rare jerk.
+const shake_margin = 1.5
 
 // The share of each new reading in a smoothed one.
 const smoothing = 0.25
@@ -59,6 +75,8 @@ type Run {
   strongest: F64 = 0.0,
   spread: Spread = Spread(),
   survey: Survey = Survey(),
+
+  // The turn since the field last changed, whether it's right or wrong.
   turn: Turn = Turn(),
 }
 
@@ -83,8 +101,9 @@ pub fn Watch.observe(edit self, corrected: Vector, tilt: Tilt, local: Field) -> 
   change = if is_vertical(corrected, tilt.down) { 1 } else { -1 }
   @verticals = (@verticals + change).clamp(0, max_verticals)
 
-  // This much of the vertical part may be the hand's doing.
-  slack = 1.5 * tilt.shake * tilt.down.cross(corrected).length()
+  // This much of the vertical part may be the hand's doing, since a tilt that's out moves it by
+  // that angle times the horizontal part.
+  slack = shake_margin * tilt.shake * tilt.down.cross(corrected).length()
   @tally(
     latest.strength.is_near(local.strength, tolerance)
       and field.vertical.is_near(local.vertical, tolerance + slack)
@@ -101,8 +120,7 @@ pub fn Watch.observe(edit self, corrected: Vector, tilt: Tilt, local: Field) -> 
 }
 
 pub fn Watch.finding(self, local: Field) -> Finding {
-  // A run may vary by the tolerance, so a smaller error than twice that could be the device's.
-  if @run.spread.is_wide and not @run.fields.mean().is_near(local, 2.0 * tolerance) {
+  if @run.spread.is_wide and not @run.fields.mean().is_near(local, clear_difference) {
     return :stays_put
   }
 
