@@ -4,9 +4,10 @@ pub module
 
 must not panic
 
+import ./driver/advice { Need, Outcome }
 import ./driver/correction
 import ./driver/directions { Sample }
-import ./driver/guide { Guide, Need, Outcome }
+import ./driver/guide { Guide }
 import ./driver/learner { Learner, correction_of }
 import ./driver/magnetic { Sampler, Vector }
 import ./driver/sway { SwayMeter }
@@ -25,8 +26,8 @@ pub type Shape = correction.Shape
 pub type Field = correction.Field
 
 // What the hiker should do next, and how much of that is done, from 0 to 100.
-pub type Advice = guide.Advice
-pub type Progress = guide.Progress
+pub type Advice = advice.Advice
+pub type Progress = advice.Progress
 
 // A range of field strengths, in µT.
 pub data Band { low: F64, high: F64 }
