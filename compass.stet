@@ -12,7 +12,6 @@ import ./driver/learner { Learner, correction_of }
 import ./driver/magnetic { Sampler, Vector }
 import ./driver/sway { SwayMeter }
 import ./driver/tilt { Tilt, TiltMeter }
-import ./driver/trial { Trial }
 import ./driver/watch { Finding, Watch }
 import ./sensors
 
@@ -167,7 +166,7 @@ pub fn Compass.read(edit self) -> Heading fails NoHeading | sensors.BusError
     uses sensors.Accelerometer, sensors.Magnetometer {
   claim terminates
 
-  // The flag is about the field that was just measured, and a flagged heading is never trusted.
+  // The flag is about the field that was just measured.
   claim if succeeds {
     last Sampler.measure returned :field(measured)
       and identical(result.strength, correction_of(@calibration).apply(measured).length())
@@ -177,24 +176,14 @@ pub fn Compass.read(edit self) -> Heading fails NoHeading | sensors.BusError
     result.is_flagged == not (@expected_band().low <= result.strength <= @expected_band().high)
   }
 
-  claim if succeeds and (result.is_flagged or result.disturbance is not :absent) {
-    result.confidence is :low | :uncalibrated
-  }
-
-  // Nor is a correction that a fit has beaten, for as long as the winner has to wait.
-  claim if succeeds and @learner.trial is some(running) and running.is_won() {
-    result.confidence is :low | :uncalibrated
-  }
-
-  // The confidence is as high as the field and this read's tilt allow, and no higher.
+  // The confidence is as high as the field and this read's tilt allow, and no higher. So a heading
+  // is never trusted if it's flagged or has a disturbance, or while a winner is waiting.
   claim if succeeds {
     last Sampler.measure returned :field(measured)
       and last TiltMeter.measure returned some(felt)
       and last SwayMeter.measure returned swayed
-      and is_fair(
+      and @is_fair(
         result,
-        @calibration,
-        @learner.trial,
         tilt.heading_noise(correction_of(@calibration).apply(measured), felt, swayed),
       )
   }
@@ -252,9 +241,9 @@ pub fn Compass.read(edit self) -> Heading fails NoHeading | sensors.BusError
   claim (@advice() is :move_away) == magnetic.has_seen_overflow()
 
   // A walk comes next. Otherwise a heading gets one only when movements haven't helped.
-  claim if @is_beaten() { @advice() is :walk | :move_away }
+  claim if @is_winner_waiting() { @advice() is :walk | :move_away }
   claim if succeeds {
-    (@advice() is :walk) == (result.disturbance is :nearby or @is_beaten())
+    (@advice() is :walk) == (result.disturbance is :nearby or @is_winner_waiting())
       or @advice() is :walk and (old @guide).is_stuck()
   }
 
@@ -362,14 +351,14 @@ fn Compass.need(self) -> Need {
 }
 
 // Whether a heading has the right confidence, when noise may have put it this many degrees out.
-spec fn is_fair(heading: Heading, calibration: Calibration?, on_trial: Trial?, noise: F64) -> Bool {
-  is_beaten = on_trial is some(running) and running.is_won()
-  is_field_right = not heading.is_flagged and heading.disturbance is :absent and not is_beaten
+spec fn Compass.is_fair(self, heading: Heading, noise: F64) -> Bool {
+  is_field_right =
+    not heading.is_flagged and heading.disturbance is :absent and not @is_winner_waiting()
   match heading.confidence {
-    :uncalibrated => calibration is none
-    :low => calibration is not none and not (is_field_right and noise <= 25.0)
-    :medium => calibration is not none and is_field_right and 4.0 < noise <= 25.0
-    :high => calibration is not none and is_field_right and noise <= 4.0
+    :uncalibrated => @calibration is none
+    :low => @calibration is not none and not (is_field_right and noise <= 25.0)
+    :medium => @calibration is not none and is_field_right and 4.0 < noise <= 25.0
+    :high => @calibration is not none and is_field_right and noise <= 4.0
   }
 }
 
@@ -378,7 +367,10 @@ internal spec fn Compass.reads_without_reset(self) -> Int { @sampler.rest }
 
 spec fn Compass.resets_next(self) -> Bool { @sampler.is_restore_due() and @sampler.rest == 0 }
 
-spec fn Compass.is_beaten(self) -> Bool { @learner.trial is some(running) and running.is_won() }
+// Whether a fit has beaten the correction in use, and is waiting for a walk.
+spec fn Compass.is_winner_waiting(self) -> Bool {
+  @learner.trial is some(running) and running.is_won()
+}
 
 // A trial may bring a new correction and its field. A walk may only bring a new field.
 spec fn Compass.may_change_to(self, calibration: Calibration?, sample: Sample) -> Bool {
