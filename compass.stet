@@ -12,7 +12,7 @@ import ./driver/learner { Learner, correction_of }
 import ./driver/magnetic { Sampler, Vector }
 import ./driver/sway { SwayMeter }
 import ./driver/tilt { Tilt, TiltMeter }
-import ./driver/watch { Finding, Watch }
+import ./driver/watch { Watch }
 import ./sensors
 
 // Clockwise from magnetic north.
@@ -40,8 +40,10 @@ pub const earth_band: Band = Band {
 // Once it's calibrated, the compass expects the local field's strength, give or take this share.
 const band_share = 0.05
 
-// In degrees. A heading that noise may have put further out than this isn't fit to steer by.
+// In degrees. A heading that noise may have put further out than the first isn't fit to steer by,
+// and one that may be further out than the second isn't even fit for a glance.
 const max_steering_noise = 4.0
+const max_glancing_noise = 25.0
 
 pub type Confidence =
   | uncalibrated  // The device's own field hasn't been removed, so the heading may be anything.
@@ -281,6 +283,15 @@ pub fn Compass.read(edit self) -> Heading fails NoHeading | sensors.BusError
 type Seen { outcome: Outcome = :no_heading, sample: Sample? = none }
 
 fn Compass.find_heading(edit self, edit seen: Seen) -> Heading {
+  sample = @measure(edit seen)
+  @learn(sample)
+  field = correction_of(@calibration).apply(sample.field)
+  disturbance = @watch_field(field, sample.tilt)
+  @grade(field, sample.tilt, disturbance, edit seen)
+}
+
+// Reads both sensors, and fails unless they can both be believed.
+fn Compass.measure(edit self, edit seen: Seen) -> Sample {
   measurement = @sampler.measure()
   if measurement is :overflow {
     @watch.observe_overflow()
@@ -297,33 +308,68 @@ fn Compass.find_heading(edit self, edit seen: Seen) -> Heading {
 
   sample = Sample { field: raw, tilt: felt }
   seen.sample = sample
-  @learn(sample)
+  sample
+}
 
-  field = correction_of(@calibration).apply(raw)
-  var finding: Finding? = none
-  var is_explained = false
-  if @calibration is some(known) {
-    finding = @watch.observe(field, sample.tilt, known.field)
-    if finding is some(:clear) { @learner.observe_local_field(known.field) }
-    is_explained = @learner.has_explanation(known.field)
+fn Compass.learn(edit self, sample: Sample) {
+  claim identical(@calibration, old @calibration) or (old self).may_change_to(@calibration, sample)
+
+  // What the watch saw under one calibration says nothing about the next, but a doubt may last.
+  claim identical(@calibration, old @calibration)
+    or identical(@watch, Watch())
+    or identical(@watch, Watch.in_doubt())
+
+  // Adopting a winner ends its trial, and the turn goes with it, so that's taken first.
+  battery_turn = @learner.battery_turn()
+  if @learner.observe(sample, @calibration) is some(adopted) {
+    @calibration = adopted
+    @watch = @watch.renewed(battery_turn)
+  } else if @calibration is some(known) and @watch.new_local_field(known.field) is some(field) {
+    @calibration = Calibration { ..known, field }
+    @watch = @watch.renewed(battery_turn: none)
   }
+}
 
+// Compares the corrected field with the local one, if there is one yet.
+fn Compass.watch_field(edit self, field: Vector, felt: Tilt) -> Disturbance {
+  known = @calibration else return :absent
+  match @watch.observe(field, felt, known.field) {
+    :clear => {
+      @learner.observe_local_field(known.field)
+      :absent
+    }
+    :stays_put => :nearby
+    :unsettled => if @learner.has_explanation(known.field) { :on_device } else { :unexplained }
+  }
+}
+
+// Works out the corrected field's heading, and how far it can be trusted.
+fn Compass.grade(
+  edit self,
+  field: Vector,
+  felt: Tilt,
+  disturbance: Disturbance,
+  edit seen: Seen,
+) -> Heading {
   strength = field.length()
   band = @expected_band()
   is_flagged = not (band.low <= strength <= band.high)
   @was_flagged = is_flagged
-  sway = @sway_meter.measure(field, sample.tilt.down)
-  noise = tilt.heading_noise(field, sample.tilt, sway)
-  degrees = tilt.heading(field, sample.tilt.down) else fail NoHeading.vertical
-  confidence = confidence_of(finding, is_flagged, @learner.has_waiting_winner(), noise)
-  seen.outcome = outcome_of(confidence, field, sample.tilt, sway)
-  Heading {
-    degrees,
-    confidence,
-    disturbance: disturbance_of(finding, is_explained),
-    strength,
-    is_flagged,
-  }
+
+  sway = @sway_meter.measure(field, felt.down)
+  noise = tilt.heading_noise(field, felt, sway)
+  degrees = tilt.heading(field, felt.down) else fail NoHeading.vertical
+  confidence = @confidence(is_flagged, disturbance, noise)
+  seen.outcome = outcome_of(confidence, field, felt, sway)
+  Heading { degrees, confidence, disturbance, strength, is_flagged }
+}
+
+// The noise is in degrees.
+fn Compass.confidence(self, is_flagged: Bool, disturbance: Disturbance, noise: F64) -> Confidence {
+  if @calibration is none { return :uncalibrated }
+  if is_flagged or disturbance is not :absent or @learner.has_waiting_winner() { return :low }
+  if noise <= max_steering_noise { return :high }
+  if noise <= max_glancing_noise { :medium } else { :low }
 }
 
 fn outcome_of(confidence: Confidence, field: Vector, felt: Tilt, sway: F64) -> Outcome {
@@ -379,41 +425,4 @@ spec fn Compass.may_change_to(self, calibration: Calibration?, sample: Sample) -
     or @calibration is some(known)
       and identical(next.correction, known.correction)
       and @watch.has_walked_in(next.field)
-}
-
-fn Compass.learn(edit self, sample: Sample) {
-  claim identical(@calibration, old @calibration) or (old self).may_change_to(@calibration, sample)
-
-  // What the watch saw under one calibration says nothing about the next, but a doubt may last.
-  claim identical(@calibration, old @calibration)
-    or identical(@watch, Watch())
-    or identical(@watch, Watch.in_doubt())
-
-  // Adopting a winner ends its trial, and the turn goes with it, so that's taken first.
-  battery_turn = @learner.battery_turn()
-  if @learner.observe(sample, @calibration) is some(adopted) {
-    @calibration = adopted
-    @watch = @watch.renewed(battery_turn)
-  } else if @calibration is some(known) and @watch.new_local_field(known.field) is some(field) {
-    @calibration = Calibration { ..known, field }
-    @watch = @watch.renewed(battery_turn: none)
-  }
-}
-
-// There's no finding without a calibration. The noise is in degrees.
-fn confidence_of(finding: Finding?, is_flagged: Bool, is_beaten: Bool, noise: F64) -> Confidence {
-  found = finding else return :uncalibrated
-  if is_flagged or is_beaten or not (noise <= 25.0) { return :low }
-  match found {
-    :unsettled | :stays_put => :low
-    :clear => if noise <= max_steering_noise { :high } else { :medium }
-  }
-}
-
-fn disturbance_of(finding: Finding?, is_explained: Bool) -> Disturbance {
-  match (finding else return :absent) {
-    :clear => :absent
-    :stays_put => :nearby
-    :unsettled => if is_explained { :on_device } else { :unexplained }
-  }
 }
