@@ -45,11 +45,13 @@ const band_share = 0.05
 const max_steering_noise = 4.0
 const max_glancing_noise = 25.0
 
+// The noise in a heading grows with the hand's shake and sway, and the steeper the field or the
+// nose.
 pub type Confidence =
   | uncalibrated  // The device's own field hasn't been removed, so the heading may be anything.
-  | low           // Don't steer. The field or calibration is in doubt, or it's too shaky or steep.
-  | medium        // It's fit for a glance. The field is the local one, but the hand is unsteady.
-  | high          // The field is the local one, and the hand is steady.
+  | low           // Don't steer. The field or the calibration is in doubt, or it's far too noisy.
+  | medium        // The field looks right, but it's so shaky or steep that it's only for a glance.
+  | high          // The field looks right, and the noise is small enough to steer by.
 
 pub type Disturbance =
   | absent
@@ -69,7 +71,8 @@ pub data Heading {
   is_flagged: Bool,
 }
 
-// Why a read gave no heading. None of these lasts, so just read again.
+// Why a read gave no heading. Keep reading, and show the advice. `awaiting_reset` ends by itself
+// within 19 reads, but the others last as long as their cause does.
 pub type NoHeading = overflow | jolted | vertical | awaiting_reset
 
 pub NoHeading is Shown {
@@ -112,7 +115,7 @@ pub type Compass {
   // Whatever the compass has learned can be resumed.
   claim if @calibration is some(known) { known.is_plausible() }
 
-  // Whatever it has learned or been given, it only expects a field that the Earth could have.
+  // Whatever it has learned or been given, it only expects a strength that the Earth could have.
   claim if @calibration is some(known) { 20.0 <= known.field.strength <= 70.0 }
 
 pub fn Compass.new() -> Compass {

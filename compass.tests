@@ -121,7 +121,7 @@ test "the progress grows below 50 until a fit is on trial, and then with the tri
   while compass.calibration is none {
     progress = compass.progress()
     if compass.advice() is :turn | :tip | :roll {
-      if compass.learner.trial is some(running) and running.field.could_be_earths() {
+      if compass.learner.trial is some(running) and running.field.is_in_range() {
         expect progress == 50 + 49 * running.held_back.size() / 16
       } else {
         expect progress < 50

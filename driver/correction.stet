@@ -57,10 +57,15 @@ internal fn Field.at_tilt(corrected: Vector, tilt: Tilt) -> Field {
   Field { strength: corrected.length(), vertical: corrected.dot(tilt.down) }
 }
 
-pub fn Field.could_be_earths(self) -> Bool {
+// Whether each part, taken alone, is within the Earth's range. It doesn't compare the two, so it
+// allows a vertical part that's larger than the strength.
+pub fn Field.is_in_range(self) -> Bool {
   weakest_earth_field <= @strength <= strongest_earth_field
     and @vertical.abs() <= strongest_earth_field
 }
+
+// The earlier name of `is_in_range`, for programs that already call it.
+pub fn Field.could_be_earths(self) -> Bool { @is_in_range() }
 
 internal fn Field.is_near(self, other: Field, tolerance: F64) -> Bool {
   @strength.is_near(other.strength, tolerance) and @vertical.is_near(other.vertical, tolerance)

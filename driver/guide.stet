@@ -102,7 +102,7 @@ fn Guide.walk_progress(self, need: Need, learner: Learner, watch: Watch) -> Prog
 
 fn Guide.learning_progress(self, learner: Learner) -> Progress {
   // Even the noise of lying still gets a fit now and then, but that could never be adopted.
-  if learner.trial is some(running) and running.field.could_be_earths() {
+  if learner.trial is some(running) and running.field.is_in_range() {
     needed = trial.min_held_back_directions
     return 50 + 49 * min(running.held_back.size(), needed) / needed
   }

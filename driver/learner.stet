@@ -33,9 +33,7 @@ const max_offset = 1500.0
 
 // Every number is bounded, so a wrong calibration still has an error that a fit can beat.
 pub fn Calibration.is_plausible(self) -> Bool {
-  @correction.offset.length() <= max_offset
-    and @correction.shape.is_mild()
-    and @field.could_be_earths()
+  @correction.offset.length() <= max_offset and @correction.shape.is_mild() and @field.is_in_range()
 }
 
 pub fn correction_of(calibration: Calibration?) -> Correction {

@@ -150,11 +150,11 @@ pub fn Watch.observe_upset(edit self) {
 // Another region's field looks like a railing's, except that it can't be walked away from. Returns
 // such a field, if it differs from the local one by enough to matter.
 pub fn Watch.new_local_field(self, local: Field) -> Field? {
-  claim if result is some(field) { @has_walked_in(field) and field.could_be_earths() }
+  claim if result is some(field) { @has_walked_in(field) and field.is_in_range() }
 
   if not @walk().is_long() or not @run.spread.is_wide { return none }
   field = @run.survey.field()
-  if field.could_be_earths() and @run.survey.rules_out(local, @run.fields) { field } else { none }
+  if field.is_in_range() and @run.survey.rules_out(local, @run.fields) { field } else { none }
 }
 
 // The walk since the field last changed.

@@ -94,6 +94,14 @@ test "a local field at either end of the Earth's range is resumed, and gives its
   expect Compass.resume(saved).expected_band() == Band { low, high }
 }
 
+test "a vertical part that's larger than the strength is still in range, and is resumed" {
+  var saved = Outing.exact(1).calibration()
+  saved.field =
+    each(Field { strength: 20.0, vertical: 70.0 }, Field { strength: 48.0, vertical: -69.0 })
+  expect saved.field.is_in_range() and saved.field.could_be_earths()
+  expect Compass.resume(saved).calibration == saved
+}
+
 test "an offset of 1,500 µT is resumed, and no larger one" {
   var saved = Outing.exact(1).calibration()
   saved.correction.offset = vec3(1500.0, 0.0, 0.0)
