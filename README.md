@@ -1,194 +1,147 @@
 # compass
-A driver for a handheld compass that calibrates itself from ordinary handling. It resets a sensor that a magnet has upset, tells a changed battery from a steel railing, and gives a tilt-corrected heading with a confidence level. When you can't steer by it, it says what to do. It uses no heap and no clock.
+This package is a driver for a handheld compass. It calibrates itself from ordinary handling, so a hiker needn't wave it in circles at every trailhead. It resets a sensor that a magnet has upset, tells a changed battery from a steel railing, and gives a tilt-corrected heading with a confidence level. When you can't steer by it, it says what to do.
 
-## Using it
-Add the package with `stet add DIR trail/compass`, where DIR is this folder, and call `read` about ten times a second.
+It has only been tested in simulation, and **a heading of high confidence can still be wrong**. [Limits](#limits) says when.
+
+## Getting a heading
+In your project, run `stet add DIR trail/compass`, where DIR is this folder. Then call `read` about ten times a second. This program lets a simulated hiker handle a new compass for a minute, and looks at it every ten seconds. Save it as src/main.stet, and start it with `stet run`.
 
 ```stet
-import trail/compass { Compass }
+import trail/compass { Compass, NoHeading }
 import trail/compass/sensors { Accelerometer, Magnetometer }
 import trail/compass/simulation { Device, Hiker }
 
 fn main() {
   var driver = Compass(), device = Device(1), hiker = Hiker(1)
-  for tick in 0..900 {
+  for tick in 1..=600 {
     hiker.move(edit device, :handling)
     heading = (with Magnetometer, Accelerometer = edit device { some(driver.read()) })
-      catch compass.NoHeading(_) { none }
+      catch NoHeading(_) { none }
 
-    if tick % 30 != 0 { continue }
-    Console.print("{driver.advice()} {driver.progress()}%")
+    if tick % 100 != 0 { continue }
     if heading is some(found) and found.confidence is :medium | :high {
-      Console.print("{found.degrees}°")
+      Console.print("{found.degrees}°, with {found.confidence} confidence")
+    } else {
+      Console.print("{driver.advice()} ({driver.progress()}% done)")
     }
   }
 }
 ```
 
-For real hardware, provide the two ports in sensors.stet, which gives their axes and units. To keep a calibration while the power is off, store `driver.calibration` when it changes, and start with `Compass.resume(saved)`.
-
-| A heading has | Meaning |
-|-|-|
-| `degrees` | 0 to 359, clockwise from magnetic north |
-| `confidence` | `high`: steer by it. `medium`: the hand is unsteady, or the field is steep. `low`: the field is in doubt, a better calibration is waiting for a minute's walk, or the device is far too shaky. `uncalibrated`: it could be anything |
-| `disturbance` | `absent`, `unexplained` so far, `nearby` (it stays put, like a railing) or `on_device` (it turns with the device, and is being learned) |
-| `strength`, `is_flagged` | The field in µT, and whether it's outside `expected_band()`. That's 20 to 70 µT at first, and the local field ±5% once calibrated |
-
-A read fails with `NoHeading` if the sensor overflows, the device is falling or knocked, its nose or the field is vertical, or the sensor is waiting for a full reset. It passes on a provider's `BusError`. After either, just read again.
-
-A full reset takes more power than the ordinary pulses, so they're at least 20 reads apart. At ten reads a second, **an hour takes at most 1,800 full resets**, even against a magnet. Each `Compass()` or `resume` starts a new count, and resets in its first read. While a reset is put off, an overflow still says `move_away`, but a sensor that a magnet has upset isn't believed. So once the magnet has gone, up to 19 reads may fail with `awaiting_reset`.
-
-demo/main.stet takes a short hike, and prints this:
+It prints this:
 
 ```text
-The peak is at 70°.       advice                 confidence    disturbance
-Out of the box            turn         0%  327°  uncalibrated  absent       45 µT
-A minute of handling      steer      100%   70°  high          absent       49 µT
-Beside a steel railing    walk         0%   40°  low           nearby       61 µT flagged
-Further down the trail    steer      100%   69°  high          absent       49 µT
-Against a magnetic clasp  move_away    0%  no heading: the field is too strong to measure
-Away from the clasp       turn         0%   70°  low           unexplained  49 µT
-After a look around       steer      100%   70°  high          absent       49 µT
-A new battery             roll         2%  103°  low           unexplained  56 µT flagged
-  (It turns with the device, so it's relearned.)
-Another minute            steer      100%   70°  high          absent       50 µT
+roll (24% done)
+tip (62% done)
+roll (86% done)
+hold_still (100% done)
+91°, with medium confidence
+164°, with medium confidence
 ```
 
-## Following the advice
-After every read, even one that fails, `advice()` says what to do, and `progress()` says how much of that is done, from 0 to 100. The progress falls back when work is lost.
+For a longer hike, with a railing, a magnet and a new battery, run `stet run demo/main.stet` in this folder.
 
-| Advice | What to do | Progress |
-|-|-|-|
-| `steer` | Steer by the heading. Its confidence is `high` | 100 |
-| `move_away` | Take it away from the magnet | 0 |
-| `walk` | Walk on, away from any steel, with the compass in your hand | The share of a minute's walk, though leaving the steel ends that sooner. If movements haven't helped in 90 s, the share of ten seconds, or of 70 if they fail again |
-| `turn` | Keep turning, to face another way. Tipping or rolling it doesn't count | If only a quarter turn is missing, the share of that. Otherwise as for `tip` |
-| `tip` | Swing the nose up and down, by some 60° each way | Under 50 while it gathers readings, and from 50 while it tries a fit |
-| `roll` | Swing it from side to side, as widely | As for `tip` |
-| `best_here` | The field is too steep for `high`, as it is from a dip of about 70°. Use the heading as far as its confidence allows, or rest the compass on something | 100 |
-| `hold_still` | Hold it level and steady | 100 |
+On real hardware, provide the two ports in sensors.stet, which gives their axes and units. To keep a calibration while the power is off, store `driver.calibration` when it changes, and start with `Compass.resume(saved)`.
 
-Standing counts a walk back down, unless it's the one of ten seconds. After that one, each walk for failed movements is 70 seconds, until the advice has been `steer`, `best_here` or `hold_still`. Either ends as soon as no movement is needed.
+### What a read gives
+A heading's `degrees` go from 0 to 359, clockwise from magnetic north. Its `confidence` is one of these:
+- `high` means that you can steer by it.
+- `medium` is fit for a glance. The hand is unsteady, or the field or the device's nose is steep.
+- `low` means that the field or the calibration is in doubt, or that the device is far too shaky or steep.
+- `uncalibrated` means that the heading could be anything.
 
-A movement stands for at least three seconds before another movement or `hold_still` replaces it. If nothing is lacking before then, its progress waits at 99. This is how long 1,000 simulated hikers took to reach `steer` or `best_here`, moving it by 60° a second. They were in the Alps (48 µT, dip 63°) unless it says otherwise, and ten seconds' walk left any steel behind.
+Its `disturbance` is `absent` until a calibrated compass finds a wrong field, and then `unexplained` until the cause is known. It becomes `nearby` if it stays put, like a railing's, or `on_device` if it turns with the device and is being learned. `strength` is the field in µT, and `is_flagged` says whether that's outside `expected_band()`.
 
-| Starting from | Typically | 98 in 100 |
-|-|-|-|
-| A saved calibration | 4 s | 6 s |
-| No calibration, at a dip of 20° to 35° | 25 s | 35 s |
-| No calibration | 35 s | 50 s |
-| No calibration, at a dip of 72° to 77° | 40 to 50 s | 60 to 75 s |
-| No calibration, on a device whose own field is only 0.5 to 1 µT | 35 s | 50 to 65 s |
-| No calibration, after five minutes nose down in a pocket, at a dip of 66° | 20 s | 35 s |
-| A new battery of 30 µT | 30 s | 45 s |
-| A magnetic clip of 300 or 500 µT | 45 s | 60 s |
-| A magnet that has just been taken away | 7 s | 10 s |
-| A railing | 20 s | 30 s |
-| Steel that's too weak to be called `nearby` | 105 s | 110 s |
-| No calibration, beside steel that's too strong to calibrate by | 130 s | 145 s |
-| A journey to Ecuador | 65 s | 70 s |
-| A journey that adds 2 µT, which is too little to be called `nearby` | 255 s | 260 s |
-| A first calibration that was made beside steel of 2 µT, which has since been left | 255 s | 270 s |
+A read fails with `NoHeading` if the field is too strong to measure, the device is falling or knocked, its nose or the field is vertical, or the sensor is waiting for a full reset. It also passes on a sensor's `BusError`. A failure can last as long as its cause, so keep reading and show the advice.
 
-### Where following it doesn't help
-- With the nose steep, it can go on saying `roll` to a hiker who is rolling it, so level the nose first. In a steep field, leveling it between movements can keep it from calibrating, so tilt it both ways at once. These are bugs 6 and 7 in REVIEWS.md.
-- A small battery in a steep field can make the advice go back and forth between a movement and `hold_still`, which restarts the 90 s. At a dip of 77°, with 2 to 8 µT, 98 in 100 hikers were through in about two minutes, and the slowest of 4,000 in six.
-- A local field that's out by 1.2 to 2.4 µT is only mended by the second walk, so that takes over four minutes. Up to 2 in 100 took over six, and one of 11,000 over half an hour.
-- Within 5° of a vertical field, as near a magnetic pole, it asks for movements and walks for ever. If steel made the field vertical during the first calibration, getting out takes five minutes or more, and can take over fifteen.
-- It can't tell you which way to walk. If the steel comes along, as in a vehicle or a rucksack, it can go on asking for walks, or for walks and movements, or else learn the steel's field (see below).
-- It only knows a walk by a shake of over 0.08 g. Gliding on skis may never finish one. Movements that shake as much, or that are slower than about 10° a second, put off the walk that follows 90 s of them.
-- A hand that can't keep within about 0.02 g may be told to `hold_still` for as long as it shakes.
+### What to tell the hiker
+After every read, even one that fails, `advice()` says what to do:
+- `steer` says to steer by the heading.
+- `move_away` says to take the compass away from a magnet.
+- `walk` says to walk on, away from any steel, with the compass in your hand. It's also given when 90 seconds of movements haven't helped. That walk takes ten seconds the first time, and 70 after that.
+- `turn`, `tip` and `roll` are the *movements*. They say to face another way, to swing the nose up and down, or to swing the device from side to side. Swing it by 60° or more each way.
+- `best_here` says that the field is too steep for `high`, as it is from a dip of about 70°. Use the heading as far as its confidence allows, or rest the compass on something.
+- `hold_still` says to hold it level and steady.
 
-### Where following it ends in a wrong heading
-`steer` is only as good as high confidence, so all of "What it can't do" applies to it and to `best_here`. Of 1,000 hikers in the Alps who stopped at the first of those two, these had some sighting over 5° out:
+`progress()` says how much of that is done, from 0 to 100, and falls back when work is lost. For a walk or a quarter turn, it's the share that has been made.
 
-| Starting from | Wrong | By up to |
-|-|-|-|
-| No calibration, in open country | None | |
-| **No calibration, beside steel of 2, 5 or 12 µT.** It learns that field as the Earth's, and never asks for a walk, so calibrate in the open | 20, 67 or 87 in 100 | 8°, 15° or 36°, and any amount beside stronger steel |
-| A calibration, and then steel of 2, 5 or 12 µT | 14, 11 or 3 in 100 | 7°, 14° or 34° |
-| **A calibration, and then steel of 2, 5 or 12 µT that comes along.** A walk of a minute or 70 s learns its field as the Earth's | 14, 63 or 86 in 100 | 7°, 14° or 34° |
-| A battery of 2, 4 or 8 µT, changed with the power on. It's more at a steeper dip | 28, 14 or 5 in 100 | 7°, 13° or 24° |
-| A battery of 30 µT, changed with the power on, which can look right until the device turns | 5 in 1,000 | 175° |
-| A battery of 4, 8 or 30 µT, and then `resume` | 2 in 100, none, or none | 12° |
+A simulated hiker who follows the advice can typically steer after 4 seconds with a saved calibration, and after 25 to 50 with none or with a new battery. Leaving a railing takes about 20 seconds, and learning a distant region's field takes just over a minute.
 
 ## How it works
-| In driver/ | |
-|-|-|
-| magnetic | Reads after a set pulse and after a reset pulse. Half their difference is the field, and half their sum is the sensor's offset. An overflow, a jump in that offset or a bus error brings a full reset, once 20 reads have passed since the last |
-| tilt | Finds down, the hand's shake, and the heading |
-| sway | Notices a sideways push, which swings down but not the field |
-| directions | Keeps one reading for each of 96 directions |
-| ellipsoid, equations | Fit the correction that makes the field's strength and vertical part the same in all of those |
-| learner, trial | Try a fit against the correction in use, on readings that arrive afterward |
-| watch | Compares the field with the local one, and sees whether a difference stays put |
-| survey | Measures the field that a walk goes through, from its footsteps alone |
-| turn | Tells when the nose has turned to face another way |
-| handling | Tells turning, tipping and rolling apart, and counts which there has been least of |
-| guide | Chooses the advice, and works out its progress |
+A calibration has two parts. The *correction* removes the device's own distortion. The *local field* is the strength and the vertical part that the compass expects of the Earth's field.
 
-In simulation, calibrating typically takes 20 to 55 seconds of handling (turning it, and tilting it by up to 70° both ways), the longest near the poles, and leaves the worst heading about 1° out. A read takes about 0.15 µs on a desktop processor, or 0.4 µs on average beside steel (bench/main.stet).
+The driver keeps a table with one reading for each of 96 directions, and fits an ellipsoid to it to get a new correction. That goes on *trial* against the correction in use, on *held-back* readings that arrive after the fit. A fit that does clearly better is a *winner*. If a winner finds a different local field, the hiker has either traveled or is standing beside steel, so it *waits* for a minute's walk.
+
+The driver also compares each reading with the local field. A field that has been wrong raises a *doubt*, and so does `resume`. A changed battery can look right at some headings, so the doubt lasts until the field has been right through a quarter turn.
+
+A read takes about 0.15 µs on a desktop processor, or 0.4 µs beside steel (bench/main.stet), and uses no clock. To follow the code, start at `Compass.find_heading` in compass.stet. Each file in driver/ begins by saying what it does, and NOTES.md has the detailed rules.
 
 ## What's proved
-These hold for any sensor output, and any calls that came before. A calibration has two parts: the *correction*, which removes the device's own distortion, and the *local field*, which is the strength and vertical part that it expects of the Earth's. A newly fitted correction is a *candidate*. Its *trial* compares it with the one in use on later, *held-back* readings, and one that does well enough is a *winner*. A winner that finds a different field *waits* for a minute's walk before it's used.
+These hold whatever the sensors say, and whatever calls came before. `stet prove` checks them.
 
-**Nothing proves that the local field is really the Earth's.** It can be steel's, and wrong headings then get high confidence. "What it can't do" says when.
+**Headings.** A read never panics, and it ends if the sensors answer. With the simulated sensors, it allocates nothing. A heading is from 0 to 359, and is flagged exactly when the corrected field's strength is outside the expected band. That band is 20 to 70 µT until the compass is calibrated, and then 5% either side of a local strength that's in that range.
 
-| Proved | Where the proof stops |
-|-|-|
-| A read never panics, and always ends if the sensors answer. Its heading is from 0 to 359 | That the heading is the right one is only tested |
-| With the simulated sensors, a read allocates nothing | Your own providers might |
-| A heading is flagged exactly when the corrected field's strength is outside `expected_band()`. That's 20 to 70 µT until it's calibrated, and then ±5% around a local field that's from 20 to 70 µT | |
-| The confidence is `uncalibrated` exactly when there's no calibration. Otherwise it's `low` if a fit that has won its trial is still waiting, or the heading is flagged, has a disturbance, or has an estimated noise of over 25°. It's `medium` if that's over 4°, and `high` if not | Estimating the noise from the shake and the sway, noticing a disturbance, and how long a winner keeps waiting, are only tested |
-| A read in which the magnetometer overflows gives no heading, and changes neither the table nor the calibration. The same goes for every later read, until the sensor has been reset | |
-| After a full reset that the sensor answered, a compass tries no other in that read or the next 19, even if they fail. One that's due is tried as soon as that allows. A new or resumed compass starts a new count, and tries one in its first read | That this changes nothing where resets were 20 reads apart anyway is only tested |
-| A field is only used if it was measured just after a reset, or the sensor's offset is within 1 µT, on every axis, of what it was then. The sensor is only reset at first, when its offset has moved further, or after it has overflowed or failed to answer | That a magnet moves the offset, and working out the field and the offset from two reads, are only tested |
-| Within a read, set and reset pulses alternate, with one before each measurement | |
-| A candidate is fitted to readings from at least 16 distinct directions, and its fit isn't loose. It's then scored beside the correction in use, only on later readings, and only on the first from each direction | Which direction a reading is in, the fit, its looseness and the sum that gives an error are only tested |
-| The correction only changes to a candidate that has won that trial: on 16 or more directions, its error is at most 0.45 µT, and at least 0.12 µT better | |
-| A first calibration is such a winner, or else leaves the raw readings alone, if they had an error of at most 0.45 µT both in such a trial and in the table. A compass never goes back to having none | That one is ever reached is only tested |
-| The local field only changes to the one that a minute's walk measured, or without a walk, to the one that a winner found in its trial. A walk's measurement has no reading from before the walk began, and none without footsteps. A walk begins again once standing has counted it down to nothing. Without that walk, one winner moves the strength or the vertical part by 3 µT at most. A minute's walk takes at least 600 reads with a shake of over 0.08 g | Working out the field from those readings, and whether it differs enough to be adopted, are only tested. Several winners can add up to over 3 µT. Any such shake counts as walking, even on the spot |
-| If the correction in use has an error of over 1.2 µT in the trial, as it does with a new battery, a winner that has had no walk moves the local field by 1.2 µT at most. Until a minute's walk, later winners don't take it over 1.2 µT from where it was before, either | A very small battery can give a smaller error, and `resume` forgets the earlier field (see below). The second sentence is proved of each step of learning, and only tested from one read to the next |
-| `resume` accepts any calibration that a compass has learned | It also accepts a damaged one whose numbers are within its limits. That handling and a walk then put it right is only tested |
-| The advice is `steer` exactly when the read has just given a heading of high confidence, and `move_away` exactly when it overflowed | |
-| Otherwise it's `walk` while a winner is waiting. With a heading, it's `walk` if the disturbance is `nearby`, and else only for a winner, or when movements haven't helped | That this takes 90 s of handling is only tested |
-| It's only `best_here` or `hold_still` with a calibration, and never with a heading that's flagged or has a disturbance. `best_here` always has a heading. With a heading, it's only a movement if there's no calibration, the heading is flagged or has a disturbance, the field has just been vertical, or the movement is still in its first 30 reads | Which movement is lacking, whether the field is vertical, and choosing between `best_here` and `hold_still`, are only tested |
-| A movement stands for 30 reads before another movement or `hold_still` replaces it. A read with no heading doesn't restart the 90 s of handling that lead to a walk, and a read with footsteps doesn't count toward them | This row and the next are proved of the part that chooses the advice, given what it's told once a read. That it's rightly told of footsteps, a missing heading or the need for a movement is only tested. So is telling handling from lying still |
-| The first walk for failed movements takes 100 reads with footsteps. Later ones take 700, which standing counts back down, until the advice has been `steer`, `best_here` or `hold_still`. Either ends as soon as nothing is left to mend | That the walk mends anything is only tested |
-| The progress is from 0 to 100. It's 100 exactly with `steer`, `best_here` and `hold_still`, and 0 with `move_away`. Except in a quarter turn, a movement's is under 50 unless a fit is on trial, or it's 99 because nothing is lacking | The shares of a walk, a turn and a trial are only tested |
-| Choosing the advice changes nothing else in the compass | That the next read's heading doesn't depend on it is only tested |
+**Confidence.** It's `uncalibrated` exactly when there's no calibration. Otherwise it's `low` if the heading is flagged or has a disturbance, a winner is waiting, or the heading's estimated noise is over 25°. Failing those, it's `medium` if the noise is over 4°, and `high` if it isn't.
+
+**The sensor.** Set and reset pulses alternate within a read, with one before each measurement. An overflow gives no heading, and changes neither the table nor the calibration. Nor does any later read, until the sensor has had a full reset. A field is only used if the sensor's offset is within 1 µT, on every axis, of what it was just after that reset.
+
+**Full resets.** One is only due in the first read of a new or resumed compass, after an overflow or a magnetometer's bus error, or when the offset has moved by more than that. They take more power than the pulses, so after one that was answered, the next 19 reads have none. One that's due is tried as soon as that allows. That makes at most 1,800 in an hour, though a new or resumed compass starts the count again.
+
+**The correction.** It only changes to a winner. That was fitted to at least 16 distinct directions, by a fit that isn't loose, and then scored on the first held-back reading from each of at least 16. Its error there is at most 0.45 µT, and at least 0.12 µT better than that of the correction in use. A first calibration may instead leave the raw readings alone, if their error is at most 0.45 µT both there and in the table. A compass never loses its calibration, and `resume` accepts any that a compass has learned.
+
+**The local field.** After the first calibration, it only changes to the one that a winner found in its trial, or that a minute's walk measured. Such a walk takes at least 600 reads with footsteps, and its measurement has no other reading, and none from before it began. Without a walk, one winner moves the strength or the vertical part by 3 µT at most. If the correction in use had an error of over 1.2 µT in the trial, as with a new battery, it moves them by 1.2 µT at most.
+
+**The advice.** Choosing it changes nothing else in the compass. It's `steer` exactly when the read gave a heading of high confidence, and `move_away` exactly when it overflowed. Otherwise it's `walk` while a winner waits or a heading's disturbance is `nearby`, and a heading only gets any other walk when movements haven't helped. `best_here` and `hold_still` need a calibration, and never come with a flagged or disturbed heading. `best_here` always has a heading. A movement stands for 30 reads before another movement or `hold_still` replaces it. After those, a heading only gets a movement if it's uncalibrated, flagged or disturbed, or the field has just been vertical.
+
+**The progress.** It's 100 exactly with `steer`, `best_here` and `hold_still`, and 0 with `move_away`. Except in a quarter turn, a movement's is under 50 until a fit is on trial, or else it's 99 because the movement is only standing for its 30 reads.
+
+Two more rules are proved of one part of the driver, and only tested of the whole. After a new battery, later winners keep the local field within 1.2 µT of the earlier one, until a minute's walk. And the walks for failed movements take 100 reads with footsteps, or later 700 that standing counts back down, unless nothing is left to mend before then.
 
 ## What's only tested
-Everything about accuracy is tested against the simulation, and none of it on real hardware. Besides the right-hand column above, that covers telling a battery from a railing, that a railing costs no calibration, that a journey or a change of any size on the device is learned, when a doubt begins and ends, that tilting doesn't pass for the quarter turn, and that following the advice leads to `steer` or `best_here`.
+**Nothing proves that a heading is the right one, or that the local field is really the Earth's.** These are only tested, with `stet test`:
+- Calibration is reached at all, and is accurate. It typically leaves the worst heading about 1° out.
+- The measurements that the proved rules rely on are right. Those are the field and the sensor's offset, a reading's direction, a fit's error and looseness, a heading's noise, and a walk's footsteps and field.
+- A magnet or a disturbance is noticed, a battery is told from a railing, and a railing costs no calibration.
+- A journey is learned, and so is a change of any size on the device. Handling and a walk put a damaged calibration right.
+- A doubt or a winner's wait begins and ends when it should, and tilting doesn't pass for the quarter turn.
+- The advice asks for the movement that's lacking, gives it 90 seconds, chooses rightly between `best_here` and `hold_still`, and leads to `steer` or `best_here`. The progress is the right share.
+- The advice doesn't affect later headings, and putting off resets changes nothing where they were 20 reads apart anyway.
 
-The simulated hiker tilts the device at random on both axes, and is shaken as much up and down as sideways, and the accelerometer has only noise. Only a few tests depart from that. The outings are random, so a long `stet test --for` can find a rare one that misses a test's limit. Four tests allow a rare outing an extra minute or a walk, and also ask that 196 of 200 outings need none.
+The simulated hiker tilts the device at random on both axes, and the simulated accelerometer has only noise. Just a few tests depart from that. The outings are random, so many tests ask for success in 196 of 200, and a long `stet test --for` can find a rare outing that misses a test's limit.
 
-## What it can't do
-- It can't see a disturbance that changes neither the field's strength nor its vertical part by 1.2 µT. A sideways one of some 10 µT can turn the heading by 25° unnoticed, and by more near the poles. Footsteps hide some 5 to 8 µT more of the vertical part, and can delay noticing 12 µT by a few seconds.
-- A changed battery can hide in the same way until the device turns, and a small one until it's tilted widely. At a dip of 77°, with only level sightings, 7 in 100 batteries of 8 µT got medium or high confidence while 15° to 56° out.
-- A battery that's changed beside steel usually stays `low` until the steel is left behind, or a walk. But its fit can be 1 µT or so out, and so pass weak steel as the local field. **Wrong headings then get high confidence** there. After two minutes' handling with a battery of 30 µT:
+## Limits
+The figures come from simulated outings, in the Alps (48 µT, dip 63°) unless they say otherwise.
 
-  | The steel | Trusted |
-  |-|-|
-  | Changes the strength or the vertical part by 1.5 µT | About 40 to 50 in 100 |
-  | By 2 µT | 6 to 12 in 100 |
-  | By 2.4 µT, and turns the heading by 25° | 1.5 in 100 |
-  | By 4 µT | None of 3,000 |
-  | Adds 12 µT in any direction | 2 in 100, up to 34° out |
+### Limits that can mislead a hiker
+These can give a wrong heading with `high`, `steer` or `best_here`, or hide a fault.
 
-- A battery that differs by only a few µT can leave the calibration nearly right, so that its fit passes for a refinement, and moves the local field by up to 3 µT. Beside that steel of 2.4 µT, 11 to 13 in 100 batteries of 2 or 3 µT were trusted at 25° out, and the right headings further on were low until a walk. It was rare from 5 µT. A larger battery's rough fit can be refined in the same way, if the power is cycled before a walk.
-- In open country, up to 3 in 1,000 batteries aren't learned until a walk, and are `low` until then. Up to 2 in 100 that differ by only 2 to 4 µT are learned, but stay low until a walk.
-- A walk of over a minute beside steel whose field stays the same, as a long bridge's or a pipeline's might, passes for a journey. That field is then taken for the Earth's, and **wrong headings get high confidence**. After three minutes in an added 15 µT, 87% of simulated sightings had it, and were up to 45° out. Away from the steel the headings are right at once, but low until another such walk. It's the same if the first calibration is made beside steel. Only a position or the hiker's word could tell the two apart, and the driver takes neither. Anything that shakes the device as footsteps do counts as walking.
-- Very rarely, a new battery's fit is made from readings both beside steel and away from it, and wins on a walk although it's rough. The one that's known was 11° out, and `low` at the next sighting. A hike mended it.
-- A refined calibration has to win the same trial as a new one, so a small error can stay until the device has been turned and tilted widely.
-- It only calibrates once it has been tilted widely, and where the field is steep, that has to be from side to side as well as nose up and down. Walking with it level isn't usually enough. Carried nose down, always the same way up, and taken out level once a minute, it typically took 3 to 9 looks at a dip of up to 60°. At 66°, 95% of outings were still `uncalibrated` after 40 looks, and at 77° all were. A minute or two of turning it about in the hand is then needed.
-- A magnet that passes while it's first learning left about 1 in 100 first calibrations over 5° out. More handling refines most of them, but about 2 in 1,000 stayed 5° to 15° out until the hiker had walked. They're `low` while a better fit that has won its trial waits, but can be `high` before it has won, or between two trials. One in 47 was, after three minutes.
-- Swinging it at arm's length beside a post gives a field that really does vary with the heading. In about 2 of 100 simulated five-minute stays that was learned as the device's own. Handling it elsewhere undoes that.
-- It sees no field while an upset sensor waits for its reset. If the field was wrong just before, the wait counts as more of the same, so even two reads of overflow call for a quarter turn. If it was right, a magnet that comes and goes within the wait, and is too weak to overflow, raises no doubt.
-- An offset that moves by 1 µT within 20 reads of a reset looks like a magnet, whatever moved it, and costs the headings until the next. A very noisy sensor can do that.
-- It assumes that the two sensors' axes are aligned, and that the magnetometer's noise is at most about 0.3 µT.
-- It doesn't calibrate the accelerometer. A gain that's 10% out does no harm. A bias of 0.09 g along z can put headings 5° out, and the strength by a tenth. A bias across the device looks like a tilt, and has to be under 0.02 g: at a dip of 63°, 0.04 g gave headings of high confidence that were 5° out, and 0.09 g gave 11°.
-- It takes a steady push for gravity, as in a vehicle on a long bend. It also misses a sideways sway while the device is turning by as much. With 0.1 g of sway while looking around, 5 in 100 reads had high confidence and were 10° to 17° out.
-- **Where footsteps hide whether the field has changed, the old local field stays.** A walk alone can't show a change in the vertical part of under some 7 or 8% of the strength, if the strength is the same. Such a journey stays `low` until a stop and a walk find the same field, as they do for a hiker who follows the advice.
-- A walk's sway is only estimated. With 0.16 g of it, a journey's field was learned up to 1.2 µT out, and in a steep field hardly ever, until a gentler walk. A heavy sway that's only to the east and west can mimic steel that the hiker has just left: at 0.3 g, 5 in 100 such walks moved the local field by over 1.2 µT.
-- A turn doesn't count while the nose is within 10° of the vertical, or about 20° on a walk, so carrying it nose down may not end a doubt. Tilting can pass for a turn if the device is shaken as hard as by footsteps. After two minutes of that at 0.12 g, it had in up to 2 in 100 outings that took the nose over the vertical, and otherwise in 1 in 200 at a dip of 77°.
+- **Calibrate in the open.** A first calibration takes its trial's field for the Earth's, even if it ends on a walk, and it never asks for a walk. Beside steel of 2, 5 or 12 µT, 20, 67 or 87 in 100 hikers had headings over 5° out, by up to 36°. Stronger steel can give any error.
+- **A minute's walk in steady steel passes for a journey.** The steel may be a long bridge, or come along in a vehicle or a rucksack, and any shake like that of footsteps counts as walking. After three minutes in an added 15 µT, 87% of sightings were `high`, and up to 45° out. Away from the steel, headings are right at once, but `low` until another walk.
+- **Sideways steel can go unnoticed.** The compass can't see a field that changes neither the strength nor the vertical part by 1.2 µT. One of 10 µT can turn the heading by 25°, and by more near the poles. Steel of 2, 5 or 12 µT in any direction misled 14, 11 or 3 in 100 hikers, by up to 34°. Footsteps hide 5 to 8 µT more of the vertical part, and can delay noticing 12 µT by a few seconds.
+- **A changed battery can hide until the device turns,** and a small one until it's tilted widely. With the power on, a change of 2, 4 or 8 µT misled 28, 14 or 5 in 100 hikers, by up to 24°, and one of 30 µT misled 5 in 1,000, by up to 175°. At a dip of 77°, with only level sightings, 7 in 100 batteries of 8 µT were trusted at 15° to 56° out. After `resume`, a change of 4 µT misled 2 in 100, by up to 12°, and larger ones misled none.
+- **A battery that's changed beside weak steel can pass that as the local field.** With a battery of 30 µT, up to half were trusted if the steel changed the strength or the vertical part by 1.5 µT, and none at 4 µT. With steel of 12 µT in any direction, 2 in 100 were, at up to 34° out.
+- **Small changes can move the local field without a walk.** A battery of only a few µT passes for a refinement, which may move it by 3 µT. Beside weak steel, about 12 in 100 such batteries were trusted at 25° out. A larger battery's rough fit can be refined in that way after `resume`. Small steps of steel and battery can add up to over 3 µT.
+- **A brief magnet raises no doubt** if it overflows just one read, or none, as when it comes and goes during the wait for a reset. Where it left 4 µT on the device, about 25 of 200 sightings were a wrong `high`.
+- **The accelerometer isn't calibrated.** A gain that's 10% out does no harm, but a bias of 0.09 g along z can put headings 5° out, and the strength by a tenth. A bias across the device has to be under 0.02 g, since 0.04 g gave errors of 5°, and 0.09 g gave 11°. The driver also assumes that the two sensors' axes are aligned, and that the magnetometer's noise is at most about 0.3 µT.
+- **A steady push passes for gravity,** as in a vehicle on a long bend. A sideways sway is also missed while the device turns. With 0.1 g of it, 5 in 100 reads were `high` and 10° to 17° out.
+- **A rough calibration stays until a better one wins a trial,** which takes wide turns and tilts. A magnet that passed during the first calibration left 1 in 100 over 5° out, and 2 in 1,000 stayed up to 15° out until a walk. Very rarely, a battery's fit from both beside steel and away from it wins on a walk. The one known case was 11° out, and `low`, until a hike mended it.
+- **Swinging it at arm's length beside a post** gives a field that really does vary with the heading. In 2 of 100 five-minute stays, that was learned as the device's own. Handling it elsewhere undoes that.
+- **Tilting can pass for the quarter turn in a hand that shakes as hard as footsteps.** After two minutes, it had in up to 2 in 100 outings that took the nose over the vertical, and otherwise in 1 in 200 at a dip of 77°.
+- **A walk's sway is only estimated.** With 0.16 g of it, a journey's field was learned up to 1.2 µT out, and in a steep field hardly ever. A sway of 0.3 g that's only east and west mimicked steel that had just been left in 5 of 100 walks.
+- **An unplugged sensor can say `hold_still`, with a progress of 100.** Only the `BusError` shows that anything is wrong.
+- **`resume` can't detect all damage.** It only checks that each part of a calibration is within its range, so it even accepts a vertical part that's larger than the strength.
+
+### Limits that keep a hiker waiting
+- **It only calibrates once it has been tilted widely,** and in a steep field that has to be on both axes. Carried nose down and taken out level once a minute, it took 3 to 9 looks at a dip of up to 60°, and from 66° hardly ever calibrated in 40. Turn it about in the hand for a minute or two.
+- **Level the nose before you roll it.** With the nose 75° down, `roll` never ended in 38 of 200 outings.
+- **In a steep field, swing it widely.** Leveling it between swings of 60° left 20 of 200 uncalibrated after fifteen minutes in Lapland, where the dip is 77°. Swings of 75° left none.
+- **Carried nose down, it usually stays in doubt** until it's taken out and given its quarter turn. A turn doesn't count with the nose within 10° of the vertical, or about 20° on a walk.
+- **A field that reads over 70 µT may never calibrate,** as with a sensor that reads high in a strong region.
+- **Within 5° of a vertical field, it asks for movements and walks for ever,** as near a magnetic pole. If steel made the field vertical during the first calibration, getting out takes five minutes or more, and can take over fifteen.
+- **It can't tell you which way to walk.** Steel that's too weak to be called `nearby`, or too strong to calibrate beside, takes about two minutes to leave. If it comes along, the compass can go on asking for walks and movements.
+- **It only knows a walk by a shake of over 0.08 g,** so gliding on skis may never finish one. Movements that shake as much, or are slower than about 10° a second, put off the walk that follows 90 seconds of them.
+- **A small journey is slow to learn.** A change of 1.2 to 2.4 µT takes over four minutes of following the advice, and took over six for up to 2 in 100 hikers, and half an hour for one of 11,000. A walk with no stop can't show a change in the vertical part alone of under 7 or 8% of the strength, so that stays `low`.
+- **A new battery can be `low` until a walk.** That's usual beside steel. In open country, it happened with up to 3 in 1,000, or 2 in 100 if they differed by only 2 to 4 µT.
+- **A small battery in a steep field can make the advice flicker** between a movement and `hold_still`. At a dip of 77°, 98 in 100 hikers were through in about two minutes, and the slowest of 4,000 in six.
+- **A hand that can't keep within about 0.02 g** may be told to `hold_still` for as long as it shakes.
+- **Waiting for a full reset costs up to 19 headings,** which fail with `awaiting_reset`. That happens after a magnet, or if the offset moves by 1 µT too soon after a reset for any other reason, as a very noisy sensor's can. A bus error in the read of a reset costs 19 more headings too. The wait counts toward a doubt, so even two reads of overflow call for a quarter turn.

@@ -1,6 +1,6 @@
 import system { FakeLog, FakeStdout }
 
-test "the demo tells the story that the README shows" {
+test "the demo tells the story of a railing, a magnet and a new battery" {
   var stdout = FakeStdout.new()
   code = with Console = edit stdout, Log = FakeLog.new() { main() }
   expect code == 0
